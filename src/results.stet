@@ -1,0 +1,63 @@
+// What the lab stores about a specimen, and the rule for which writes are accepted.
+import bytes { Bytes }
+
+// A name is one printable word, so that it can't pass for several columns or lines of a listing.
+pub type Specimen = Text where is_name(it), "has to be one word of printable characters"
+
+fn is_name(text: Str) -> Bool {
+  not text.is_empty() and text.chars.all(c => not c.is_space() and not c.is_unsafe_to_print())
+}
+
+type Thousandths = Decimal(3)
+pub type Reading = Thousandths where it >= 0, "can't be negative"
+
+// Strength is in MPa, and stretch is in percent.
+pub data Measurement { strength: Reading, stretch: Reading }
+
+// The name is a plain Text, so that what was once stored stays readable if `is_name` gets stricter.
+pub data Entry { specimen: Text, measurement: Measurement }
+pub Entry is Bytes { is_saved = true }
+
+pub fn Measurement.columns(self) -> Text {
+  "{@strength.text().without_trailing_zeros()}\t{@stretch.text().without_trailing_zeros()}"
+}
+
+pub fn Entry.line(self) -> Text { "{@specimen}\t{@measurement.columns()}\n" }
+
+pub table Action | past_tense: Str {
+  record         | "recorded"
+  correct        | "corrected"
+}
+
+pub data Write { action: Action, entry: Entry }
+
+pub type Refusal = already_recorded | not_recorded
+
+// Returns why a write can't be made, given the result that its specimen has now.
+pub fn Write.refusal(self, current: Measurement?) -> Refusal? {
+  // Only a correction changes a result, and it never makes up a specimen.
+  claim if result is none and current is some(held) and held != @entry.measurement {
+    @action is :correct
+  }
+
+  claim if result is none and current is none { @action is :record }
+
+  // A first result and its corrections are accepted. So is a repeat, by someone who missed the
+  // acknowledgment.
+  claim if @action is :record and current is none { result is none }
+  claim if @action is :correct and current is not none { result is none }
+  claim if current == @entry.measurement { result is none }
+
+  match (@action, current) {
+    (:record, some(held)) if held != @entry.measurement => :already_recorded
+    (:correct, none) => :not_recorded
+    else => none
+  }
+}
+
+pub fn Refusal.message(self, specimen: Str) -> Text {
+  match self {
+    :already_recorded => "{specimen} already has a different result (use correct to change it)"
+    :not_recorded => "{specimen} has no result to correct (use record to add one)"
+  }
+}

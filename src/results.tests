@@ -1,0 +1,27 @@
+const first = Measurement { strength: 512.5, stretch: 20 }
+const second = Measurement { strength: 512.5, stretch: 20.001 }
+
+fn write_of(action: Action, measurement: Measurement) -> Write {
+  Write { action, entry: Entry { specimen: "A1", measurement } }
+}
+
+test "a record adds a result or repeats it, and never changes it" {
+  expect write_of(:record, first).refusal(none) is none
+  expect write_of(:record, first).refusal(first) is none
+  expect write_of(:record, second).refusal(first) == :already_recorded
+}
+
+test "a correction needs a result to correct" {
+  expect write_of(:correct, second).refusal(first) is none
+  expect write_of(:correct, second).refusal(none) == :not_recorded
+}
+
+test "a name is one printable word" {
+  expect is_name(each("A1", "lot-7/bar.2", "Prüfstück_3"))
+  expect not is_name(each("", "A 1", "A\t1", "A1\n", "A\u{a0}1", "\u{1b}[2J"))
+}
+
+test "a line shows the numbers exactly" {
+  expect Entry { specimen: "A1", measurement: second }.line() == "A1\t512.5\t20.001\n"
+  expect Measurement { strength: 500, stretch: 0 }.columns() == "500\t0"
+}
