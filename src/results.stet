@@ -8,7 +8,7 @@ fn is_name(text: Str) -> Bool {
   not text.is_empty() and text.chars.all(c => not c.is_space() and not c.is_unsafe_to_print())
 }
 
-type Thousandths = Decimal(3)
+pub type Thousandths = Decimal(3)
 pub type Reading = Thousandths where it >= 0, "can't be negative"
 
 // Strength is in MPa, and stretch is in percent.

@@ -1,0 +1,30 @@
+// The table in memory, which has the newest result of each specimen that's in the log.
+import ./results { Entry, Measurement }
+import ./sorted_entries { is_ascending }
+
+pub type Memtable { pub readonly by_specimen: Map<Text, Measurement> = Map() }
+
+pub fn Memtable.new() -> Memtable { Memtable {} }
+
+pub fn Memtable.get(self, specimen: Str) -> Measurement? { @by_specimen.get(specimen) }
+
+pub fn Memtable.put(edit self, entry: Entry) {
+  // The newer entry replaces the older one, and no other specimen's result changes.
+  claim @get(entry.specimen) == entry.measurement
+  claim every other: Text {
+    other == entry.specimen or @get(other) == (old self).get(other)
+  }
+
+  @by_specimen[entry.specimen] = entry.measurement
+}
+
+pub fn Memtable.sorted_entries(self) -> List<Entry> {
+  // The list has the table's results, all of them and each once.
+  claim is_ascending(result)
+  claim every entry in result { @by_specimen.get(entry.specimen) == entry.measurement }
+  claim result.size == @by_specimen.size
+
+  var entries = @by_specimen.map((specimen, measurement) => Entry { specimen, measurement })
+  entries.sort_by(entry => entry.specimen[..])
+  entries
+}

@@ -1,0 +1,9 @@
+// Values that the tests share.
+import ./results { Entry, Measurement, Thousandths }
+
+// With only a few names, generated steps often meet the same specimen.
+pub type Name = a | ab | b | c | d | e
+
+pub fn entry_of(specimen: Str, strength: Int) -> Entry {
+  Entry { specimen, measurement: Measurement { strength: Thousandths(strength), stretch: 20 } }
+}
