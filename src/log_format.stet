@@ -1,0 +1,85 @@
+// The layout of the log, and how it's read back after a crash.
+//
+//     log   = magic marker frame(Base) marker (frame(List<Entry>) marker)*
+//     frame = size:le64 checksum:le32 payload
+//
+// The part up to the end of the Base is saved atomically, and the rest is appended. Every later
+// marker is written only once all that's before it has been synced. So bytes that can't be read are
+// an interrupted write if no marker follows them, and damage if one does.
+//
+// Each log has its own random marker, which its checksums cover too. So neither a specimen's name
+// nor the remains of an earlier log can pass for a marker or a frame.
+import bytes { Bytes }
+import crc
+import ./results { Entry }
+
+const magic = "specimen log 1\n"
+pub const marker_size = 16
+const frame_head_size = 12
+
+// What the store held when the log was started.
+pub data Base { entries: List<Entry> = [] }
+pub Base is Bytes { is_saved = true }
+
+// `appended` is in the order of writing. `is_clean` means that the log ends with a marker, so that
+// all of it is known to be on the disk.
+pub data Contents { marker: List<u8>, base: Base, appended: List<Entry>, is_clean: Bool }
+
+pub data Unreadable { at: Int }
+
+fn checksum(marker: [u8], payload: [u8]) -> u32 { crc.crc32c(crc.crc32c(0, marker), payload) }
+
+fn frame(marker: [u8], payload: [u8]) -> List<u8> {
+  var out = List<u8>()
+  out.put_le64(u64(payload.size))
+  out.put_le32(checksum(marker, payload))
+  out.extend(payload)
+  out
+}
+
+// Returns the payload of the frame that `rest` begins with, or none if that isn't whole.
+fn first_payload(marker: [u8], rest: [u8]) -> [u8]? {
+  from rest
+
+  size = try Size.of(try rest.le64(0))
+  payload = try rest.slice(frame_head_size, frame_head_size + size)
+
+  // No payload is empty, and a run of zeros mustn't pass for a frame.
+  if size == 0 or rest.le32(8) != checksum(marker, payload) { return none }
+  payload
+}
+
+pub fn encode_start(marker: [u8], base: Base) -> List<u8> {
+  require marker.size == marker_size
+
+  concat([magic, marker, frame(marker, bytes.encode(base))])
+}
+
+pub fn encode_batch(marker: [u8], entries: List<Entry>) -> List<u8> {
+  frame(marker, bytes.encode(entries))
+}
+
+pub fn decode(log: [u8]) -> Contents {
+  claim never panics
+
+  if not log.starts_with(magic) { fail Unreadable { at: 0 } }
+  var at = magic.size + marker_size
+  marker = log.slice(magic.size, at) else fail Unreadable { at: magic.size }
+  start = first_payload(marker, log[at..]) else fail Unreadable { at }
+  base = bytes.try_decode<Base>(start) else fail Unreadable { at }
+  at += frame_head_size + start.size
+
+  var appended = List<Entry>(), is_clean = false
+  while log[at..].starts_with(marker) {
+    at += marker_size
+    is_clean = at == log.size
+    payload = first_payload(marker, log[at..]) else break
+
+    // A whole frame counts even with no marker after it, which a power cut may have taken.
+    appended.append(bytes.try_decode<List<Entry>>(payload) else fail Unreadable { at })
+    at += frame_head_size + payload.size
+  }
+
+  if log[at..].contains(marker) { fail Unreadable { at } }
+  Contents { marker, base, appended, is_clean }
+}

@@ -1,0 +1,68 @@
+import ./samples { entry_of }
+
+const sample_marker: [u8] = "0123456789abcdef".bytes
+
+fn log_of(base: Base, batches: [List<Entry>]) -> List<u8> {
+  var log = concat([encode_start(sample_marker, base), sample_marker])
+  for batch in batches {
+    log.append(concat([encode_batch(sample_marker, batch), sample_marker]))
+  }
+
+  log
+}
+
+fn sample_base() -> Base { Base { entries: [entry_of("a", 1)] } }
+fn first_batch() -> List<Entry> { [entry_of("b", 2), entry_of("c", 3)] }
+fn last_batch() -> List<Entry> { [entry_of("a", 4)] }
+
+test "a log reads back as it was written" (base: Base, batches: List<List<Entry>>) {
+  appended = batches.flat_map(batch => copy batch)
+  expect decode(log_of(base, batches))
+    == Contents { marker: sample_marker, base, appended, is_clean: true }
+}
+
+test "an append that's cut short anywhere is all there or not at all" {
+  synced = log_of(sample_base(), [first_batch()])
+  whole = log_of(sample_base(), [first_batch(), last_batch()])
+  size = each(synced.size..=whole.size)
+
+  contents = decode(whole[..size])
+  has_frame = size >= whole.size - marker_size
+  expect contents.appended == if has_frame { first_batch() + last_batch() } else { first_batch() }
+  expect contents.is_clean == (size == synced.size or size == whole.size)
+}
+
+test "a power cut that keeps a frame but not the marker before it loses only that frame" {
+  var log = log_of(sample_base(), [first_batch()])
+  size = log.size
+  log[size - marker_size..].fill(0)
+  log.append(encode_batch(sample_marker, last_batch()))
+
+  contents = decode(log)
+  expect contents.appended == first_batch() and not contents.is_clean
+}
+
+test "zeros and the remains of another log aren't entries" {
+  other: [u8] = "fedcba9876543210".bytes
+  tail = each(List.filled(100, u8(0)), concat([encode_batch(other, last_batch()), other]))
+
+  contents = decode(log_of(sample_base(), [first_batch()]) + tail)
+  expect contents.appended == first_batch() and not contents.is_clean
+}
+
+test "a changed byte never drops or alters an entry silently" {
+  var log = log_of(sample_base(), [first_batch(), last_batch()])
+  at = each(0..log.size)
+  log[at] ^= each(1, 0x80)
+
+  if at < log.size - marker_size {
+    expect decode(log) fails Unreadable { .. }
+  } else {
+    expect decode(log).appended == first_batch() + last_batch()
+  }
+}
+
+test "a log whose start is cut short is refused" {
+  start = encode_start(sample_marker, sample_base())
+  expect decode(start[..each(0..start.size)]) fails Unreadable { .. }
+}
