@@ -1,0 +1,42 @@
+import system { FakeDisk }
+import ./samples { entry_of }
+
+with Fs, Disk, FileInfo, FileControl = FakeDisk.new()
+
+fn loaded() -> Contents { load(".") else panic("the log was started") }
+
+test "a folder with no log has no contents" { expect load(".") is none }
+
+test "appended entries survive a power cut" {
+  log = WriteLog.start(".", Base { entries: [entry_of("a", 1)] })
+  log.append([entry_of("b", 2)])
+  log.append([entry_of("a", 3)])
+  Disk.restart(each(0..10))
+
+  expect loaded().base.entries == [entry_of("a", 1)]
+  expect loaded().appended == [entry_of("b", 2), entry_of("a", 3)]
+}
+
+test "a clean log is resumed" {
+  _ = WriteLog.start(".", Base {})
+  for strength in [1, 2] {
+    contents = loaded()
+    if not contents.is_clean { panic("nothing failed") }
+    log = WriteLog.resume(".", contents)
+    log.append([entry_of("a", strength)])
+  }
+
+  expect loaded().appended == [entry_of("a", 1), entry_of("a", 2)]
+}
+
+test "a log whose sync failed isn't clean" {
+  log = WriteLog.start(".", Base {})
+  Fs.failing_syncs = 1
+  expect log.append([entry_of("a", 1)]) fails io.Error { .. }
+  expect not loaded().is_clean
+}
+
+test "someone else's file isn't taken for a log" {
+  io.save("results.log", "Monday: pulled three bars\n")
+  expect load(".") fails Damage.unreadable("./results.log", 0)
+}
