@@ -1,0 +1,62 @@
+import system { FakeDisk }
+import ./samples { entry_of }
+
+with Fs, Disk, FileInfo, FileControl = FakeDisk.new()
+
+fn name_of(number: Int) -> Text { "S{number.zero_pad(4)}" }
+
+// The specimens have the odd numbers, so that there are gaps to look in.
+fn odd_entries(count: Size) -> List<Entry> {
+  List.filled_by(count, i => entry_of(name_of(2 * i + 1), i))
+}
+
+fn read_all(info: RunInfo) -> List<Entry> {
+  run = Run.open(".", info)
+  var entries = List<Entry>(), position = 0
+  while run.read_block(position) is some(block) {
+    entries.extend(block)
+    position += 1
+  }
+
+  entries
+}
+
+test "a run reads back, and finds just the specimens that it has" {
+  entries = odd_entries(each(0, 1, 127, 128, 129, 256, 300))
+  info = write(".", 1, add => for piece in entries.chunks(50) { add(piece) })
+  expect info.entry_count == entries.size
+  expect read_all(info) == entries
+
+  run = Run.open(".", info)
+  for i in 0..=entries.size {
+    expect run.get(name_of(2 * i)) is none
+    expect run.get(name_of(2 * i + 1)) == entries.get(i)?.measurement
+  }
+}
+
+test "a run that's cut short anywhere is refused" {
+  info = write(".", 1, add => add(odd_entries(3)))
+  whole = io.read("00000001.run")
+  io.save("00000001.run", whole[..each(0..whole.size)])
+  expect read_all(info) fails Damage.unreadable(_, _)
+}
+
+test "a changed byte in a block or in the index is noticed" {
+  info = write(".", 1, add => add(odd_entries(3)))
+  var changed = io.read("00000001.run")
+  at = each(magic.size..changed.size)
+  changed[at] ^= 1
+  io.save("00000001.run", changed)
+  expect read_all(info) fails Damage.unreadable(_, _)
+}
+
+test "a whole run can't stand in for another" {
+  info = write(".", 1, add => add([entry_of("a", 500)]))
+  _ = write(".", 1, add => add([entry_of("a", 501)]))
+  expect read_all(info) fails Damage.unreadable(_, _)
+}
+
+test "only a run's own name has a number" {
+  expect number_of("00000012.run") == 12
+  expect number_of(each("12.run", "00000012.run.bak", "first.run", "results.log")) is none
+}
