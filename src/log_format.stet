@@ -12,13 +12,15 @@
 import bytes { Bytes }
 import crc
 import ./results { Entry }
+import ./run { RunInfo }
 
 const magic = "specimen log 1\n"
 pub const marker_size = 16
 const frame_head_size = 12
 
-// What the store held when the log was started.
-pub data Base { entries: List<Entry> = [] }
+// What the store held when the log was started. These are its only runs, from newest to oldest, so
+// a flush takes effect in one step, when the log is replaced.
+pub data Base { runs: List<RunInfo> = [], entries: List<Entry> = [] }
 pub Base is Bytes { is_saved = true }
 
 // `appended` is in the order of writing. `is_clean` means that the log ends with a marker, so that

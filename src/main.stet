@@ -2,15 +2,19 @@
 import cli
 import io
 import system
-import ./results { Entry, Measurement, Reading, Specimen, Write }
+import ./results { Entry, Reading, Specimen, Write }
 import ./store { Store }
-import ./writer { Writer }
+import ./writer { TableSize, Writer }
 
 const exit_refused: u8 = 1
 const exit_failed: u8 = 3
 
 // Keeps tensile test results in the folder STORE. Strength is in MPa, and stretch is in percent.
-data Options { store: cli.File, command: Command }
+data Options {
+  store: cli.File,
+  table_size: TableSize = 10_000,  // flush the memory table to a run after this many writes
+  command: Command,
+}
 
 Options is cli.Cli { store as "STORE", command as "COMMAND" }
 
@@ -24,12 +28,8 @@ fn report(code: u8, message: Str) -> u8 {
   io.report(code, "specimens: {system.unquoted_line(message)}")
 }
 
-fn entry_of(specimen: Str, strength: Reading, stretch: Reading) -> Entry {
-  Entry { specimen, measurement: Measurement { strength, stretch } }
-}
-
-fn write_one(folder: Path, write: Write) -> u8 {
-  var writer = Writer.open(folder, may_create: write.action is :record)
+fn write_one(folder: Path, table_size: TableSize, write: Write) -> u8 {
+  var writer = Writer.open(folder, table_size, may_create: write.action is :record)
   if writer.apply([write])[0] is some(refusal) {
     return report(exit_refused, refusal.message(write.entry.specimen))
   }
@@ -53,11 +53,12 @@ fn list(folder: Path) -> u8 {
 
 fn run(options: Options) -> u8 {
   folder = options.store.path()
+  table_size = options.table_size
   match options.command {
     :record(specimen, strength, stretch) =>
-      write_one(folder, Write { action: :record, entry: entry_of(specimen, strength, stretch) })
+      write_one(folder, table_size, Write(:record, specimen, strength, stretch))
     :correct(specimen, strength, stretch) =>
-      write_one(folder, Write { action: :correct, entry: entry_of(specimen, strength, stretch) })
+      write_one(folder, table_size, Write(:correct, specimen, strength, stretch))
     :get(specimen) => get(folder, specimen)
     :list => list(folder)
   }

@@ -1,10 +1,16 @@
 // These tests run the real main on a simulated machine.
-import server/scenarios { CommandResult, check_all_or_nothing, check_concurrent, run_command }
+import server/scenarios {
+  CommandResult, check_all_or_nothing, check_concurrent, read_file_bytes, remove_file, run_command,
+  write_file,
+}
 
 fn with_machine(scene: fn()) { scenarios.run(main, autostart: false, scene) }
 
+// The memory table is tiny, so that every other write flushes it.
 fn succeed(commands: [Str]) {
-  for command in commands { expect run_command("lab {command}").exit_code == 0 }
+  for command in commands {
+    expect run_command("lab --table-size 2 {command}").exit_code == 0
+  }
 }
 
 fn printed(stdout: Str) -> CommandResult { CommandResult { stdout } }
@@ -58,6 +64,39 @@ test "whatever fails, a write is made whole or not at all" with scenarios {
   with_machine(() => {
     succeed(["record A1 500 20"])
     check_all_or_nothing(command, reads: ["lab list"])
+  })
+}
+
+test "whatever fails during a flush, no result is lost or doubled" with scenarios {
+  with_machine(() => {
+    succeed(["record A1 500 20", "record B2 400 10", "correct A1 501 21", "record C3 300 5"])
+    check_all_or_nothing("lab --table-size 2 correct B2 401 11", reads: ["lab list"])
+  })
+}
+
+test "whatever fails during recovery, no result is lost or doubled" with scenarios {
+  with_machine(() => {
+    succeed(["record A1 500 20", "record B2 400 10", "correct A1 501 21"])
+    log = read_file_bytes("lab/results.log") else panic("the store has a log")
+    write_file("lab/results.log", concat([log, "a torn append"]))
+    write_file("lab/00000002.run", "specimen run 1\nhalf of a run")
+    expect run_command("lab list") == printed("A1\t501\t21\nB2\t400\t10\n")
+    check_all_or_nothing("lab correct B2 401 11", reads: ["lab list"])
+  })
+}
+
+test "a store that has lost a file says so, and nothing is written over it" with scenarios {
+  (lost, kept) = each(("results.log", "00000001.run"), ("00000001.run", "results.log"))
+  with_machine(() => {
+    succeed(["record A1 500 20", "record B2 400 10", "correct A1 501 21"])
+    before = read_file_bytes("lab/{kept}")
+    remove_file("lab/{lost}")
+    for command in ["list", "get B2", "record C3 1 1", "correct B2 1 1"] {
+      expect run_command("lab {command}")
+        == complained(3, "the store is damaged: lab/{lost} is missing")
+    }
+
+    expect before is not none and read_file_bytes("lab/{kept}") == before
   })
 }
 

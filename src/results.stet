@@ -31,6 +31,10 @@ pub table Action | past_tense: Str {
 
 pub data Write { action: Action, entry: Entry }
 
+pub fn Write.new(action: Action, specimen: Specimen, strength: Reading, stretch: Reading) -> Write {
+  Write { action, entry: Entry { specimen, measurement: Measurement { strength, stretch } } }
+}
+
 pub type Refusal = already_recorded | not_recorded
 
 // Returns why a write can't be made, given the result that its specimen has now.

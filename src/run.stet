@@ -25,13 +25,18 @@ Index is Bytes { is_saved = true }
 
 fn file_name(number: Int) -> Text { "{number.zero_pad(8)}.run" }
 
-pub fn path_in(folder: Path, number: Int) -> Path { "{folder}/{file_name(number)}" }
+fn path_in(folder: Path, number: Int) -> Path { "{folder}/{file_name(number)}" }
 
 // Returns none unless the name is exactly what a run would be given.
-pub fn number_of(name: Str) -> Int? {
-  number = try (try name.strip_suffix(".run")).parse_digits(10)
+fn number_of(name: Str) -> Size? {
+  number = try Size.of(try (try name.strip_suffix(".run")).parse_digits(10))
   if name == file_name(number) { number } else { none }
 }
+
+pub fn numbers_in(folder: Path) -> List<Size> { io.list_names(folder).filter_map(number_of) }
+
+// If a power cut brings the file back, it's only a leftover again.
+pub fn remove(folder: Path, number: Size) { io.remove(path_in(folder, number), durable: false) }
 
 // Lays a run out, and passes its bytes to each method's `add`.
 type Builder { size: Size, entry_count: Size = 0, pending: List<Entry> = [], index: Index }

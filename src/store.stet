@@ -1,7 +1,11 @@
 // Reading a store. A reader takes no lock and changes no file.
+import io
+import ./damage { Damage }
 import ./log_format { Contents }
 import ./memtable { Memtable }
 import ./results { Entry, Measurement }
+import ./run { Run }
+import ./scan
 import ./write_log
 
 pub data NoStore { folder: Text }
@@ -10,22 +14,45 @@ pub NoStore is Shown {
   fn text(self) -> LogLine { "there's no store in {@folder}" }
 }
 
-// The results as they were when the log was read.
-pub data Store { memtable: Memtable }
+// The results as they were when the log was read. The runs are ordered from newest to oldest.
+pub data Store { memtable: Memtable = Memtable.new(), runs: List<Run> = [] }
+
+// Returns none only if no store has been started in the folder.
+pub fn load_log(folder: Path) -> Contents? {
+  if write_log.load(folder) is some(contents) { return contents }
+  numbers = run.numbers_in(folder) catch io.Error { reason: :missing, .. } { return none }
+  if numbers.is_empty() { return none }
+
+  // Either a writer has started the store since we looked, or these runs have lost their log.
+  write_log.load(folder) else fail Damage.missing(write_log.path_in(folder).display())
+}
 
 pub fn Store.open(folder: Path) -> Store {
-  contents = write_log.load(folder) else fail NoStore { folder: folder.display() }
-  Store.from_log(contents)
+  contents = load_log(folder) else fail NoStore { folder: folder.display() }
+  Store.from_log(folder, contents)
 }
 
-pub fn Store.from_log(contents: Contents) -> Store {
-  var memtable = Memtable.new()
-  for entry in contents.base.entries { memtable.put(entry) }
-  for entry in contents.appended { memtable.put(entry) }
-  Store { memtable }
+pub fn Store.from_log(folder: Path, contents: Contents) -> Store {
+  // A run that the log doesn't name, such as one from an interrupted flush, is never opened.
+  claim before Run.open(_, info) { contents.base.runs.has(info) }
+
+  var store = Store {}
+  for info in contents.base.runs { store.runs.push(Run.open(folder, info)) }
+  for entry in contents.base.entries { store.memtable.put(entry) }
+  for entry in contents.appended { store.memtable.put(entry) }
+  store
 }
 
-pub fn Store.get(self, specimen: Str) -> Measurement? { @memtable.get(specimen) }
+pub fn Store.get(self, specimen: Str) -> Measurement? {
+  if @memtable.get(specimen) is some(measurement) { return measurement }
+  for run in @runs {
+    if run.get(specimen) is some(measurement) { return measurement }
+  }
+
+  none
+}
 
 // Passes on each specimen's newest entry in ascending order, some at a time.
-pub fn Store.scan<E>(self, visit: fn([Entry]) fails E) { visit(@memtable.sorted_entries()) }
+pub fn Store.scan<E>(self, visit: fn([Entry]) fails E | io.Error | Damage) {
+  scan.newest_entries(@memtable, @runs, visit)
+}

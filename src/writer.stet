@@ -3,39 +3,56 @@ import io
 import ./log_format { Base }
 import ./memtable { Memtable }
 import ./results { Refusal, Write }
+import ./run { Run }
+import ./scan
 import ./store { NoStore, Store }
 import ./write_log { WriteLog }
 
+pub type TableSize = Int where it >= 1, "has to be at least 1"
+
 // Holds the store's lock until it's dropped, so that writers take turns.
 pub type Writer {
+  folder: Path,
+  table_size: TableSize,
   lock: io.Lock,
   log: WriteLog,
   store: Store,
+  logged: Size,  // This counts repeats too, so that correcting one specimen can't bloat the log.
   is_usable: Bool = true,  // After a failure, memory may no longer match the disk.
 }
 
-pub fn Writer.open(folder: Path, may_create: Bool) -> Writer {
-  if not io.exists(write_log.path_in(folder)) {
-    if not may_create { fail NoStore { folder: folder.display() } }
-    io.make_folders(folder)
-  }
+pub fn Writer.open(folder: Path, table_size: TableSize, may_create: Bool) -> Writer {
+  no_store = NoStore { folder: folder.display() }
+  if may_create and not io.exists(write_log.path_in(folder)) { io.make_folders(folder) }
+  lock = io.lock("{folder}/") catch io.Error { reason: :missing, .. } { fail no_store }
 
-  lock = io.lock("{folder}/")
-  found = write_log.load(folder)
-  store = if found is some(contents) {
-    Store.from_log(contents)
-  } else {
-    Store { memtable: Memtable.new() }
-  }
+  found = store.load_log(folder)
+  if found is none and not may_create { fail no_store }
+  current = if found is some(contents) { Store.from_log(folder, contents) } else { Store {} }
 
   // Recovery is one atomic save, so a crash during it leaves the same work for the next writer.
-  log = if found is some(contents) and contents.is_clean {
-    WriteLog.resume(folder, contents)
+  (log, logged) = if found is some(contents) and contents.is_clean {
+    (WriteLog.resume(folder, contents), contents.base.entries.size + contents.appended.size)
   } else {
-    WriteLog.start(folder, Base { entries: store.memtable.sorted_entries() })
+    base = Base {
+      runs: current.runs.map(run => run.info),
+      entries: current.memtable.sorted_entries(),
+    }
+
+    (WriteLog.start(folder, base), base.entries.size)
   }
 
-  Writer { lock, log, store }
+  // This has to wait for the log to be durable, since an earlier log may name other runs.
+  remove_other_runs(folder, current.runs.map(run => run.info.number))
+  Writer { folder, table_size, lock, log, store: current, logged }
+}
+
+fn remove_other_runs(folder: Path, needed: [Size]) {
+  claim before run.remove(_, number) { not needed.has(number) }
+
+  for number in run.numbers_in(folder) {
+    if not needed.has(number) { run.remove(folder, number) }
+  }
 }
 
 // Makes the writes in order, and returns for each one why it was refused, or none if it's now
@@ -44,6 +61,19 @@ pub fn Writer.apply(edit self, writes: [Write]) -> List<Refusal?> {
   require @is_usable
 
   @is_usable = false
+  var refusals = List<Refusal?>()
+  while refusals.size < writes.size {
+    if @logged >= @table_size { @flush() }
+    group = writes[refusals.size..].first_items(@table_size - @logged)
+    refusals.append(@commit(group))
+  }
+
+  @is_usable = true
+  refusals
+}
+
+// Makes a group of writes with one sync.
+fn Writer.commit(edit self, writes: [Write]) -> List<Refusal?> {
   var accepted = Memtable.new(), refusals = List<Refusal?>()
   for write in writes {
     specimen = write.entry.specimen
@@ -55,6 +85,19 @@ pub fn Writer.apply(edit self, writes: [Write]) -> List<Refusal?> {
   entries = accepted.sorted_entries()
   if not entries.is_empty() { @log.append(entries) }
   for entry in entries { @store.memtable.put(entry) }
-  @is_usable = true
+  @logged += entries.size
   refusals
+}
+
+// Until the log is replaced, the new run is only a leftover that nobody reads. From then on, the
+// table's entries are only in the run. So no crash can lose them or leave them in both.
+fn Writer.flush(edit self) {
+  number = if @store.runs.first() is some(newest) { newest.info.number + 1 } else { 1 }
+  info = run.write(@folder, number, add => scan.newest_entries(@store.memtable, [], add))
+  flushed = Run.open(@folder, info)
+
+  @log = WriteLog.start(@folder, Base { runs: [info] + @store.runs.map(run => run.info) })
+  @store.runs.insert(0, flushed)
+  @store.memtable = Memtable.new()
+  @logged = 0
 }

@@ -1,0 +1,87 @@
+import system { FakeDisk }
+import ./results { Action, Entry }
+import ./samples { Name, entry_of }
+
+with Fs, Disk, FileInfo, FileControl = FakeDisk.new()
+
+type Strength = Int where 1 <= it <= 3
+type SmallTable = Int where 1 <= it <= 4
+data Change { action: Action, name: Name, strength: Strength }
+type Step = apply(List<Change>) | reopen(SmallTable) | cut_power(seed: u8)
+
+fn listing() -> List<Entry> {
+  var entries = List<Entry>()
+  Store.open("lab").scan(piece => entries.extend(piece))
+  entries
+}
+
+// The model is one Map, with no log and no runs.
+fn change_model(edit model: Map<Name, Int>, change: Change) -> Refusal? {
+  held = copy model.get(change.name)
+  if change.action is :correct and held is none { return :not_recorded }
+  if change.action is :record and held is not none and held != change.strength {
+    return :already_recorded
+  }
+
+  model[change.name] = change.strength
+  none
+}
+
+fn expect_store_matches(model: Map<Name, Int>) {
+  expected = Name.all.filter_map(name => entry_of(name.name, try model.get(name)))
+  expect listing() == expected
+
+  reader = Store.open("lab")
+  for name in Name.all {
+    expect reader.get(name.name)
+      == expected.first_where(entry => entry.specimen == name.name)?.measurement
+  }
+}
+
+test "the store agrees with a plain map" (first_size: SmallTable, steps: List<Step>) {
+  var model = Map<Name, Int>(), table_size = first_size, writer: Writer? = none
+  for step in steps {
+    match step {
+      :apply(changes) => {
+        var open = writer.take() else Writer.open("lab", table_size, may_create: true)
+        writes = changes.map(change => {
+          Write { action: change.action, entry: entry_of(change.name.name, change.strength) }
+        })
+
+        expect open.apply(writes) == changes.map(change => change_model(edit model, change))
+        writer = open
+      }
+      :reopen(size) => (writer, table_size) = (none, size)
+      :cut_power(seed) => {
+        writer = none
+        Disk.restart(seed)
+      }
+    }
+
+    if not model.is_empty() { expect_store_matches(model) }
+  }
+}
+
+fn record(edit writer: Writer, specimen: Str) {
+  expect writer.apply([Write { action: :record, entry: entry_of(specimen, 1) }]) == [none]
+}
+
+test "the write after the table fills flushes it, even if it holds only repeats" {
+  var writer = Writer.open("lab", 3, may_create: true)
+  for _ in 0..3 { record(edit writer, "a") }
+  expect io.list_names("lab") == ["results.log"]
+
+  record(edit writer, "b")
+  expect io.list_names("lab") == ["00000001.run", "results.log"]
+  expect Store.open("lab").memtable.sorted_entries() == [entry_of("b", 1)]
+}
+
+test "a whole run that the log doesn't name is ignored and removed, unlike other files" {
+  _ = Writer.open("lab", 3, may_create: true)
+  _ = run.write("lab", 1, add => add([entry_of("a", 1)]))
+  io.save("lab/1.run", "not ours")
+  expect listing().is_empty()
+
+  _ = Writer.open("lab", 3, may_create: false)
+  expect io.list_names("lab") == ["1.run", "results.log"]
+}
