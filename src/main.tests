@@ -67,9 +67,16 @@ test "whatever fails, a write is made whole or not at all" with scenarios {
   })
 }
 
-test "whatever fails during a flush, no result is lost or doubled" with scenarios {
+test "whatever fails during a flush that merges, no result is lost or doubled" with scenarios {
   with_machine(() => {
     succeed(["record A1 500 20", "record B2 400 10", "correct A1 501 21", "record C3 300 5"])
+    check_all_or_nothing("lab --table-size 2 correct B2 401 11", reads: ["lab list"])
+  })
+}
+
+test "whatever fails during the first flush, no result is lost or doubled" with scenarios {
+  with_machine(() => {
+    succeed(["record A1 500 20", "record B2 400 10"])
     check_all_or_nothing("lab --table-size 2 correct B2 401 11", reads: ["lab list"])
   })
 }
@@ -103,7 +110,9 @@ test "a store that has lost a file says so, and nothing is written over it" with
 table Concurrent | arguments: Str {
   record         | "lab record B2 400 10"
   rival_record   | "lab record B2 401 11"
-  correct        | "lab correct A1 501 21"
+  correct        | "lab correct A1 503 23"
+  merge          | "lab --table-size 1 correct A1 502 22"
+  get            | "lab get C3"
   list           | "lab list"
 }
 
@@ -111,7 +120,15 @@ test "two commands at once act as if one ran after the other" with scenarios {
   first = each(Concurrent.all)
   second = each(Concurrent.all)
   with_machine(() => {
-    succeed(["record A1 500 20"])
+    succeed(["record A1 500 20", "record C3 300 5", "correct A1 501 21", "record D4 200 2"])
     check_concurrent(first.arguments, second.arguments, reads: ["lab list"])
+  })
+}
+
+test "two commands that both create the store don't lose each other's result" with scenarios {
+  with_machine(() => {
+    check_concurrent("lab record A1 500 20", "lab --table-size 1 record B2 400 10", reads: [
+      "lab list",
+    ])
   })
 }

@@ -28,8 +28,16 @@ pub fn load_log(folder: Path) -> Contents? {
 }
 
 pub fn Store.open(folder: Path) -> Store {
-  contents = load_log(folder) else fail NoStore { folder: folder.display() }
-  Store.from_log(folder, contents)
+  var failed_marker: List<u8>? = none
+  loop {
+    contents = load_log(folder) else fail NoStore { folder: folder.display() }
+    return Store.from_log(folder, contents) catch Damage(damage) {
+      // A writer may have merged a run away since the log was read. If so, there's a new log.
+      if failed_marker == contents.marker { fail damage }
+      failed_marker = contents.marker
+      continue
+    }
+  }
 }
 
 pub fn Store.from_log(folder: Path, contents: Contents) -> Store {

@@ -89,15 +89,40 @@ fn Writer.commit(edit self, writes: [Write]) -> List<Refusal?> {
   refusals
 }
 
-// Until the log is replaced, the new run is only a leftover that nobody reads. From then on, the
-// table's entries are only in the run. So no crash can lose them or leave them in both.
-fn Writer.flush(edit self) {
-  number = if @store.runs.first() is some(newest) { newest.info.number + 1 } else { 1 }
-  info = run.write(@folder, number, add => scan.newest_entries(@store.memtable, [], add))
-  flushed = Run.open(@folder, info)
+// Returns how many of the newest runs to merge with a table that's being flushed. That leaves each
+// run at least twice the size of the next newer one, so n entries take about log2(n) runs at most.
+fn runs_to_merge(table_entries: Size, run_entries: [Size]) -> Size {
+  claim result <= run_entries.size
+  claim result == run_entries.size
+    or run_entries[result] >= 2 * (table_entries + run_entries[..result].sum())
 
-  @log = WriteLog.start(@folder, Base { runs: [info] + @store.runs.map(run => run.info) })
+  var merged_entries: Int = table_entries
+  for i, entries in run_entries {
+    if entries >= 2 * merged_entries { return i }
+    merged_entries += entries
+  }
+
+  run_entries.size
+}
+
+// Writes the table and the newest runs out as one new run. Until the log is replaced, that's only a
+// leftover that nobody reads, and from then on the runs that it merged are. So no crash can lose an
+// entry or leave it in two places.
+fn Writer.flush(edit self) {
+  infos = @store.runs.map(run => run.info)
+  merged = runs_to_merge(@store.memtable.by_specimen.size, infos.map(info => info.entry_count))
+  number = if infos.first() is some(newest) { newest.number + 1 } else { 1 }
+  written = run.write(@folder, number, add => {
+    scan.newest_entries(@store.memtable, @store.runs[..merged], add)
+  })
+
+  flushed = Run.open(@folder, written)
+
+  base = Base { runs: [written] + infos[merged..] }
+  @log = WriteLog.start(@folder, base)
+  @store.runs.remove_range(0, merged)
   @store.runs.insert(0, flushed)
   @store.memtable = Memtable.new()
   @logged = 0
+  remove_other_runs(@folder, base.runs.map(info => info.number))
 }

@@ -85,3 +85,30 @@ test "a whole run that the log doesn't name is ignored and removed, unlike other
   _ = Writer.open("lab", 3, may_create: false)
   expect io.list_names("lab") == ["1.run", "results.log"]
 }
+
+test "merging keeps the runs few, and removes those that it replaced" {
+  var writer = Writer.open("lab", 2, may_create: true)
+  for number in 0..23 { record(edit writer, "S{number}") }
+  expect Store.open("lab").runs.map(run => run.info.entry_count) == [2, 4, 16]
+  expect io.list_names("lab") == ["00000008.run", "00000010.run", "00000011.run", "results.log"]
+}
+
+test "a reader goes on after its runs have been merged away" {
+  var writer = Writer.open("lab", 1, may_create: true)
+  for specimen in ["a", "b"] { record(edit writer, specimen) }
+  reader = Store.open("lab")
+  record(edit writer, "c")
+  expect not io.exists("lab/00000001.run")
+  expect reader.get("a") == entry_of("a", 1).measurement
+}
+
+test "a run's bytes never change" (names: List<Name>) {
+  var writer = Writer.open("lab", 1, may_create: true), first_seen = Map<Text, List<u8>>()
+  for name in names {
+    record(edit writer, name.name)
+    for file in io.list_names("lab").filter(file => file.ends_with(".run")) {
+      contents = io.read("lab/{file}")
+      expect first_seen.get_or_insert(file, contents) == contents
+    }
+  }
+}
