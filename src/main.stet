@@ -2,6 +2,7 @@
 import cli
 import io
 import system
+import ./batch
 import ./results { Entry, Reading, Specimen, Write }
 import ./store { Store }
 import ./writer { TableSize, Writer }
@@ -23,6 +24,7 @@ type Command =
   | correct(specimen: Specimen, strength: Reading, stretch: Reading)  // replace a result
   | get(specimen: Specimen)  // print a specimen's newest result
   | list  // print every specimen's newest result, in order
+  | batch  // make the record or correct on each line of standard input
 
 fn report(code: u8, message: Str) -> u8 {
   io.report(code, "specimens: {system.unquoted_line(message)}")
@@ -34,8 +36,13 @@ fn write_one(folder: Path, table_size: TableSize, write: Write) -> u8 {
     return report(exit_refused, refusal.message(write.entry.specimen))
   }
 
-  io.write_stdout("{write.action.past_tense} {write.entry.specimen}\n")
+  io.write_stdout(write.acknowledgment())
   0
+}
+
+fn write_many(folder: Path, table_size: TableSize) -> u8 {
+  var writer = Writer.open(folder, table_size, may_create: true)
+  if batch.run(edit writer) { 0 } else { exit_refused }
 }
 
 fn get(folder: Path, specimen: Str) -> u8 {
@@ -61,6 +68,7 @@ fn run(options: Options) -> u8 {
       write_one(folder, table_size, Write(:correct, specimen, strength, stretch))
     :get(specimen) => get(folder, specimen)
     :list => list(folder)
+    :batch => write_many(folder, table_size)
   }
 }
 

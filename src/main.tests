@@ -1,7 +1,7 @@
 // These tests run the real main on a simulated machine.
 import server/scenarios {
-  CommandResult, check_all_or_nothing, check_concurrent, read_file_bytes, remove_file, run_command,
-  write_file,
+  CommandResult, becomes_true, power_loss, start_command, check_all_or_nothing, check_concurrent,
+  read_file_bytes, remove_file, run_command, write_file,
 }
 
 fn with_machine(scene: fn()) { scenarios.run(main, autostart: false, scene) }
@@ -51,7 +51,7 @@ test "a bad number is refused, and never rounded" with scenarios {
   })
 }
 
-test "only a record creates a store" with scenarios {
+test "a correction or a read doesn't create a store" with scenarios {
   with_machine(() => {
     for command in ["correct A1 500 20", "get A1", "list"] {
       expect run_command("lab {command}") == complained(3, "there's no store in lab")
@@ -130,5 +130,81 @@ test "two commands that both create the store don't lose each other's result" wi
     check_concurrent("lab record A1 500 20", "lab --table-size 1 record B2 400 10", reads: [
       "lab list",
     ])
+  })
+}
+
+test "a batch answers each line in order, and goes on after a refusal" with scenarios {
+  input = concat([
+    "record B2 400 10\r\n\ncorrect B2 401 11\nrecord B2 400 10\ncorrect A1 1 1\n",
+    "record A1 500\nrecord A1 -5 1\nrecord A\u{1b}1 5 1\n",
+    [0xff, '\n'],
+    "record\tA1  500 20\nrecord C3 300 2",
+  ])
+  answers = """
+    recorded B2
+    corrected B2
+    refused line 4: B2 already has a different result (use correct to change it)
+    refused line 5: A1 has no result to correct (use record to add one)
+    refused line 6: expected record or correct, and then SPECIMEN STRENGTH STRETCH
+    refused line 7: a number has to be 0 or more, with at most three decimal places
+    refused line 8: a specimen's name has to be one word of printable characters
+    refused line 9: it isn't UTF-8
+    recorded A1
+    refused line 11: it has no line ending, so it may have been cut short
+    """
+  table_size = each(1, 100)
+  with_machine(() => {
+    expect run_command("lab --table-size {table_size} batch", input: input)
+      == CommandResult { exit_code: 1, stdout: "{answers}\n" }
+    expect run_command("lab list") == printed("A1\t500\t20\nB2\t401\t11\n")
+  })
+}
+
+test "a batch answers a line as it arrives, and doesn't hold up readers" with scenarios {
+  with_machine(() => {
+    process = start_command("lab batch")
+    process.type_text("record A1 500 20\nrecord B2 4")
+    expect becomes_true(1s, () => process.stdout() == "recorded A1\n")
+    expect run_command("lab list") == printed("A1\t500\t20\n")
+
+    process.type_text("00 10\n")
+    expect becomes_true(1s, () => process.stdout() == "recorded A1\nrecorded B2\n")
+    power_loss()
+    expect run_command("lab list") == printed("A1\t500\t20\nB2\t400\t10\n")
+  })
+}
+
+// Each line, with the listing once it has been made.
+const history: List<(Text, Text)> = [
+  ("record B2 400 10", "B2\t400\t10\n"),
+  ("record A1 500 20", "A1\t500\t20\nB2\t400\t10\n"),
+  ("correct B2 401 11", "A1\t500\t20\nB2\t401\t11\n"),
+  ("correct A1 501 21", "A1\t501\t21\nB2\t401\t11\n"),
+  ("correct B2 402 12", "A1\t501\t21\nB2\t402\t12\n"),
+]
+
+test "whatever fails in a new store, all that was acknowledged is kept" with scenarios {
+  with_machine(() => {
+    acknowledged = simulate(() => {
+      process = start_command("lab --table-size 2 batch")
+      for sent, (line, _) in history {
+        process.type_text("{line}\n")
+        _ = becomes_true(1m, () => {
+          process.stdout().count("\n") > sent or process.exit_code() is not none
+        })
+      }
+
+      process.close_input()
+      _ = process.wait_for_exit(1m)
+      process.stdout().count("\n")
+    })
+
+    // The next writer recovers, and what it acknowledges lasts too.
+    succeed(["record Z9 1 1"])
+    power_loss()
+
+    // Only the one write that was under way may have gone either way.
+    listings = ["Z9\t1\t1\n"] + history.map(step => "{step.1}Z9\t1\t1\n")
+    expect listings[acknowledged..].first_items(2).has(run_command("lab list").stdout)
   })
 }

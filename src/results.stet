@@ -35,6 +35,8 @@ pub fn Write.new(action: Action, specimen: Specimen, strength: Reading, stretch:
   Write { action, entry: Entry { specimen, measurement: Measurement { strength, stretch } } }
 }
 
+pub fn Write.acknowledgment(self) -> Text { "{@action.past_tense} {@entry.specimen}\n" }
+
 pub type Refusal = already_recorded | not_recorded
 
 // Returns why a write can't be made, given the result that its specimen has now.

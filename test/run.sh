@@ -23,3 +23,5 @@ check 1 '' lab record B2 1 1
 check 2 '' lab record 'C 3' 1 1
 check 0 'B2\t489.25\t19' lab get B2
 check 0 'A1\t512.5\t21.3\nB2\t489.25\t19' lab list
+printf 'record C3 505 20\ncorrect C3 505 20.5\n' | check 0 'recorded C3\ncorrected C3' lab batch
+check 0 'C3\t505\t20.5' lab get C3

@@ -1,0 +1,101 @@
+// Many writes from one stream, a line for each, such as "record A1 512.5 21.3".
+import io
+import ./results { Action, Reading, Specimen, Thousandths, Write }
+import ./writer { Writer }
+
+table BadLine | message: Str {
+  not_utf8    | "it isn't UTF-8"
+  wrong_words | "expected record or correct, and then SPECIMEN STRENGTH STRETCH"
+  bad_name    | "a specimen's name has to be one word of printable characters"
+  bad_number  | "a number has to be 0 or more, with at most three decimal places"
+  unfinished  | "it has no line ending, so it may have been cut short"
+}
+
+fn parse_reading(word: Str) -> Reading? { Reading.of(try Thousandths.read(word)) }
+
+fn parse(line: [u8]) -> Write {
+  claim never panics
+
+  text = line.utf8() else fail BadLine.not_utf8
+  words = text.words().list()
+  [action, specimen, strength, stretch] = words else fail BadLine.wrong_words
+  Write(
+    Action.from_name(action) else fail BadLine.wrong_words,
+    Specimen.of(specimen) else fail BadLine.bad_name,
+    parse_reading(strength) else fail BadLine.bad_number,
+    parse_reading(stretch) else fail BadLine.bad_number,
+  )
+}
+
+type Progress { line_number: Int = 0, has_refusal: Bool = false }
+
+fn Progress.refuse(edit self, reason: Str) -> Text {
+  @has_refusal = true
+  "refused line {@line_number}: {reason}\n"
+}
+
+type Line = blank | write | bad(BadLine)
+
+// Makes the writes in some whole lines, and returns an answer for each line that isn't blank.
+fn Progress.apply_lines(edit self, edit writer: Writer, input: [u8]) -> Text {
+  var lines = List<Line>(), writes = List<Write>()
+  for line in input.split('\n') {
+    if line.trim().is_empty() {
+      lines.push(:blank)
+      continue
+    }
+
+    writes.push(parse(line) catch problem {
+      lines.push(:bad(problem))
+      continue
+    })
+
+    lines.push(:write)
+  }
+
+  refusals = writer.apply(writes)
+
+  var answers = "", answered = 0
+  for line in lines {
+    @line_number += 1
+    match line {
+      :blank => {}
+      :bad(problem) => answers.add(@refuse(problem.message))
+      :write => {
+        write = writes[answered]
+        answers.add(match refusals[answered] {
+          some(refusal) => @refuse(refusal.message(write.entry.specimen))
+          none => write.acknowledgment()
+        })
+
+        answered += 1
+      }
+    }
+  }
+
+  answers
+}
+
+// Reads standard input to its end, and returns whether every line was accepted. The lines that have
+// arrived share a sync, and are answered before it waits for more.
+pub fn run(edit writer: Writer) -> Bool {
+  var progress = Progress {}, unfinished = List<u8>()
+  while io.read_stdin_chunk() is some(chunk) {
+    end = chunk.find_last('\n') else {
+      unfinished.extend(chunk)
+      continue
+    }
+
+    unfinished.extend(chunk[..end])
+    io.write_stdout(progress.apply_lines(edit writer, unfinished))
+    unfinished = copy chunk[end + 1..]
+  }
+
+  // If the sender died in the middle of 21.3, then 2 would still be a number.
+  if not unfinished.trim().is_empty() {
+    progress.line_number += 1
+    io.write_stdout(progress.refuse(BadLine.unfinished.message))
+  }
+
+  not progress.has_refusal
+}
