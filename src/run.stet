@@ -7,12 +7,13 @@
 import bytes { Bytes }
 import crc
 import io
+import ./bloom { Filter }
 import ./damage { Damage }
 import ./results { Entry, Measurement }
 import ./sorted_entries
 
 const magic = "specimen run 1\n"
-pub const entries_per_block = 128
+const entries_per_block = 128
 
 pub data Extent { at: Size, size: Size, checksum: u32 }
 
@@ -20,7 +21,7 @@ pub data Extent { at: Size, size: Size, checksum: u32 }
 pub data RunInfo { number: Size, entry_count: Size, index: Extent }
 
 data Block { last_specimen: Text, extent: Extent }
-data Index { blocks: List<Block> }
+data Index { blocks: List<Block>, filter: Filter }
 Index is Bytes { is_saved = true }
 
 fn file_name(number: Int) -> Text { "{number.zero_pad(8)}.run" }
@@ -62,21 +63,27 @@ fn Builder.push<E>(edit self, entry: Entry, add: fn([u8]) fails E) {
 
   if @pending.size == entries_per_block { @end_block(add) }
   @pending.push(entry)
+  @index.filter.add(entry.specimen)
   @entry_count += 1
 }
 
 // Writes the entries that `fill` passes on, which have to be in ascending order. The file gets its
-// name only when it's whole, and is durable when this returns.
+// name only when it's whole, and is durable when this returns. `expected_count` sizes the filter.
 pub fn write<E>(
   folder: Path,
   number: Size,
+  expected_count: Size,  // This only sizes the filter.
   fill: fn(fn([Entry]) fails io.Error) fails E | io.Error,
 ) -> RunInfo {
   claim if succeeds {
     result.number == number and io.save_with(durable: true) returned _
   }
 
-  var builder = Builder { size: magic.size, index: Index { blocks: [] } }
+  var builder = Builder {
+    size: magic.size,
+    index: Index { blocks: [], filter: Filter.new(expected_count) },
+  }
+
   var index: Extent? = none
   io.save_with(path_in(folder, number), add => {
     add(magic)
@@ -118,6 +125,7 @@ pub fn Run.read_block(self, position: Int) -> List<Entry>? {
 }
 
 pub fn Run.get(self, specimen: Str) -> Measurement? {
+  if not @index.filter.may_have(specimen) { return none }
   position = @index.blocks.partition_point(block => block.last_specimen < specimen)
   sorted_entries.find(try @read_block(position), specimen)
 }

@@ -26,7 +26,7 @@ test "a scan gives each specimen's newest entry once, in order" (sources: Source
     if age == 0 {
       for entry in entries { memtable.put(entry) }
     } else {
-      runs.push(Run.open(".", run.write(".", age, add => add(entries))))
+      runs.push(Run.open(".", run.write(".", age, entries.size, add => add(entries))))
     }
   }
 

@@ -110,9 +110,11 @@ fn runs_to_merge(table_entries: Size, run_entries: [Size]) -> Size {
 // entry or leave it in two places.
 fn Writer.flush(edit self) {
   infos = @store.runs.map(run => run.info)
-  merged = runs_to_merge(@store.memtable.by_specimen.size, infos.map(info => info.entry_count))
+  table_entries = @store.memtable.by_specimen.size
+  merged = runs_to_merge(table_entries, infos.map(info => info.entry_count))
   number = if infos.first() is some(newest) { newest.number + 1 } else { 1 }
-  written = run.write(@folder, number, add => {
+  most_entries = table_entries + infos[..merged].sum(info => info.entry_count)
+  written = run.write(@folder, number, most_entries, add => {
     scan.newest_entries(@store.memtable, @store.runs[..merged], add)
   })
 

@@ -78,7 +78,7 @@ test "the write after the table fills flushes it, even if it holds only repeats"
 
 test "a whole run that the log doesn't name is ignored and removed, unlike other files" {
   _ = Writer.open("lab", 3, may_create: true)
-  _ = run.write("lab", 1, add => add([entry_of("a", 1)]))
+  _ = run.write("lab", 1, 1, add => add([entry_of("a", 1)]))
   io.save("lab/1.run", "not ours")
   expect listing().is_empty()
 
