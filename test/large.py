@@ -1,0 +1,27 @@
+#!/usr/bin/env python3
+"""Stores a million specimens out of order, corrects a third, and checks the whole listing."""
+import os
+import subprocess
+
+PROGRAM = os.environ["PROGRAM"]
+COUNT = 1_000_003
+
+
+def run(*arguments, lines=()):
+    command = [PROGRAM, "lab", *arguments]
+    return subprocess.run(command, input="".join(lines), check=True, capture_output=True, text=True).stdout
+
+
+def row(number):
+    return f"S{number:07}\t{number % 900}\t{'21.5' if number % 3 == 0 else '20'}\n"
+
+
+shuffled = [i * 618_033 % COUNT for i in range(COUNT)]
+answers = run("batch", lines=(f"record S{n:07} {n % 900} 20\n" for n in shuffled))
+assert answers == "".join(f"recorded S{n:07}\n" for n in shuffled)
+run("batch", lines=(f"correct S{n:07} {n % 900} 21.5\n" for n in shuffled if n % 3 == 0))
+
+assert run("list") == "".join(row(number) for number in range(COUNT))
+for number in [0, 1, COUNT // 2, COUNT - 1]:
+    assert run("get", f"S{number:07}") == row(number)
+assert len(os.listdir("lab")) <= 9, "the runs weren't merged"
