@@ -31,6 +31,10 @@ fn report(code: u8, message: Str) -> u8 {
 }
 
 fn write_one(folder: Path, table_size: TableSize, write: Write) -> u8 {
+  claim before io.write_stdout(_) {
+    any Writer.apply returned refusals { refusals == [none] }
+  }
+
   var writer = Writer.open(folder, table_size, may_create: write.action is :record)
   if writer.apply([write])[0] is some(refusal) {
     return report(exit_refused, refusal.message(write.entry.specimen))
@@ -46,6 +50,8 @@ fn write_many(folder: Path, table_size: TableSize) -> u8 {
 }
 
 fn get(folder: Path, specimen: Str) -> u8 {
+  claim never uses files except [files.read]
+
   measurement =
     Store.open(folder).get(specimen) else return report(exit_refused, "{specimen} has no result")
   io.write_stdout(Entry { specimen, measurement }.line())
@@ -53,6 +59,8 @@ fn get(folder: Path, specimen: Str) -> u8 {
 }
 
 fn list(folder: Path) -> u8 {
+  claim never uses files except [files.read]
+
   store = Store.open(folder)
   io.with_stdout(add => store.scan(entries => for entry in entries { add(entry.line()) }))
   0

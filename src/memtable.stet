@@ -22,6 +22,7 @@ pub fn Memtable.sorted_entries(self) -> List<Entry> {
   // The list has the table's results, all of them and each once.
   claim is_ascending(result)
   claim every entry in result { @by_specimen.get(entry.specimen) == entry.measurement }
+  claim every specimen, measurement in @by_specimen { result.has(Entry { specimen, measurement }) }
   claim result.size == @by_specimen.size
 
   var entries = @by_specimen.map((specimen, measurement) => Entry { specimen, measurement })

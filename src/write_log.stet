@@ -42,11 +42,15 @@ pub fn WriteLog.resume(folder: Path, contents: Contents) -> WriteLog {
 
 // The entries are durable when this returns. After a failure, the log mustn't be used again.
 pub fn WriteLog.append(self, entries: List<Entry>) {
+  // The entries are written and then synced.
   claim before io.File.sync(_) {
     any io.File.add(_, added) returned _ { added == log_format.encode_batch(@marker, entries) }
   }
 
   claim if succeeds { io.File.sync returned _ }
+
+  // Nothing follows the entries, least of all a marker, until they've been synced.
+  claim before io.File.add(_, _) { io.File.add never called or io.File.sync returned _ }
 
   @file.add(log_format.encode_batch(@marker, entries))
   @file.sync()

@@ -59,6 +59,7 @@ fn remove_other_runs(folder: Path, needed: [Size]) {
 // durable. After a failure, each may or may not have been made, and the writer has to be reopened.
 pub fn Writer.apply(edit self, writes: [Write]) -> List<Refusal?> {
   require @is_usable
+  claim if succeeds { result.size == writes.size }
 
   @is_usable = false
   var refusals = List<Refusal?>()
@@ -72,10 +73,37 @@ pub fn Writer.apply(edit self, writes: [Write]) -> List<Refusal?> {
   refusals
 }
 
+// Write i was accepted, and no later one that's been answered was accepted for the same specimen.
+spec fn is_last_accepted(writes: [Write], refusals: [Refusal?], i: Int) -> Bool {
+  0 <= i < refusals.size <= writes.size
+    and refusals[i] is none
+    and every later in i + 1..refusals.size {
+      refusals[later] is not none or writes[later].entry.specimen != writes[i].entry.specimen
+    }
+}
+
 // Makes a group of writes with one sync.
 fn Writer.commit(edit self, writes: [Write]) -> List<Refusal?> {
+  claim if succeeds { result.size == writes.size }
+
+  // Each accepted write is in the synced log, unless a later one in the group has replaced it.
+  claim if succeeds {
+    every i in 0..writes.size {
+      if is_last_accepted(writes, result, i) {
+        any WriteLog.append(_, entries) returned _ { entries.has(writes[i].entry) }
+      }
+    }
+  }
+
   var accepted = Memtable.new(), refusals = List<Refusal?>()
-  for write in writes {
+  for done, write in writes {
+    invariant refusals.size == done
+    invariant every i in 0..done {
+      if is_last_accepted(writes, refusals, i) {
+        accepted.by_specimen.get(writes[i].entry.specimen) == writes[i].entry.measurement
+      }
+    }
+
     specimen = write.entry.specimen
     refusal = write.refusal(accepted.get(specimen) else @store.get(specimen))
     if refusal is none { accepted.put(write.entry) }
@@ -109,10 +137,27 @@ fn runs_to_merge(table_entries: Size, run_entries: [Size]) -> Size {
 // leftover that nobody reads, and from then on the runs that it merged are. So no crash can lose an
 // entry or leave it in two places.
 fn Writer.flush(edit self) {
+  // No run of the store is written over.
+  claim before run.write(_, number, _, _) {
+    every existing in old @store.runs { existing.info.number != number }
+  }
+
+  // The log is only replaced once the new run is whole and on the disk, and then it names that run.
+  claim before WriteLog.start(_, base) {
+    any run.write returned written { base.runs.has(written) }
+  }
+
+  // A run is only removed once a log that doesn't name it is on the disk.
+  claim before remove_other_runs(_, needed) {
+    any WriteLog.start(_, base) returned _ {
+      every info in base.runs { needed.has(info.number) }
+    }
+  }
+
   infos = @store.runs.map(run => run.info)
   table_entries = @store.memtable.by_specimen.size
   merged = runs_to_merge(table_entries, infos.map(info => info.entry_count))
-  number = if infos.first() is some(newest) { newest.number + 1 } else { 1 }
+  number = (infos.map(info => info.number).max() else 0) + 1
   most_entries = table_entries + infos[..merged].sum(info => info.entry_count)
   written = run.write(@folder, number, most_entries, add => {
     scan.newest_entries(@store.memtable, @store.runs[..merged], add)
