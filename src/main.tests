@@ -107,6 +107,25 @@ test "a store that has lost a file says so, and nothing is written over it" with
   })
 }
 
+test "damage to a correction is reported, and the older value isn't given" with scenarios {
+  file = each("lab/results.log", "lab/00000003.run")
+  with_machine(() => {
+    succeed(["record A1 1 1", "record B2 1 1", "record C3 1 1", "record D4 1 1"])
+    succeed(["correct A1 2 2", "correct B2 2 2", "correct A1 3 3"])
+    specimen = if file.ends_with(".log") { "A1" } else { "B2" }
+    var contents = read_file_bytes(file) else panic("the store has that file")
+    at = contents.find_bytes(specimen) else panic("the file has the correction")
+    contents[at] = 'Z'
+    write_file(file, contents)
+
+    for command in ["get {specimen}", "list"] {
+      outcome = run_command("lab {command}")
+      expect outcome.exit_code == 3 and outcome.stdout == ""
+      expect outcome.stderr.starts_with("specimens: the store is damaged: {file} can't be read")
+    }
+  })
+}
+
 table Concurrent | arguments: Str {
   record         | "lab record B2 400 10"
   rival_record   | "lab record B2 401 11"
@@ -117,6 +136,7 @@ table Concurrent | arguments: Str {
 }
 
 test "two commands at once act as if one ran after the other" with scenarios {
+  set_time_limit(120s)
   first = each(Concurrent.all)
   second = each(Concurrent.all)
   with_machine(() => {
