@@ -15,3 +15,19 @@
 4. A half-written or damaged file is never shown to me as results.
 5. A run is never changed after it's written, and isn't removed while the store needs it.
 6. Only a correction changes a result that I've recorded.
+
+## Other rules that a user would notice
+- Names are compared byte by byte, so `a1` isn't `A1`, and `S10` is listed before `S2`.
+- A `record` that repeats a specimen's current values succeeds.
+- A full table is flushed by the next write. Repeats and corrections count toward filling it.
+- A batch isn't all or nothing. It skips blank lines, and goes on after a refused line, whose answer
+  is `refused line N: …` on standard output. It then exits with 1.
+- A batch refuses a last line that has no line ending, since its number may have been cut short.
+- An open batch keeps other writers waiting until its input ends.
+- A reader sees the store as it was when it started, which may include a write that's still waiting
+  to be acknowledged.
+- A damaged or missing file fails each command that needs the damaged part. Nothing is skipped or
+  repaired, so restore the whole folder from a backup. A log that something else has cut short after
+  its start can't be told from one that a crash ended there.
+- Files in the store's folder with names like `00000007.run` belong to the engine. Others are left
+  alone.
