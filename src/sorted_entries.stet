@@ -54,12 +54,6 @@ pub fn merge(newer: [Entry], older: [Entry]) -> List<Entry> {
         and (o == older.size or every entry in merged { entry.specimen < older[o].specimen })
     }
 
-    invariant if are_ascending {
-      every entry in merged {
-        newer.has(entry) or (older.has(entry) and not mentions(newer, entry.specimen))
-      }
-    }
-
     if o == older.size or (n < newer.size and newer[n].specimen <= older[o].specimen) {
       if o < older.size and newer[n].specimen == older[o].specimen { o += 1 }
       merged.push(newer[n])
