@@ -19,7 +19,8 @@
 ## Other rules that a user would notice
 - Names are compared byte by byte, so `a1` isn't `A1`, and `S10` is listed before `S2`.
 - A `record` that repeats a specimen's current values succeeds.
-- A full table is flushed by the next write. Repeats and corrections count toward filling it.
+- A full table is flushed by the next write. Repeats and corrections count toward filling it, though
+  a specimen counts once among the lines of a batch that share a sync.
 - A batch isn't all or nothing. It skips blank lines, and goes on after a refused line, whose answer
   is `refused line N: …` on standard output. It then exits with 1.
 - A batch refuses a last line that has no line ending, since its number may have been cut short.
