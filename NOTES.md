@@ -7,6 +7,10 @@
   is taken for a mistyped name and refused, as is a `correct` of a specimen that has no result.
 - **Is the history of corrections wanted?** The spec asks only for the newest, so older values are
   dropped when runs are merged.
+- **Must every loss of the log's end be noticed?** Some look just like a power cut (see the limit
+  below), and then rules 1 and 2 fail silently. Noticing them needs the log's length kept in a second
+  place, which costs each write another block and can make a copy of a live store look damaged. The
+  spec asks only about being killed, so that isn't done.
 
 ## Rules that must always hold
 1. Once I'm told that a result is stored, it's never lost, whenever the program is killed.
@@ -28,7 +32,9 @@
 - A reader sees the store as it was when it started, which may include a write that's still waiting
   to be acknowledged.
 - A damaged or missing file fails each command that needs the damaged part. Nothing is skipped or
-  repaired, so restore the whole folder from a backup. A log that something else has cut short after
-  its start can't be told from one that a crash ended there.
+  repaired, so restore the whole folder from a backup. The exception is a log that looks just as a
+  crash could have left it, which README.md describes under "Damage that can't be noticed".
+- A log of the first version is still read, and the next writer replaces it with a current one, which
+  earlier builds refuse as damaged.
 - Files in the store's folder with names like `00000007.run` belong to the engine. Others are left
   alone.

@@ -42,6 +42,23 @@ On the machine that it was built on, ten million specimens took 16 s and 50 MB o
 - A log that a crash has left unfinished is atomically replaced by a clean copy.
 - Writers take turns under a lock. Readers take no lock and write nothing.
 
+## Damage that can't be noticed
+
+Each append to the log is a 16-byte head and some entries. Once those are synced, a 16-byte marker is
+added. Damage to entries is reported, unless it leaves what a power cut during an append could:
+
+- The log is cut short, anywhere after its start (the part that names the runs).
+- An append's head or the marker before it is overwritten, and so is some of every later marker.
+  Zeros from there to the end of the log do that.
+- In a log of the first version, whose heads have no checksum of their own, any part of an append is
+  overwritten, and so is some of every later marker.
+
+The store then goes back to how it was before the first append that was hit. It gives older values
+or none for the writes since, and exits as if nothing were wrong. Only writes since the last flush
+can be lost like this. If only the last marker is hit, nothing is lost.
+
+An older copy of the log that's put back is believed too, if the runs that it names are still there.
+
 ## What's proved
 
 - The rule for a write lets only a correction change a result, and accepts first results, their

@@ -66,3 +66,34 @@ test "a log whose start is cut short is refused" {
   start = encode_start(sample_marker, sample_base())
   expect decode(start[..each(0..start.size)]) fails Unreadable { .. }
 }
+
+test "a power cut that spoils any part of an unsynced frame isn't taken for damage" {
+  synced = log_of(sample_base(), [first_batch()])
+  whole = encode_batch(sample_marker, last_batch())
+  var torn = whole
+  from = each(0..whole.size)
+  torn[from..each(from + 1, whole.size)].fill(each(0, 1, 0xff))
+
+  contents = decode(synced + torn)
+  expect contents.appended == first_batch() + if torn == whole { last_batch() } else { [] }
+  expect not contents.is_clean
+}
+
+// This is the limit that NOTES.md gives.
+test "a wiped end is reported, unless it starts in a frame's head or the marker before it" {
+  batches = [first_batch(), last_batch()]
+  kept = each(0..batches.size)
+  marker_at = log_of(sample_base(), batches[..kept]).size - marker_size
+  payload_at = marker_at + marker_size + Version.current.head_size
+  frame_end = log_of(sample_base(), batches[..kept + 1]).size - marker_size
+
+  whole = log_of(sample_base(), batches)
+  var log = copy whole
+  log[each(marker_at..frame_end)..].fill(each(0, 0xff))
+
+  if log[..payload_at] == whole[..payload_at] {
+    expect decode(log) fails Unreadable { .. }
+  } else {
+    expect decode(log).appended == batches[..kept].flat_map(batch => copy batch)
+  }
+}

@@ -1,4 +1,5 @@
 // These tests run the real main on a simulated machine.
+import codec
 import server/scenarios {
   CommandResult, becomes_true, power_loss, start_command, check_all_or_nothing, check_concurrent,
   read_file_bytes, remove_file, run_command, write_file,
@@ -123,6 +124,46 @@ test "damage to a correction is reported, and the older value isn't given" with 
       expect outcome.exit_code == 3 and outcome.stdout == ""
       expect outcome.stderr.starts_with("specimens: the store is damaged: {file} can't be read")
     }
+  })
+}
+
+test "zeros over the end of a correction are reported, and the older value isn't given"
+    with scenarios {
+  with_machine(() => {
+    succeed(["record A1 500 20", "correct A1 501 21"])
+    var log = read_file_bytes("lab/results.log") else panic("the store has a log")
+    wiped_from = log.size - 20
+    log[wiped_from..].fill(0)
+    write_file("lab/results.log", log)
+
+    for command in ["get A1", "list", "record B2 1 1"] {
+      expect run_command("lab {command}")
+        == complained(3, "the store is damaged: lab/results.log can't be read from byte 123")
+    }
+
+    expect read_file_bytes("lab/results.log") == log
+  })
+}
+
+// What the first version wrote for `record A1 500 20` and `correct A1 501 21`.
+const first_version_log: List<Text> = [
+  "73706563696d656e206c6f6720310a343f532e51acbc32c981b662657453e9",
+  "0700000000000000aae4269c82abed09f76060",
+  "343f532e51acbc32c981b662657453e9",
+  "1500000000000000f73cb5c6a1028d8fc9e682000dcaf819204e1a20a107424131",
+  "343f532e51acbc32c981b662657453e9",
+  "1500000000000000ffd63676a1028d8fc9e682000dcaf81908521a08a507424131",
+  "343f532e51acbc32c981b662657453e9",
+]
+
+test "a log of the first version is read, and the next writer replaces it" with scenarios {
+  with_machine(() => {
+    write_file("lab/results.log", codec.from_hex(first_version_log.join("")) else panic("it's hex"))
+    expect run_command("lab list") == printed("A1\t501\t21\n")
+
+    succeed(["record B2 400 10"])
+    expect run_command("lab list") == printed("A1\t501\t21\nB2\t400\t10\n")
+    expect read_file_bytes("lab/results.log") is some(log) and log.starts_with("specimen log 2\n")
   })
 }
 
