@@ -29,6 +29,10 @@ pub const marker_size = 16
 pub data Base { runs: List<RunInfo> = [], entries: List<Entry> = [] }
 pub Base is Bytes { is_saved = true }
 
+pub spec fn Base.names(self, number: Int) -> Bool {
+  any info in @runs { info.number == number }
+}
+
 // `appended` is in the order of writing. `is_clean` means that the log can be appended to: it's
 // of the current version, and ends with a marker, so all of it is known to be on the disk.
 pub data Contents { marker: List<u8>, base: Base, appended: List<Entry>, is_clean: Bool }

@@ -4,8 +4,34 @@ import io
 import system
 import ./batch
 import ./results { Entry, Reading, Specimen, Write }
+import ./run as run_file
 import ./store { Store }
+import ./write_log { WriteLog }
 import ./writer { TableSize, Writer }
+
+// The log that this process last started or resumed is on the disk, and doesn't name the run. Until
+// then, a power cut could bring back a log that does.
+spec fn is_unneeded(number: Int) -> Bool {
+  if WriteLog.start called {
+    last WriteLog.start(_, base) returned _ and not base.names(number)
+  } else {
+    last WriteLog.resume(_, contents) returned _ and not contents.base.names(number)
+  }
+}
+
+// No command removes a run that the store needs, or has any other way to change a file.
+claim before run_file.remove(_, number) { is_unneeded(number) }
+
+claim never uses files except [
+  files.read,
+  io.lock,
+  io.make_folders,
+  run_file.write,
+  run_file.remove,
+  WriteLog.start,
+  WriteLog.resume,
+  WriteLog.append,
+]
 
 const exit_refused: u8 = 1
 const exit_failed: u8 = 3

@@ -43,6 +43,7 @@ pub fn Store.open(folder: Path) -> Store {
 pub fn Store.from_log(folder: Path, contents: Contents) -> Store {
   // A run that the log doesn't name, such as one from an interrupted flush, is never opened.
   claim before Run.open(_, info) { contents.base.runs.has(info) }
+  claim if succeeds { result.runs.map(run => run.info) == contents.base.runs }
 
   var store = Store {}
   for info in contents.base.runs { store.runs.push(Run.open(folder, info)) }

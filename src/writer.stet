@@ -22,6 +22,17 @@ pub type Writer {
 }
 
 pub fn Writer.open(folder: Path, table_size: TableSize, may_create: Bool) -> Writer {
+  // The log is read under the lock, and only that log is gone on with.
+  claim before store.load_log(_) { io.lock returned _ }
+  claim before WriteLog.resume(_, contents) {
+    last store.load_log returned found and found == contents
+  }
+
+  // Recovery keeps the runs that the log names.
+  claim before WriteLog.start(_, base) {
+    any store.load_log returned found { base.runs == (found?.base.runs else []) }
+  }
+
   no_store = NoStore { folder: folder.display() }
   if may_create and not io.exists(write_log.path_in(folder)) { io.make_folders(folder) }
   lock = io.lock("{folder}/") catch io.Error { reason: :missing, .. } { fail no_store }
@@ -42,7 +53,8 @@ pub fn Writer.open(folder: Path, table_size: TableSize, may_create: Bool) -> Wri
     (WriteLog.start(folder, base), base.entries.size)
   }
 
-  // This has to wait for the log to be durable, since an earlier log may name other runs.
+  // This has to wait for the log to be durable, since an earlier log may name other runs. A claim
+  // in main.stet holds every removal to that.
   remove_other_runs(folder, current.runs.map(run => run.info.number))
   Writer { folder, table_size, lock, log, store: current, logged }
 }

@@ -62,8 +62,10 @@ test "the store agrees with a plain map" (first_size: SmallTable, steps: List<St
   }
 }
 
+fn write_of(specimen: Str) -> Write { Write { action: :record, entry: entry_of(specimen, 1) } }
+
 fn record(edit writer: Writer, specimen: Str) {
-  expect writer.apply([Write { action: :record, entry: entry_of(specimen, 1) }]) == [none]
+  expect writer.apply([write_of(specimen)]) == [none]
 }
 
 test "the write after the table fills flushes it, even if it holds only repeats" {
@@ -111,4 +113,21 @@ test "a run's bytes never change" (names: List<Name>) {
       expect first_seen.get_or_insert(file, contents) == contents
     }
   }
+}
+
+// A flush may fail when its new log has a name that isn't on the disk yet. The runs that it merged
+// then look like leftovers, but a power cut would bring back the log that names them.
+test "a power cut while recovering from a failed flush loses no run" {
+  {
+    var writer = Writer.open("lab", 1, may_create: true)
+    for specimen in ["a", "b"] { record(edit writer, specimen) }
+    Fs.syncs_before_failure = each(0..4)
+    expect writer.apply([write_of("c")]) fails io.Error { .. }
+    Fs.syncs_before_failure = none
+  }
+
+  Disk.power_loss_after = each(0..12)
+  _ = Writer.open("lab", 1, may_create: false) catch _ {}
+  Disk.restart(each(0..10))
+  expect listing() == [entry_of("a", 1), entry_of("b", 1)]
 }
