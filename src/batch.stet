@@ -38,6 +38,9 @@ type Line = blank | write | bad(BadLine)
 
 // Makes the writes in some whole lines, and returns an answer for each line that isn't blank.
 fn Progress.apply_lines(edit self, edit writer: Writer, input: [u8]) -> Text {
+  proved require writer.is_usable
+  claim if succeeds { writer.is_usable }
+
   var lines = List<Line>(), writes = List<Write>()
   for line in input.split('\n') {
     if line.trim().is_empty() {
@@ -79,6 +82,8 @@ fn Progress.apply_lines(edit self, edit writer: Writer, input: [u8]) -> Text {
 // Reads standard input to its end, and returns whether every line was accepted. The lines that have
 // arrived share a sync, and are answered before it waits for more.
 pub fn run(edit writer: Writer) -> Bool {
+  proved require writer.is_usable
+
   var progress = Progress {}, unfinished = List<u8>()
   while io.read_stdin_chunk() is some(chunk) {
     end = chunk.find_last('\n') else {

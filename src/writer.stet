@@ -18,10 +18,12 @@ pub type Writer {
   log: WriteLog,
   store: Store,
   logged: Size,  // This counts repeats too, so that correcting one specimen can't bloat the log.
-  is_usable: Bool = true,  // After a failure, memory may no longer match the disk.
+  pub readonly is_usable: Bool = true,  // After a failure, memory may no longer match the disk.
 }
 
 pub fn Writer.open(folder: Path, table_size: TableSize, may_create: Bool) -> Writer {
+  claim if succeeds { result.is_usable }
+
   // The log is read under the lock, and only that log is gone on with.
   claim before store.load_log(_) { io.lock returned _ }
   claim before WriteLog.resume(_, contents) {
@@ -71,7 +73,13 @@ fn remove_other_runs(folder: Path, needed: [Size]) {
 // durable. After a failure, each may or may not have been made, and the writer has to be reopened.
 pub fn Writer.apply(edit self, writes: [Write]) -> List<Refusal?> {
   require @is_usable
+  proved require @is_usable
   claim if succeeds { result.size == writes.size }
+
+  // After a failed sync, a later one could succeed and still leave a hole in the log. So no failure
+  // is passed over, and a writer that has failed makes no more writes.
+  claim @is_usable == succeeds
+  claim if succeeds { WriteLog.append never failed and WriteLog.start never failed }
 
   @is_usable = false
   var refusals = List<Refusal?>()

@@ -131,3 +131,21 @@ test "a power cut while recovering from a failed flush loses no run" {
   Disk.restart(each(0..10))
   expect listing() == [entry_of("a", 1), entry_of("b", 1)]
 }
+
+test "a writer that has failed can't be used, and a reopened one can" {
+  table_size = each(1, 100)
+  {
+    var writer = Writer.open("lab", table_size, may_create: true)
+    record(edit writer, "a")
+    expect writer.is_usable
+
+    Fs.failing_syncs = 1
+    expect writer.apply([write_of("b")]) fails io.Error { .. }
+    expect not writer.is_usable
+  }
+
+  var reopened = Writer.open("lab", table_size, may_create: false)
+  for specimen in ["b", "c"] { record(edit reopened, specimen) }
+  Disk.restart(each(0..10))
+  expect listing() == [entry_of("a", 1), entry_of("b", 1), entry_of("c", 1)]
+}
