@@ -10,10 +10,11 @@ import io
 import ./bloom { Filter }
 import ./damage { Damage }
 import ./results { Entry, Measurement }
-import ./sorted_entries
+import ./sorted_entries { is_ascending, result_in }
+import ./stored { Stored }
 
 const magic = "specimen run 1\n"
-const entries_per_block = 128
+pub const entries_per_block = 128
 
 pub data Extent { at: Size, size: Size, checksum: u32 }
 
@@ -23,6 +24,31 @@ pub data RunInfo { number: Size, entry_count: Size, index: Extent }
 data Block { last_specimen: Text, extent: Extent }
 data Index { blocks: List<Block>, filter: Filter }
 Index is Bytes { is_saved = true }
+
+// Where a block ends among a run's entries. Only the last block can be short.
+pub spec fn block_end(entries: [Entry], position: Int) -> Int {
+  min((position + 1) * entries_per_block, entries.size)
+}
+
+// `block` is the one at this position in a run of these entries, or none if that's past the end.
+pub spec fn is_block(block: List<Entry>?, entries: [Entry], position: Int) -> Bool {
+  start = position * entries_per_block
+  if 0 <= start < entries.size {
+    block is some(found) and found == entries[start..block_end(entries, position)]
+  } else {
+    block is none
+  }
+}
+
+// The entries are in order, and the index leads to each of them.
+spec fn Index.describes(self, entries: [Entry]) -> Bool {
+  is_ascending(entries)
+    and (@blocks.size - 1) * entries_per_block < entries.size <= @blocks.size * entries_per_block
+    and every position, block in @blocks {
+      block.last_specimen == entries[block_end(entries, position) - 1].specimen
+    }
+    and every entry in entries { @filter.may_have(entry.specimen) }
+}
 
 fn file_name(number: Int) -> Text { "{number.zero_pad(8)}.run" }
 
@@ -98,6 +124,8 @@ pub fn write<E>(
 // An open run, which stays readable even if its file is removed.
 pub type Run { pub readonly info: RunInfo, file: io.File, index: Index }
 
+pub spec fn Run.is_index_of(self, entries: [Entry]) -> Bool { @index.describes(entries) }
+
 fn read_part(file: io.File, extent: Extent) -> List<u8> {
   claim if succeeds { crc.crc32c(0, result) == extent.checksum }
 
@@ -125,6 +153,13 @@ pub fn Run.read_block(self, position: Int) -> List<Entry>? {
 }
 
 pub fn Run.get(self, specimen: Str) -> Measurement? {
+  // Neither the filter nor the index hides an entry.
+  claim every stored: Stored {
+    if succeeds and stored.agrees_with_reads() and @is_index_of(stored.entries(self)) {
+      result == result_in(stored.entries(self), specimen)
+    }
+  }
+
   if not @index.filter.may_have(specimen) { return none }
   position = @index.blocks.partition_point(block => block.last_specimen < specimen)
   sorted_entries.find(try @read_block(position), specimen)

@@ -12,6 +12,18 @@ pub spec fn mentions(entries: [Entry], specimen: Str) -> Bool {
   any entry in entries { entry.specimen == specimen }
 }
 
+// The specimen's result in a list, by looking at every entry.
+pub spec fn result_in(entries: [Entry], specimen: Str) -> Measurement? {
+  claim (result is not none) == mentions(entries, specimen)
+  claim if is_ascending(entries) {
+    every entry in entries {
+      if entry.specimen == specimen { result == entry.measurement }
+    }
+  }
+
+  entries.first_where(entry => entry.specimen == specimen)?.measurement
+}
+
 // Returns the specimen's entry, by binary search.
 pub fn find(entries: [Entry], specimen: Str) -> Measurement? {
   claim if is_ascending(entries) {

@@ -6,6 +6,7 @@ import ./memtable { Memtable }
 import ./results { Entry, Measurement }
 import ./run { Run }
 import ./scan
+import ./stored { Stored }
 import ./write_log
 
 pub data NoStore { folder: Text }
@@ -52,7 +53,21 @@ pub fn Store.from_log(folder: Path, contents: Contents) -> Store {
   store
 }
 
+// The result that a specimen should have: the table's, or else that of the newest run that has one.
+pub spec fn Store.newest(self, stored: Stored, specimen: Str) -> Measurement? {
+  @memtable.get(specimen) else stored.newest(@runs, specimen)
+}
+
 pub fn Store.get(self, specimen: Str) -> Measurement? {
+  claim every stored: Stored {
+    if succeeds and stored.agrees_with_reads() and stored.has_runs(@runs) {
+      result == @newest(stored, specimen)
+    }
+  }
+
+  // If a run can't be read, an older one doesn't answer in its place.
+  claim if succeeds { Run.read_block never failed }
+
   if @memtable.get(specimen) is some(measurement) { return measurement }
   for run in @runs {
     if run.get(specimen) is some(measurement) { return measurement }
