@@ -4,10 +4,11 @@ import ./damage { Damage }
 import ./memtable { Memtable }
 import ./results { Entry }
 import ./run { Run }
-import ./sorted_entries
+import ./sorted_entries { is_ascending, mentions, newest_in, result_in }
 
 // The entries that have been loaded from one source, of which the first `taken` were passed on.
 type Cursor { entries: List<Entry> = [], taken: Size = 0, next_block: Size = 0 }
+  claim @taken <= @entries.size
 
 fn Cursor.waiting(self) -> [Entry] { @entries[@taken..] }
 
@@ -17,13 +18,52 @@ fn Cursor.refill(edit self, run: Run) {
   }
 }
 
+// `after` is `before`, with just the waiting entries up to `bound` taken.
+spec fn has_taken(before: Cursor, after: Cursor, bound: Str) -> Bool {
+  after.entries == before.entries
+    and after.next_block == before.next_block
+    and before.taken <= after.taken
+    and every i in before.taken..before.entries.size {
+      (i < after.taken) == (before.entries[i].specimen <= bound)
+    }
+}
+
+// `piece` has the newest waiting entry of each specimen up to `bound`, and nothing else.
+spec fn is_piece(piece: [Entry], cursors: [Cursor], bound: Str) -> Bool {
+  is_ascending(piece) and every specimen: Text {
+    newest = newest_in(cursors.map(cursor => cursor.waiting()), specimen)
+    result_in(piece, specimen) == if specimen <= bound { newest } else { none }
+  }
+}
+
 // Merges as much as is safe, and returns none if every source has ended. A source's next block
 // begins after its last waiting entry, so no later block has a specimen up to the least of those.
 fn next_piece(edit newest_first: [Cursor]) -> List<Entry>? {
+  spec before = old newest_first
+  spec are_ascending = every cursor in before { is_ascending(cursor.waiting()) }
+  claim (result is none) == every cursor in before { cursor.waiting().is_empty() }
+  claim if result is none { newest_first == before }
+  claim if are_ascending and result is some(merged) {
+    merged.last() is some(end)
+      and is_piece(merged, before, end.specimen)
+      and every i, cursor in before {
+        has_taken(cursor, newest_first[i], end.specimen)
+          and (cursor.waiting().is_empty()
+            or end.specimen <= cursor.entries[cursor.entries.size - 1].specimen)
+      }
+  }
+
   bound = try newest_first.filter_map(cursor => copy cursor.waiting().last()?.specimen).min()
 
   var piece = List<Entry>()
-  for edit cursor in newest_first {
+  for done, edit cursor in newest_first {
+    invariant every i in done..before.size { newest_first[i] == before[i] }
+    invariant if are_ascending {
+      every i in 0..done { has_taken(before[i], newest_first[i], bound) }
+    }
+
+    invariant if are_ascending { is_piece(piece, before[..done], bound) }
+
     count = cursor.waiting().partition_point(entry => entry.specimen <= bound)
     if count > 0 {
       piece = sorted_entries.merge(newer: piece, older: cursor.waiting()[..count])

@@ -24,6 +24,14 @@ pub spec fn result_in(entries: [Entry], specimen: Str) -> Measurement? {
   entries.first_where(entry => entry.specimen == specimen)?.measurement
 }
 
+// The specimen's result in the first of the lists that has one.
+pub spec fn newest_in(newest_first: [[Entry]], specimen: Str) -> Measurement? {
+  claim (result is none) == every entries in newest_first { not mentions(entries, specimen) }
+
+  last = newest_first.last() else return none
+  newest_in(newest_first[..newest_first.size - 1], specimen) else result_in(last, specimen)
+}
+
 // Returns the specimen's entry, by binary search.
 pub fn find(entries: [Entry], specimen: Str) -> Measurement? {
   claim if is_ascending(entries) {
@@ -53,6 +61,12 @@ pub fn merge(newer: [Entry], older: [Entry]) -> List<Entry> {
   claim if are_ascending {
     every entry in result {
       newer.has(entry) or (older.has(entry) and not mentions(newer, entry.specimen))
+    }
+  }
+
+  claim if are_ascending {
+    every specimen: Text {
+      result_in(result, specimen) == (result_in(newer, specimen) else result_in(older, specimen))
     }
   }
 
