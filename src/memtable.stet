@@ -1,6 +1,6 @@
 // The table in memory, which has the newest result of each specimen that's in the log.
 import ./results { Entry, Measurement }
-import ./sorted_entries { is_ascending }
+import ./sorted_entries { is_ascending, result_in }
 
 pub type Memtable { pub readonly by_specimen: Map<Text, Measurement> = Map() }
 
@@ -24,6 +24,7 @@ pub fn Memtable.sorted_entries(self) -> List<Entry> {
   claim every entry in result { @by_specimen.get(entry.specimen) == entry.measurement }
   claim every specimen, measurement in @by_specimen { result.has(Entry { specimen, measurement }) }
   claim result.size == @by_specimen.size
+  claim every specimen: Text { result_in(result, specimen) == @get(specimen) }
 
   var entries = @by_specimen.map((specimen, measurement) => Entry { specimen, measurement })
   entries.sort_by(entry => entry.specimen[..])

@@ -3,8 +3,11 @@ import io
 import ./damage { Damage }
 import ./memtable { Memtable }
 import ./results { Entry }
-import ./run { Run }
+import ./run { Run, entries_per_block }
 import ./sorted_entries { is_ascending, mentions, newest_in, result_in }
+import ./stored { Stored }
+
+part proofs/scan
 
 // The entries that have been loaded from one source, of which the first `taken` were passed on.
 type Cursor { entries: List<Entry> = [], taken: Size = 0, next_block: Size = 0 }
@@ -13,6 +16,13 @@ type Cursor { entries: List<Entry> = [], taken: Size = 0, next_block: Size = 0 }
 fn Cursor.waiting(self) -> [Entry] { @entries[@taken..] }
 
 fn Cursor.refill(edit self, run: Run) {
+  claim every stored: Stored {
+    source = stored.entries(run)
+    if succeeds and stored.agrees_with_reads() and (old self).is_in_run(source) {
+      @is_in_run(source) and @is_ready(source) and @position() == (old self).position()
+    }
+  }
+
   if @waiting().is_empty() and run.read_block(@next_block) is some(entries) {
     self = Cursor { entries, next_block: @next_block + 1 }
   }
@@ -36,6 +46,20 @@ spec fn is_piece(piece: [Entry], cursors: [Cursor], bound: Str) -> Bool {
   }
 }
 
+// If the cursor has entries waiting, its next block can't have a specimen up to `bound`.
+spec fn Cursor.reaches(self, bound: Str) -> Bool {
+  @waiting().is_empty() or bound <= @entries[@entries.size - 1].specimen
+}
+
+spec fn is_next_piece(piece: [Entry], before: [Cursor], after: [Cursor]) -> Bool {
+  piece.last() is some(end)
+    and is_piece(piece, before, end.specimen)
+    and after.size == before.size
+    and every i, cursor in before {
+      cursor.reaches(end.specimen) and has_taken(cursor, after[i], end.specimen)
+    }
+}
+
 // Merges as much as is safe, and returns none if every source has ended. A source's next block
 // begins after its last waiting entry, so no later block has a specimen up to the least of those.
 fn next_piece(edit newest_first: [Cursor]) -> List<Entry>? {
@@ -43,15 +67,7 @@ fn next_piece(edit newest_first: [Cursor]) -> List<Entry>? {
   spec are_ascending = every cursor in before { is_ascending(cursor.waiting()) }
   claim (result is none) == every cursor in before { cursor.waiting().is_empty() }
   claim if result is none { newest_first == before }
-  claim if are_ascending and result is some(merged) {
-    merged.last() is some(end)
-      and is_piece(merged, before, end.specimen)
-      and every i, cursor in before {
-        has_taken(cursor, newest_first[i], end.specimen)
-          and (cursor.waiting().is_empty()
-            or end.specimen <= cursor.entries[cursor.entries.size - 1].specimen)
-      }
-  }
+  claim if are_ascending and result is some(merged) { is_next_piece(merged, before, newest_first) }
 
   bound = try newest_first.filter_map(cursor => copy cursor.waiting().last()?.specimen).min()
 
@@ -75,6 +91,15 @@ fn next_piece(edit newest_first: [Cursor]) -> List<Entry>? {
   piece
 }
 
+// A claim can't name a callback, so it names this.
+fn pass_on<E>(piece: [Entry], visit: fn([Entry]) fails E) -> ProofOnly<List<Entry>> {
+  visit(piece)
+  proof_only(piece)
+}
+
+// All that has been passed on so far, in order.
+pub spec fn passed_on() -> [Entry] { pass_on.calls.flat_map(call => call.result else []) }
+
 // Passes on each specimen's newest entry in ascending order, some at a time. The runs are ordered
 // from newest to oldest, and the memory table is newer than them all.
 pub fn newest_entries<E>(
@@ -82,10 +107,41 @@ pub fn newest_entries<E>(
   runs: [Run],
   visit: fn([Entry]) fails E | io.Error | Damage,
 ) {
+  // No older value is passed on, even by a scan that goes on to fail.
+  claim before pass_on(piece, _) {
+    every stored: Stored {
+      if stored.is_source_of(runs) {
+        every entry in piece {
+          stored.newest(memtable, runs, entry.specimen) == entry.measurement
+        }
+      }
+    }
+  }
+
+  // No specimen is left out or comes twice.
+  claim every stored: Stored {
+    if succeeds and stored.is_source_of(runs) { stored.is_listing(passed_on(), memtable, runs) }
+  }
+
   var cursors = List.filled(1 + runs.size, Cursor {})
   cursors[0].entries = memtable.sorted_entries()
+  spec table = cursors[0].entries
   loop {
-    for i, run in runs { cursors[1 + i].refill(run) }
-    visit(next_piece(edit cursors) else return)
+    invariant is_under_way(cursors, table, runs, refilled: 0)
+
+    for i, run in runs {
+      invariant is_under_way(cursors, table, runs, refilled: i)
+
+      cursors[1 + i].refill(run)
+    }
+
+    spec before = cursors
+    piece = next_piece(edit cursors) else {
+      proof scan_ends(passed_on(), cursors, table, memtable, runs)
+      return
+    }
+
+    proof scan_goes_on(passed_on(), piece, before, cursors, table, memtable, runs)
+    _ = pass_on(piece, visit)
   }
 }

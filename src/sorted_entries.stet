@@ -32,6 +32,23 @@ pub spec fn newest_in(newest_first: [[Entry]], specimen: Str) -> Measurement? {
   newest_in(newest_first[..newest_first.size - 1], specimen) else result_in(last, specimen)
 }
 
+pub proof fn first_mention_wins(newest_first: [[Entry]], first: Int, specimen: Str) {
+  require 0 <= first < newest_first.size, mentions(newest_first[first], specimen)
+  require every i in 0..first { not mentions(newest_first[i], specimen) }
+  claim newest_in(newest_first, specimen) == result_in(newest_first[first], specimen)
+}
+
+pub proof fn newest_of_joined(newer: [[Entry]], older: [[Entry]], specimen: Str) {
+  claim newest_in(newer + older, specimen)
+    == (newest_in(newer, specimen) else newest_in(older, specimen))
+}
+
+pub proof fn newest_depends_on_results(a: [[Entry]], b: [[Entry]], specimen: Str) {
+  require a.size == b.size
+  require every i in 0..a.size { result_in(a[i], specimen) == result_in(b[i], specimen) }
+  claim newest_in(a, specimen) == newest_in(b, specimen)
+}
+
 // Returns the specimen's entry, by binary search.
 pub fn find(entries: [Entry], specimen: Str) -> Measurement? {
   claim if is_ascending(entries) {

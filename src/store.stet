@@ -6,6 +6,7 @@ import ./memtable { Memtable }
 import ./results { Entry, Measurement }
 import ./run { Run }
 import ./scan
+import ./sorted_entries { first_mention_wins, mentions }
 import ./stored { Stored }
 import ./write_log
 
@@ -53,24 +54,35 @@ pub fn Store.from_log(folder: Path, contents: Contents) -> Store {
   store
 }
 
-// The result that a specimen should have: the table's, or else that of the newest run that has one.
 pub spec fn Store.newest(self, stored: Stored, specimen: Str) -> Measurement? {
-  @memtable.get(specimen) else stored.newest(@runs, specimen)
+  stored.newest(@memtable, @runs, specimen)
 }
 
 pub fn Store.get(self, specimen: Str) -> Measurement? {
   claim every stored: Stored {
-    if succeeds and stored.agrees_with_reads() and stored.has_runs(@runs) {
-      result == @newest(stored, specimen)
-    }
+    if succeeds and stored.is_source_of(@runs) { result == @newest(stored, specimen) }
   }
 
   // If a run can't be read, an older one doesn't answer in its place.
   claim if succeeds { Run.read_block never failed }
 
   if @memtable.get(specimen) is some(measurement) { return measurement }
-  for run in @runs {
-    if run.get(specimen) is some(measurement) { return measurement }
+  for age, run in @runs {
+    invariant every stored: Stored {
+      if stored.is_source_of(@runs) {
+        every newer in @runs[..age] { not mentions(stored.entries(newer), specimen) }
+      }
+    }
+
+    if run.get(specimen) is some(measurement) {
+      prove every stored: Stored {
+        if stored.is_source_of(@runs) { @newest(stored, specimen) == measurement }
+      } by {
+        first_mention_wins(stored.lists(@runs), age, specimen)
+      }
+
+      return measurement
+    }
   }
 
   none

@@ -1,8 +1,9 @@
 // What the claims about lookups, listings and flushes suppose of the disk, and what they promise.
 // None of this is built into the program.
+import ./memtable { Memtable }
 import ./results { Entry, Measurement }
 import ./run { Run, is_block }
-import ./sorted_entries { result_in }
+import ./sorted_entries { is_ascending, newest_in, result_in }
 
 // The entries in each run's file, by its number. A proof can't see the disk, so each claim is made
 // for every `Stored` that the calls so far agree with.
@@ -20,9 +21,30 @@ pub spec fn Stored.agrees_with_reads(self) -> Bool {
   every Run.read_block(run, position) returned block { is_block(block, @entries(run), position) }
 }
 
-// The specimen's result in the first of the runs that has one.
-pub spec fn Stored.newest(self, newest_first: [Run], specimen: Str) -> Measurement? {
-  run = newest_first.first_where(run => result_in(@entries(run), specimen) is not none)
-    else return none
-  result_in(@entries(run), specimen)
+pub spec fn Stored.is_source_of(self, runs: [Run]) -> Bool {
+  @has_runs(runs) and @agrees_with_reads()
+}
+
+pub spec fn Stored.lists(self, runs: [Run]) -> [[Entry]] { runs.map(run => @entries(run)) }
+
+// The result that a specimen should have: the table's, or else that of the newest run that has one.
+pub spec fn Stored.newest(
+  self,
+  memtable: Memtable,
+  newest_first: [Run],
+  specimen: Str,
+) -> Measurement? {
+  memtable.get(specimen) else newest_in(@lists(newest_first), specimen)
+}
+
+// `entries` has just the specimens that have a result, each once, in order and with its newest one.
+pub spec fn Stored.is_listing(
+  self,
+  entries: [Entry],
+  memtable: Memtable,
+  newest_first: [Run],
+) -> Bool {
+  is_ascending(entries) and every specimen: Text {
+    result_in(entries, specimen) == @newest(memtable, newest_first, specimen)
+  }
 }

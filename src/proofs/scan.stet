@@ -1,0 +1,198 @@
+// Why a scan is right. Its sources are the sorted table and then each run's entries.
+part of scan
+
+// Where the cursor's loaded entries begin in its source, and where its waiting ones do.
+spec fn Cursor.start(self) -> Int { max(@next_block - 1, 0) * entries_per_block }
+spec fn Cursor.position(self) -> Int { @start() + @taken }
+spec fn Cursor.end(self) -> Int { @start() + @entries.size }
+
+spec fn Cursor.is_in(self, source: [Entry]) -> Bool {
+  @end() <= source.size and @entries == source[@start()..@end()]
+}
+
+// It has the block before `next_block`, if there is one.
+spec fn Cursor.is_in_run(self, source: [Entry]) -> Bool {
+  @is_in(source) and @end() == min(@next_block * entries_per_block, source.size)
+}
+
+// It has an entry waiting, unless its source has ended.
+spec fn Cursor.is_ready(self, source: [Entry]) -> Bool {
+  @is_in(source) and (@position() < @end() or @end() == source.size)
+}
+
+// The entries before `position` have been dealt with, and the rest come after all that was passed.
+spec fn is_split_at(passed: [Entry], source: [Entry], position: Int) -> Bool {
+  every k, entry in source {
+    if k < position {
+      mentions(passed, entry.specimen)
+    } else {
+      every earlier in passed { earlier.specimen < entry.specimen }
+    }
+  }
+}
+
+// `passed` is right, as far as the cursors have come.
+spec fn has_passed(passed: [Entry], cursors: [Cursor], sources: [[Entry]]) -> Bool {
+  is_ascending(passed)
+    and (every entry in passed { newest_in(sources, entry.specimen) == entry.measurement })
+    and cursors.size == sources.size
+    and every i, cursor in cursors { is_split_at(passed, sources[i], cursor.position()) }
+}
+
+// The cursors are in their sources, and those of the first `refilled` runs are ready.
+spec fn has_come_to(
+  passed: [Entry],
+  cursors: [Cursor],
+  table: [Entry],
+  runs: [Run],
+  stored: Stored,
+  refilled: Int,
+) -> Bool {
+  has_passed(passed, cursors, [table] + stored.lists(runs))
+    and cursors[0].entries == table
+    and cursors[0].next_block == 0
+    and every i, run in runs {
+      cursors[1 + i].is_in_run(stored.entries(run))
+        and (i >= refilled or cursors[1 + i].is_ready(stored.entries(run)))
+    }
+}
+
+spec fn is_under_way(cursors: [Cursor], table: [Entry], runs: [Run], refilled: Int) -> Bool {
+  cursors.size == 1 + runs.size and every stored: Stored {
+    if stored.is_source_of(runs) {
+      has_come_to(passed_on(), cursors, table, runs, stored, refilled)
+    }
+  }
+}
+
+spec fn is_sorted_table(table: [Entry], memtable: Memtable) -> Bool {
+  is_ascending(table)
+    and every specimen: Text { result_in(table, specimen) == memtable.get(specimen) }
+}
+
+proof fn table_is_newest(table: [Entry], memtable: Memtable, runs: [Run], stored: Stored) {
+  require is_sorted_table(table, memtable)
+  claim every specimen: Text {
+    newest_in([table] + stored.lists(runs), specimen) == stored.newest(memtable, runs, specimen)
+  } by {
+    sorted_entries.newest_of_joined([table], stored.lists(runs), specimen)
+  }
+}
+
+proof fn scan_ends(
+  passed: [Entry],
+  cursors: [Cursor],
+  table: [Entry],
+  memtable: Memtable,
+  runs: [Run],
+) {
+  require is_sorted_table(table, memtable)
+  require every cursor in cursors { cursor.waiting().is_empty() }
+  claim every stored: Stored {
+    if has_come_to(passed, cursors, table, runs, stored, runs.size) {
+      stored.is_listing(passed, memtable, runs)
+    }
+  } by {
+    sources = [table] + stored.lists(runs)
+    table_is_newest(table, memtable, runs, stored)
+    prove every i, source in sources { cursors[i].position() == source.size }
+    prove every specimen: Text { result_in(passed, specimen) == newest_in(sources, specimen) }
+  }
+}
+
+proof fn scan_goes_on(
+  passed: [Entry],
+  piece: [Entry],
+  before: [Cursor],
+  after: [Cursor],
+  table: [Entry],
+  memtable: Memtable,
+  runs: [Run],
+) {
+  require is_sorted_table(table, memtable)
+  require if every cursor in before { is_ascending(cursor.waiting()) } {
+    is_next_piece(piece, before, after)
+  }
+
+  claim every stored: Stored {
+    if stored.has_runs(runs) and has_come_to(passed, before, table, runs, stored, runs.size) {
+      has_come_to(passed + piece, after, table, runs, stored, 0) and every entry in piece {
+        stored.newest(memtable, runs, entry.specimen) == entry.measurement
+      }
+    }
+  } by {
+    sources = [table] + stored.lists(runs)
+    table_is_newest(table, memtable, runs, stored)
+    prove every i, cursor in before { is_ascending(sources[i]) and cursor.is_ready(sources[i]) }
+    prove every cursor in before { is_ascending(cursor.waiting()) }
+    piece_goes_on(passed, piece, before, after, sources)
+  }
+}
+
+proof fn piece_goes_on(
+  passed: [Entry],
+  piece: [Entry],
+  before: [Cursor],
+  after: [Cursor],
+  sources: [[Entry]],
+) {
+  require has_passed(passed, before, sources), after.size == before.size
+  require every i, cursor in before { is_ascending(sources[i]) and cursor.is_ready(sources[i]) }
+  require is_next_piece(piece, before, after)
+  claim has_passed(passed + piece, after, sources)
+
+  bound = piece[piece.size - 1].specimen
+  waiting = before.map(cursor => cursor.waiting())
+  prove every entry in piece {
+    entry.specimen <= bound and newest_in(waiting, entry.specimen) == entry.measurement
+  }
+
+  prove every entry in piece {
+    every earlier in passed { earlier.specimen < entry.specimen }
+  }
+
+  prove every entry in piece { newest_in(sources, entry.specimen) == entry.measurement } by {
+    prove every i in 0..before.size {
+      result_in(waiting[i], entry.specimen) == result_in(sources[i], entry.specimen)
+    } by {
+      waiting_is_enough(passed, before[i], sources[i], entry.specimen)
+    }
+
+    sorted_entries.newest_depends_on_results(waiting, sources, entry.specimen)
+  }
+
+  prove every i in 0..after.size {
+    is_split_at(passed + piece, sources[i], after[i].position())
+  } by {
+    prove every entry in waiting[i] { entry.specimen > bound or mentions(piece, entry.specimen) }
+    split_moves(passed, piece, before[i], after[i], sources[i], bound)
+  }
+}
+
+proof fn waiting_is_enough(passed: [Entry], cursor: Cursor, source: [Entry], specimen: Str) {
+  require is_ascending(source),
+    cursor.is_ready(source),
+    is_split_at(passed, source, cursor.position())
+  require not mentions(passed, specimen), cursor.reaches(specimen)
+  claim result_in(cursor.waiting(), specimen) == result_in(source, specimen)
+}
+
+proof fn split_moves(
+  passed: [Entry],
+  piece: [Entry],
+  before: Cursor,
+  after: Cursor,
+  source: [Entry],
+  bound: Str,
+) {
+  require is_ascending(source),
+    before.is_ready(source),
+    is_split_at(passed, source, before.position())
+  require has_taken(before, after, bound), before.reaches(bound)
+  require every entry in piece { entry.specimen <= bound }
+  require every entry in before.waiting() {
+    entry.specimen > bound or mentions(piece, entry.specimen)
+  }
+
+  claim is_split_at(passed + piece, source, after.position())
+}
