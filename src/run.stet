@@ -9,7 +9,9 @@ import crc
 import io
 import ./bloom { Filter }
 import ./damage { Damage }
+import ./memtable { Memtable }
 import ./results { Entry, Measurement }
+import ./scan { Scan }
 import ./sorted_entries { is_ascending, result_in }
 import ./stored { Stored }
 
@@ -40,13 +42,17 @@ pub spec fn is_block(block: List<Entry>?, entries: [Entry], position: Int) -> Bo
   }
 }
 
+spec fn are_blocks_of(blocks: [Block], entries: [Entry]) -> Bool {
+  (blocks.size - 1) * entries_per_block < entries.size <= blocks.size * entries_per_block
+    and every position, block in blocks {
+      block.last_specimen == entries[block_end(entries, position) - 1].specimen
+    }
+}
+
 // The entries are in order, and the index leads to each of them.
 spec fn Index.describes(self, entries: [Entry]) -> Bool {
   is_ascending(entries)
-    and (@blocks.size - 1) * entries_per_block < entries.size <= @blocks.size * entries_per_block
-    and every position, block in @blocks {
-      block.last_specimen == entries[block_end(entries, position) - 1].specimen
-    }
+    and are_blocks_of(@blocks, entries)
     and every entry in entries { @filter.may_have(entry.specimen) }
 }
 
@@ -66,7 +72,32 @@ pub fn numbers_in(folder: Path) -> List<Size> { io.list_names(folder).filter_map
 pub fn remove(folder: Path, number: Size) { io.remove(path_in(folder, number), durable: false) }
 
 // Lays a run out, and passes its bytes to each method's `add`.
-type Builder { size: Size, entry_count: Size = 0, pending: List<Entry> = [], index: Index }
+type Builder {
+  size: Size = 0,
+  entry_count: Size = 0,
+  pending: List<Entry> = [],
+  index: Index,
+  pushed: ProofOnly<List<Entry>> = proof_only([]),
+}
+
+// Each entry that was pushed is in a block that the index has, or is still pending.
+spec fn Builder.is_sound(self) -> Bool {
+  done = @pushed.size - @pending.size
+  0 <= done
+    and @entry_count == @pushed.size
+    and is_ascending(@pushed)
+    and @pending == @pushed[done..]
+    and @pending.size <= entries_per_block
+    and are_blocks_of(@index.blocks, @pushed[..done])
+    and every entry in @pushed { @index.filter.may_have(entry.specimen) }
+}
+
+// No short block has been ended, and the last entry is at hand to compare the next one with.
+spec fn Builder.is_open(self) -> Bool {
+  @is_sound()
+    and @pushed.size == @index.blocks.size * entries_per_block + @pending.size
+    and @pending.is_empty() == @pushed.is_empty()
+}
 
 fn Builder.put<E>(edit self, part: [u8], add: fn([u8]) fails E) -> Extent {
   add(part)
@@ -76,6 +107,9 @@ fn Builder.put<E>(edit self, part: [u8], add: fn([u8]) fails E) -> Extent {
 }
 
 fn Builder.end_block<E>(edit self, add: fn([u8]) fails E) {
+  claim @pushed == old @pushed
+  claim if succeeds and (old self).is_open() { @is_sound() and @pending.is_empty() }
+
   last_specimen = copy (@pending.last() else return).specimen
   extent = @put(bytes.encode(@pending), add)
   @index.blocks.push(Block { last_specimen, extent })
@@ -83,6 +117,9 @@ fn Builder.end_block<E>(edit self, add: fn([u8]) fails E) {
 }
 
 fn Builder.push<E>(edit self, entry: Entry, add: fn([u8]) fails E) {
+  claim if succeeds { @pushed == old @pushed + [entry] }
+  claim if succeeds and (old self).is_open() { @is_open() }
+
   if @pending.last() is some(last) and last.specimen >= entry.specimen {
     panic("a run's entries are in ascending order")
   }
@@ -91,34 +128,71 @@ fn Builder.push<E>(edit self, entry: Entry, add: fn([u8]) fails E) {
   @pending.push(entry)
   @index.filter.add(entry.specimen)
   @entry_count += 1
+  @pushed = proof_only(@pushed + [entry])
 }
 
-// Writes the entries that `fill` passes on, which have to be in ascending order. The file gets its
-// name only when it's whole, and is durable when this returns. `expected_count` sizes the filter.
-pub fn write<E>(
+fn Builder.push_all<E>(edit self, entries: [Entry], add: fn([u8]) fails E) {
+  claim if succeeds { @pushed == old @pushed + entries }
+  claim if succeeds and (old self).is_open() { @is_open() }
+
+  for entry in entries { @push(entry, add) }
+}
+
+// Lays out all of a run, and returns where its index is.
+fn Builder.fill(
+  edit self,
+  memtable: Memtable,
+  runs: [Run],
+  add: fn([u8]) fails io.Error,
+) -> Extent {
+  proved require @is_open() and @pushed.is_empty()
+  claim if succeeds { @index.describes(@pushed) and @entry_count == @pushed.size }
+  claim every stored: Stored {
+    if succeeds and stored.is_source_of(runs) { stored.is_listing(@pushed, memtable, runs) }
+  }
+
+  _ = @put(magic, add)
+  var scan = Scan.new(memtable, runs)
+  loop {
+    invariant @is_open() and @pushed == scan.passed and scan.is_under_way(memtable, runs)
+
+    @push_all(scan.next() else break, add)
+  }
+
+  @end_block(add)
+  @put(bytes.encode(@index), add)
+}
+
+pub data Written { info: RunInfo, entries: ProofOnly<List<Entry>> }
+
+// Writes a run with each specimen's newest entry in the table and the runs, which are ordered from
+// newest to oldest. The file gets its name only when it's whole, and is durable when this returns.
+pub fn write(
   folder: Path,
   number: Size,
   expected_count: Size,  // This only sizes the filter.
-  fill: fn(fn([Entry]) fails io.Error) fails E | io.Error,
-) -> RunInfo {
+  memtable: Memtable,
+  runs: [Run] = [],
+) -> Written {
   claim if succeeds {
-    result.number == number and io.save_with(durable: true) returned _
+    result.info.number == number and io.save_with(durable: true) returned _
   }
 
-  var builder = Builder {
-    size: magic.size,
-    index: Index { blocks: [], filter: Filter.new(expected_count) },
+  claim every stored: Stored {
+    if succeeds and stored.is_source_of(runs) { stored.is_listing(result.entries, memtable, runs) }
   }
 
+  var builder = Builder { index: Index { blocks: [], filter: Filter.new(expected_count) } }
   var index: Extent? = none
-  io.save_with(path_in(folder, number), add => {
-    add(magic)
-    fill(entries => for entry in entries { builder.push(entry, add) })
-    builder.end_block(add)
-    index = builder.put(bytes.encode(builder.index), add)
-  })
+  io.save_with(path_in(folder, number), add => { index = builder.fill(memtable, runs, add) })
 
-  RunInfo { number, entry_count: builder.entry_count, index: index else panic("the run was saved") }
+  info = RunInfo {
+    number,
+    entry_count: builder.entry_count,
+    index: index else panic("the run was saved"),
+  }
+
+  Written { info, entries: builder.pushed }
 }
 
 // An open run, which stays readable even if its file is removed.

@@ -1,5 +1,5 @@
 import system { FakeDisk }
-import ./samples { entry_of }
+import ./samples { entry_of, table_of }
 
 with Fs, Disk, FileInfo, FileControl = FakeDisk.new()
 
@@ -25,7 +25,7 @@ test "a run reads back, and finds just the specimens that it has" {
   entries = odd_entries(each(0, 1, 127, 128, 129, 256, 300))
 
   // A filter that's far too small lets absent specimens through to the search.
-  info = write(".", 1, each(0, entries.size), add => for piece in entries.chunks(50) { add(piece) })
+  info = write(".", 1, each(0, entries.size), table_of(entries)).info
   expect info.entry_count == entries.size
   expect read_all(info) == entries
 
@@ -37,14 +37,14 @@ test "a run reads back, and finds just the specimens that it has" {
 }
 
 test "a run that's cut short anywhere is refused" {
-  info = write(".", 1, 3, add => add(odd_entries(3)))
+  info = write(".", 1, 3, table_of(odd_entries(3))).info
   whole = io.read("00000001.run")
   io.save("00000001.run", whole[..each(0..whole.size)])
   expect read_all(info) fails Damage.unreadable(_, _)
 }
 
 test "a changed byte in a block or in the index is noticed" {
-  info = write(".", 1, 3, add => add(odd_entries(3)))
+  info = write(".", 1, 3, table_of(odd_entries(3))).info
   var changed = io.read("00000001.run")
   at = each(magic.size..changed.size)
   changed[at] ^= 1
@@ -53,8 +53,8 @@ test "a changed byte in a block or in the index is noticed" {
 }
 
 test "a whole run can't stand in for another" {
-  info = write(".", 1, 1, add => add([entry_of("a", 500)]))
-  _ = write(".", 1, 1, add => add([entry_of("a", 501)]))
+  info = write(".", 1, 1, table_of([entry_of("a", 500)])).info
+  _ = write(".", 1, 1, table_of([entry_of("a", 501)]))
   expect read_all(info) fails Damage.unreadable(_, _)
 }
 

@@ -1,4 +1,5 @@
 // Values that the tests share.
+import ./memtable { Memtable }
 import ./results { Entry, Measurement, Thousandths }
 
 // With only a few names, generated steps often meet the same specimen.
@@ -6,4 +7,10 @@ pub type Name = a | ab | b | c | d | e
 
 pub fn entry_of(specimen: Str, strength: Int) -> Entry {
   Entry { specimen, measurement: Measurement { strength: Thousandths(strength), stretch: 20 } }
+}
+
+pub fn table_of(entries: [Entry]) -> Memtable {
+  var memtable = Memtable.new()
+  for entry in entries { memtable.put(entry) }
+  memtable
 }

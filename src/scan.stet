@@ -91,6 +91,61 @@ fn next_piece(edit newest_first: [Cursor]) -> List<Entry>? {
   piece
 }
 
+// Gives each specimen's newest entry in ascending order, some at a time. The runs are ordered from
+// newest to oldest, and the memory table is newer than them all.
+pub type Scan {
+  pub readonly memtable: ProofOnly<Memtable>,
+  pub readonly runs: [Run],
+  pub readonly passed: ProofOnly<List<Entry>> = proof_only([]),
+  cursors: List<Cursor>,  // The table's comes first.
+}
+
+pub fn Scan.new(memtable: Memtable, runs: [Run]) -> Scan {
+  from runs
+  claim identical(result.memtable, memtable)
+    and identical(result.runs, runs)
+    and result.passed.is_empty()
+  claim every stored: Stored { result.is_right_so_far(stored) }
+
+  var cursors = List.filled(1 + runs.size, Cursor {})
+  cursors[0].entries = memtable.sorted_entries()
+  Scan { memtable: proof_only(memtable), runs, cursors }
+}
+
+// Returns none once it has given them all.
+pub fn Scan.next(edit self) -> List<Entry>? {
+  spec start = old self
+  claim identical(@memtable, start.memtable) and identical(@runs, start.runs)
+  claim if succeeds { @passed == start.passed + (result else []) }
+  claim every stored: Stored {
+    if succeeds and stored.is_source_of(@runs) and start.is_right_so_far(stored) {
+      if result is some(piece) {
+        @is_right_so_far(stored) and stored.are_newest(piece, @memtable, @runs)
+      } else {
+        stored.is_listing(@passed, @memtable, @runs)
+      }
+    }
+  }
+
+  for i, run in @runs {
+    invariant every stored: Stored {
+      if stored.is_source_of(@runs) and start.is_right_so_far(stored) { @has_refilled(i, stored) }
+    }
+
+    @cursors[1 + i].refill(run)
+  }
+
+  spec before = self
+  piece = next_piece(edit @cursors) else {
+    proof scan_ends(before)
+    return none
+  }
+
+  @passed = proof_only(@passed + piece)
+  proof scan_goes_on(before, self, piece)
+  piece
+}
+
 // A claim can't name a callback, so it names this.
 fn pass_on<E>(piece: [Entry], visit: fn([Entry]) fails E) -> ProofOnly<List<Entry>> {
   visit(piece)
@@ -100,8 +155,7 @@ fn pass_on<E>(piece: [Entry], visit: fn([Entry]) fails E) -> ProofOnly<List<Entr
 // All that has been passed on so far, in order.
 pub spec fn passed_on() -> [Entry] { pass_on.calls.flat_map(call => call.result else []) }
 
-// Passes on each specimen's newest entry in ascending order, some at a time. The runs are ordered
-// from newest to oldest, and the memory table is newer than them all.
+// Passes on all that a scan gives.
 pub fn newest_entries<E>(
   memtable: Memtable,
   runs: [Run],
@@ -110,11 +164,7 @@ pub fn newest_entries<E>(
   // No older value is passed on, even by a scan that goes on to fail.
   claim before pass_on(piece, _) {
     every stored: Stored {
-      if stored.is_source_of(runs) {
-        every entry in piece {
-          stored.newest(memtable, runs, entry.specimen) == entry.measurement
-        }
-      }
+      if stored.is_source_of(runs) { stored.are_newest(piece, memtable, runs) }
     }
   }
 
@@ -123,25 +173,10 @@ pub fn newest_entries<E>(
     if succeeds and stored.is_source_of(runs) { stored.is_listing(passed_on(), memtable, runs) }
   }
 
-  var cursors = List.filled(1 + runs.size, Cursor {})
-  cursors[0].entries = memtable.sorted_entries()
-  spec table = cursors[0].entries
+  var scan = Scan.new(memtable, runs)
   loop {
-    invariant is_under_way(cursors, table, runs, refilled: 0)
+    invariant scan.passed == passed_on() and scan.is_under_way(memtable, runs)
 
-    for i, run in runs {
-      invariant is_under_way(cursors, table, runs, refilled: i)
-
-      cursors[1 + i].refill(run)
-    }
-
-    spec before = cursors
-    piece = next_piece(edit cursors) else {
-      proof scan_ends(passed_on(), cursors, table, memtable, runs)
-      return
-    }
-
-    proof scan_goes_on(passed_on(), piece, before, cursors, table, memtable, runs)
-    _ = pass_on(piece, visit)
+    _ = pass_on(scan.next() else return, visit)
   }
 }

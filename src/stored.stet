@@ -37,6 +37,17 @@ pub spec fn Stored.newest(
   memtable.get(specimen) else newest_in(@lists(newest_first), specimen)
 }
 
+pub spec fn Stored.are_newest(
+  self,
+  entries: [Entry],
+  memtable: Memtable,
+  newest_first: [Run],
+) -> Bool {
+  every entry in entries {
+    @newest(memtable, newest_first, entry.specimen) == entry.measurement
+  }
+}
+
 // `entries` has just the specimens that have a result, each once, in order and with its newest one.
 pub spec fn Stored.is_listing(
   self,

@@ -4,7 +4,6 @@ import ./log_format { Base }
 import ./memtable { Memtable }
 import ./results { Refusal, Write }
 import ./run { Run }
-import ./scan
 import ./store { NoStore, Store }
 import ./write_log { WriteLog }
 
@@ -158,13 +157,13 @@ fn runs_to_merge(table_entries: Size, run_entries: [Size]) -> Size {
 // entry or leave it in two places.
 fn Writer.flush(edit self) {
   // No run of the store is written over.
-  claim before run.write(_, number, _, _) {
+  claim before run.write(_, number) {
     every existing in old @store.runs { existing.info.number != number }
   }
 
   // The log is only replaced once the new run is whole and on the disk, and then it names that run.
   claim before WriteLog.start(_, base) {
-    any run.write returned written { base.runs.has(written) }
+    any run.write returned written { base.runs.has(written.info) }
   }
 
   // A run is only removed once a log that doesn't name it is on the disk.
@@ -179,13 +178,10 @@ fn Writer.flush(edit self) {
   merged = runs_to_merge(table_entries, infos.map(info => info.entry_count))
   number = (infos.map(info => info.number).max() else 0) + 1
   most_entries = table_entries + infos[..merged].sum(info => info.entry_count)
-  written = run.write(@folder, number, most_entries, add => {
-    scan.newest_entries(@store.memtable, @store.runs[..merged], add)
-  })
+  written = run.write(@folder, number, most_entries, @store.memtable, @store.runs[..merged])
+  flushed = Run.open(@folder, written.info)
 
-  flushed = Run.open(@folder, written)
-
-  base = Base { runs: [written] + infos[merged..] }
+  base = Base { runs: [written.info] + infos[merged..] }
   @log = WriteLog.start(@folder, base)
   @store.runs.remove_range(0, merged)
   @store.runs.insert(0, flushed)

@@ -1,6 +1,6 @@
 import system { FakeDisk }
 import ./results { Action, Entry }
-import ./samples { Name, entry_of }
+import ./samples { Name, entry_of, table_of }
 
 with Fs, Disk, FileInfo, FileControl = FakeDisk.new()
 
@@ -80,7 +80,7 @@ test "the write after the table fills flushes it, even if it holds only repeats"
 
 test "a whole run that the log doesn't name is ignored and removed, unlike other files" {
   _ = Writer.open("lab", 3, may_create: true)
-  _ = run.write("lab", 1, 1, add => add([entry_of("a", 1)]))
+  _ = run.write("lab", 1, 1, table_of([entry_of("a", 1)]))
   io.save("lab/1.run", "not ours")
   expect listing().is_empty()
 

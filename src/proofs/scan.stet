@@ -39,30 +39,8 @@ spec fn has_passed(passed: [Entry], cursors: [Cursor], sources: [[Entry]]) -> Bo
     and every i, cursor in cursors { is_split_at(passed, sources[i], cursor.position()) }
 }
 
-// The cursors are in their sources, and those of the first `refilled` runs are ready.
-spec fn has_come_to(
-  passed: [Entry],
-  cursors: [Cursor],
-  table: [Entry],
-  runs: [Run],
-  stored: Stored,
-  refilled: Int,
-) -> Bool {
-  has_passed(passed, cursors, [table] + stored.lists(runs))
-    and cursors[0].entries == table
-    and cursors[0].next_block == 0
-    and every i, run in runs {
-      cursors[1 + i].is_in_run(stored.entries(run))
-        and (i >= refilled or cursors[1 + i].is_ready(stored.entries(run)))
-    }
-}
-
-spec fn is_under_way(cursors: [Cursor], table: [Entry], runs: [Run], refilled: Int) -> Bool {
-  cursors.size == 1 + runs.size and every stored: Stored {
-    if stored.is_source_of(runs) {
-      has_come_to(passed_on(), cursors, table, runs, stored, refilled)
-    }
-  }
+spec fn Scan.sources(self, stored: Stored) -> [[Entry]] {
+  [@cursors.first()?.entries else []] + stored.lists(@runs)
 }
 
 spec fn is_sorted_table(table: [Entry], memtable: Memtable) -> Bool {
@@ -70,62 +48,72 @@ spec fn is_sorted_table(table: [Entry], memtable: Memtable) -> Bool {
     and every specimen: Text { result_in(table, specimen) == memtable.get(specimen) }
 }
 
-proof fn table_is_newest(table: [Entry], memtable: Memtable, runs: [Run], stored: Stored) {
-  require is_sorted_table(table, memtable)
+// The cursors are in their sources, and those of the first `count` runs are ready.
+spec fn Scan.has_refilled(self, count: Int, stored: Stored) -> Bool {
+  @cursors.size == 1 + @runs.size
+    and is_sorted_table(@cursors[0].entries, @memtable)
+    and @cursors[0].next_block == 0
+    and has_passed(@passed, @cursors, @sources(stored))
+    and every i, run in @runs {
+      @cursors[1 + i].is_in_run(stored.entries(run))
+        and (i >= count or @cursors[1 + i].is_ready(stored.entries(run)))
+    }
+}
+
+pub spec fn Scan.is_right_so_far(self, stored: Stored) -> Bool { @has_refilled(0, stored) }
+
+// The invariant of a loop that calls `next`.
+pub spec fn Scan.is_under_way(self, memtable: Memtable, runs: [Run]) -> Bool {
+  identical(@memtable, memtable) and identical(@runs, runs) and every stored: Stored {
+    if stored.is_source_of(runs) { @is_right_so_far(stored) }
+  }
+}
+
+proof fn table_is_newest(scan: Scan, stored: Stored) {
+  require scan.has_refilled(scan.runs.size, stored)
   claim every specimen: Text {
-    newest_in([table] + stored.lists(runs), specimen) == stored.newest(memtable, runs, specimen)
+    newest_in(scan.sources(stored), specimen) == stored.newest(scan.memtable, scan.runs, specimen)
   } by {
-    sorted_entries.newest_of_joined([table], stored.lists(runs), specimen)
+    sorted_entries.newest_of_joined([scan.cursors[0].entries], stored.lists(scan.runs), specimen)
   }
 }
 
-proof fn scan_ends(
-  passed: [Entry],
-  cursors: [Cursor],
-  table: [Entry],
-  memtable: Memtable,
-  runs: [Run],
-) {
-  require is_sorted_table(table, memtable)
-  require every cursor in cursors { cursor.waiting().is_empty() }
+proof fn scan_ends(scan: Scan) {
+  require every cursor in scan.cursors { cursor.waiting().is_empty() }
   claim every stored: Stored {
-    if has_come_to(passed, cursors, table, runs, stored, runs.size) {
-      stored.is_listing(passed, memtable, runs)
+    if scan.has_refilled(scan.runs.size, stored) {
+      stored.is_listing(scan.passed, scan.memtable, scan.runs)
     }
   } by {
-    sources = [table] + stored.lists(runs)
-    table_is_newest(table, memtable, runs, stored)
-    prove every i, source in sources { cursors[i].position() == source.size }
-    prove every specimen: Text { result_in(passed, specimen) == newest_in(sources, specimen) }
+    sources = scan.sources(stored)
+    table_is_newest(scan, stored)
+    prove every i, source in sources { scan.cursors[i].position() == source.size }
+    prove every specimen: Text {
+      result_in(scan.passed, specimen) == newest_in(sources, specimen)
+    }
   }
 }
 
-proof fn scan_goes_on(
-  passed: [Entry],
-  piece: [Entry],
-  before: [Cursor],
-  after: [Cursor],
-  table: [Entry],
-  memtable: Memtable,
-  runs: [Run],
-) {
-  require is_sorted_table(table, memtable)
-  require if every cursor in before { is_ascending(cursor.waiting()) } {
-    is_next_piece(piece, before, after)
+proof fn scan_goes_on(before: Scan, after: Scan, piece: [Entry]) {
+  require identical(after.memtable, before.memtable), identical(after.runs, before.runs)
+  require after.passed == before.passed + piece
+  require if every cursor in before.cursors { is_ascending(cursor.waiting()) } {
+    is_next_piece(piece, before.cursors, after.cursors)
   }
 
   claim every stored: Stored {
-    if stored.has_runs(runs) and has_come_to(passed, before, table, runs, stored, runs.size) {
-      has_come_to(passed + piece, after, table, runs, stored, 0) and every entry in piece {
-        stored.newest(memtable, runs, entry.specimen) == entry.measurement
-      }
+    if stored.has_runs(before.runs) and before.has_refilled(before.runs.size, stored) {
+      after.is_right_so_far(stored) and stored.are_newest(piece, before.memtable, before.runs)
     }
   } by {
-    sources = [table] + stored.lists(runs)
-    table_is_newest(table, memtable, runs, stored)
-    prove every i, cursor in before { is_ascending(sources[i]) and cursor.is_ready(sources[i]) }
-    prove every cursor in before { is_ascending(cursor.waiting()) }
-    piece_goes_on(passed, piece, before, after, sources)
+    sources = before.sources(stored)
+    table_is_newest(before, stored)
+    prove every i, cursor in before.cursors {
+      is_ascending(sources[i]) and cursor.is_ready(sources[i])
+    }
+
+    prove every cursor in before.cursors { is_ascending(cursor.waiting()) }
+    piece_goes_on(before.passed, piece, before.cursors, after.cursors, sources)
   }
 }
 
