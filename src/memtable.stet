@@ -1,6 +1,7 @@
 // The table in memory, which has the newest result of each specimen that's in the log.
 import ./results { Entry, Measurement }
 import ./sorted_entries { is_ascending, result_in }
+import ./stored { last_in }
 
 pub type Memtable { pub readonly by_specimen: Map<Text, Measurement> = Map() }
 
@@ -18,6 +19,14 @@ pub fn Memtable.put(edit self, entry: Entry) {
   @by_specimen[entry.specimen] = entry.measurement
 }
 
+pub fn Memtable.put_all(edit self, entries: [Entry]) {
+  claim every specimen: Text {
+    @get(specimen) == (last_in(entries, specimen) else (old self).get(specimen))
+  }
+
+  for entry in entries { @put(entry) }
+}
+
 pub fn Memtable.sorted_entries(self) -> List<Entry> {
   // The list has the table's results, all of them and each once.
   claim is_ascending(result)
@@ -25,6 +34,7 @@ pub fn Memtable.sorted_entries(self) -> List<Entry> {
   claim every specimen, measurement in @by_specimen { result.has(Entry { specimen, measurement }) }
   claim result.size == @by_specimen.size
   claim every specimen: Text { result_in(result, specimen) == @get(specimen) }
+  claim every specimen: Text { last_in(result, specimen) == @get(specimen) }
 
   var entries = @by_specimen.map((specimen, measurement) => Entry { specimen, measurement })
   entries.sort_by(entry => entry.specimen[..])

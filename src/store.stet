@@ -47,10 +47,19 @@ pub fn Store.from_log(folder: Path, contents: Contents) -> Store {
   claim before Run.open(_, info) { contents.base.runs.has(info) }
   claim if succeeds { result.runs.map(run => run.info) == contents.base.runs }
 
+  // Replaying the log gives each specimen the result that the log stands for.
+  claim every stored: Stored {
+    if succeeds {
+      every specimen: Text {
+        result.newest(stored, specimen) == stored.in_log(contents.base, contents.appended, specimen)
+      }
+    }
+  }
+
   var store = Store {}
   for info in contents.base.runs { store.runs.push(Run.open(folder, info)) }
-  for entry in contents.base.entries { store.memtable.put(entry) }
-  for entry in contents.appended { store.memtable.put(entry) }
+  store.memtable.put_all(contents.base.entries)
+  store.memtable.put_all(contents.appended)
   store
 }
 

@@ -1,15 +1,18 @@
 // What the claims about lookups, listings and flushes suppose of the disk, and what they promise.
 // None of this is built into the program.
+import ./log_format { Base, Contents }
 import ./memtable { Memtable }
 import ./results { Entry, Measurement }
-import ./run { Run, is_block }
+import ./run { Run, RunInfo, is_block }
 import ./sorted_entries { is_ascending, newest_in, result_in }
 
 // The entries in each run's file, by its number. A proof can't see the disk, so each claim is made
 // for every `Stored` that the calls so far agree with.
 pub spec data Stored { by_number: SpecMap<Int, List<Entry>> }
 
-pub spec fn Stored.entries(self, run: Run) -> [Entry] { @by_number.get(run.info.number) else [] }
+spec fn Stored.in_file(self, info: RunInfo) -> [Entry] { @by_number.get(info.number) else [] }
+
+pub spec fn Stored.entries(self, run: Run) -> [Entry] { @in_file(run.info) }
 
 // Each of these open runs has its own file's index.
 pub spec fn Stored.has_runs(self, runs: [Run]) -> Bool {
@@ -58,4 +61,27 @@ pub spec fn Stored.is_listing(
   is_ascending(entries) and every specimen: Text {
     result_in(entries, specimen) == @newest(memtable, newest_first, specimen)
   }
+}
+
+// The specimen's last result in some entries that are in the order of writing.
+pub spec fn last_in(entries: [Entry], specimen: Str) -> Measurement? {
+  claim if is_ascending(entries) { result == result_in(entries, specimen) }
+
+  last = entries.last() else return none
+  if last.specimen == specimen {
+    last.measurement
+  } else {
+    last_in(entries[..entries.size - 1], specimen)
+  }
+}
+
+// The result that a log stands for: its own last entry, or else that of its newest run with one.
+pub spec fn Stored.in_log(self, base: Base, appended: [Entry], specimen: Str) -> Measurement? {
+  last_in(appended, specimen)
+    else last_in(base.entries, specimen)
+    else newest_in(base.runs.map(info => @in_file(info)), specimen)
+}
+
+pub spec fn Stored.in_found_log(self, found: Contents?, specimen: Str) -> Measurement? {
+  if found is some(log) { @in_log(log.base, log.appended, specimen) } else { none }
 }

@@ -5,6 +5,7 @@ import ./memtable { Memtable }
 import ./results { Refusal, Write }
 import ./run { Run }
 import ./store { NoStore, Store }
+import ./stored { Stored }
 import ./write_log { WriteLog }
 
 pub type TableSize = Int where it >= 1, "has to be at least 1"
@@ -32,6 +33,24 @@ pub fn Writer.open(folder: Path, table_size: TableSize, may_create: Bool) -> Wri
   // Recovery keeps the runs that the log names.
   claim before WriteLog.start(_, base) {
     any store.load_log returned found { base.runs == (found?.base.runs else []) }
+  }
+
+  // The writer starts with the results that the log stands for, and a log that recovery saves
+  // stands for the same ones.
+  claim every stored: Stored {
+    if succeeds {
+      last store.load_log returned found and every specimen: Text {
+        result.store.newest(stored, specimen) == stored.in_found_log(found, specimen)
+      }
+    }
+  }
+
+  claim before WriteLog.start(_, base) {
+    last store.load_log returned found and every stored: Stored {
+      every specimen: Text {
+        stored.in_log(base, [], specimen) == stored.in_found_log(found, specimen)
+      }
+    }
   }
 
   no_store = NoStore { folder: folder.display() }
@@ -131,7 +150,7 @@ fn Writer.commit(edit self, writes: [Write]) -> List<Refusal?> {
 
   entries = accepted.sorted_entries()
   if not entries.is_empty() { @log.append(entries) }
-  for entry in entries { @store.memtable.put(entry) }
+  @store.memtable.put_all(entries)
   @logged += entries.size
   refusals
 }
