@@ -24,8 +24,19 @@ pub spec fn Stored.agrees_with_reads(self) -> Bool {
   every Run.read_block(run, position) returned block { is_block(block, @entries(run), position) }
 }
 
+// Each run that was written is in its file, and each that was opened got its file's index.
+pub spec fn Stored.agrees_with_new_runs(self) -> Bool {
+  (every run.write returned written { @in_file(written.info) == written.entries })
+    and every Run.open returned opened { opened.is_index_of(@entries(opened)) }
+}
+
 pub spec fn Stored.is_source_of(self, runs: [Run]) -> Bool {
   @has_runs(runs) and @agrees_with_reads()
+}
+
+// All that a writer's claims suppose, if it began with these runs.
+pub spec fn Stored.is_behind(self, runs: [Run]) -> Bool {
+  @is_source_of(runs) and @agrees_with_new_runs()
 }
 
 pub spec fn Stored.lists(self, runs: [Run]) -> [[Entry]] { runs.map(run => @entries(run)) }

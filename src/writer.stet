@@ -4,9 +4,12 @@ import ./log_format { Base }
 import ./memtable { Memtable }
 import ./results { Refusal, Write }
 import ./run { Run }
+import ./sorted_entries
 import ./store { NoStore, Store }
 import ./stored { Stored }
 import ./write_log { WriteLog }
+
+part proofs/writer
 
 pub type TableSize = Int where it >= 1, "has to be at least 1"
 
@@ -192,6 +195,33 @@ fn Writer.flush(edit self) {
     }
   }
 
+  // Every specimen keeps its result, both in the new log and in memory.
+  spec start = old @store
+  claim before WriteLog.start(_, base) {
+    every stored: Stored {
+      if stored.is_behind(start.runs) {
+        every specimen: Text {
+          stored.in_log(base, [], specimen) == start.newest(stored, specimen)
+        }
+      }
+    }
+  }
+
+  claim every stored: Stored {
+    if succeeds and stored.is_behind(start.runs) {
+      stored.has_runs(@store.runs) and every specimen: Text {
+        @store.newest(stored, specimen) == start.newest(stored, specimen)
+      }
+    }
+  }
+
+  // The writer goes on with the new log, and with just the runs that it names.
+  claim if succeeds {
+    any WriteLog.start(_, base) returned log {
+      identical(@log, log) and base.runs == @store.runs.map(run => run.info)
+    }
+  }
+
   infos = @store.runs.map(run => run.info)
   table_entries = @store.memtable.by_specimen.size
   merged = runs_to_merge(table_entries, infos.map(info => info.entry_count))
@@ -201,10 +231,13 @@ fn Writer.flush(edit self) {
   flushed = Run.open(@folder, written.info)
 
   base = Base { runs: [written.info] + infos[merged..] }
+  spec runs = [flushed] + start.runs[merged..]
+  proof flush_keeps_results(start, merged, flushed, base)
   @log = WriteLog.start(@folder, base)
   @store.runs.remove_range(0, merged)
   @store.runs.insert(0, flushed)
   @store.memtable = Memtable.new()
   @logged = 0
+  prove identical(@store.runs, runs)  // This makes the proof quick.
   remove_other_runs(@folder, base.runs.map(info => info.number))
 }
