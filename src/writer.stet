@@ -2,11 +2,11 @@
 import io
 import ./log_format { Base }
 import ./memtable { Memtable }
-import ./results { Refusal, Write }
+import ./results { Entry, Refusal, Write }
 import ./run { Run }
 import ./sorted_entries
 import ./store { NoStore, Store }
-import ./stored { Stored }
+import ./stored { Stored, last_in }
 import ./write_log { WriteLog }
 
 part proofs/writer
@@ -136,6 +136,32 @@ fn Writer.commit(edit self, writes: [Write]) -> List<Refusal?> {
     }
   }
 
+  // A refused write stays out of the log, even if the append fails.
+  claim before WriteLog.append(_, entries) {
+    every entry in entries {
+      any Write.refusal(write) returned none { write.entry == entry }
+    }
+  }
+
+  claim if succeeds {
+    every WriteLog.append(_, entries) returned _ {
+      every entry in entries {
+        any i in 0..writes.size { result[i] is none and writes[i].entry == entry }
+      }
+    }
+  }
+
+  // The table changes by just what was logged, so replaying the log will give the same table.
+  spec start = old @store
+  claim WriteLog.append.calls.size <= 1 and identical(@store.runs, start.runs)
+  claim if WriteLog.append never called { identical(@store.memtable, start.memtable) }
+  claim every WriteLog.append(_, entries) returned _ {
+    every specimen: Text {
+      @store.memtable.get(specimen)
+        == (last_in(entries, specimen) else start.memtable.get(specimen))
+    }
+  }
+
   var accepted = Memtable.new(), refusals = List<Refusal?>()
   for done, write in writes {
     invariant refusals.size == done
@@ -143,6 +169,12 @@ fn Writer.commit(edit self, writes: [Write]) -> List<Refusal?> {
       if is_last_accepted(writes, refusals, i) {
         accepted.by_specimen.get(writes[i].entry.specimen) == writes[i].entry.measurement
       }
+    }
+
+    invariant every specimen, measurement in accepted.by_specimen {
+      entry = Entry { specimen, measurement }
+      (any i in 0..done { refusals[i] is none and writes[i].entry == entry })
+        and any Write.refusal(asked) returned none { asked.entry == entry }
     }
 
     specimen = write.entry.specimen

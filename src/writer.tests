@@ -149,3 +149,16 @@ test "a writer that has failed can't be used, and a reopened one can" {
   Disk.restart(each(0..10))
   expect listing() == [entry_of("a", 1), entry_of("b", 1), entry_of("c", 1)]
 }
+
+test "a refused write never reaches the log" {
+  var writer = Writer.open("lab", 100, may_create: true)
+  record(edit writer, "a")
+  rival = Write { action: :record, entry: entry_of("a", 2) }
+  stray = Write { action: :correct, entry: entry_of("b", 2) }
+  before = io.read("lab/results.log")
+  expect writer.apply([rival, stray]) == [:already_recorded, :not_recorded]
+  expect io.read("lab/results.log") == before
+
+  expect writer.apply([rival, write_of("c"), stray]) == [:already_recorded, none, :not_recorded]
+  expect write_log.load("lab")?.appended == [entry_of("a", 1), entry_of("c", 1)]
+}
