@@ -67,3 +67,24 @@ pub fn Refusal.message(self, specimen: Str) -> Text {
     :not_recorded => "{specimen} has no result to correct (use record to add one)"
   }
 }
+
+// A specimen's result once these writes have been tried in order, if it began as `first`.
+pub spec fn after_writes(writes: [Write], specimen: Str, first: Measurement?) -> Measurement? {
+  // Only a correction changes a result, and nothing takes one away.
+  claim if first is not none { result is not none }
+  claim if first is not none and result != first {
+    any write in writes {
+      write.action is :correct
+        and write.entry.specimen == specimen
+        and result == write.entry.measurement
+    }
+  }
+
+  last = writes.last() else return first
+  current = after_writes(writes[..writes.size - 1], specimen, first)
+  if last.entry.specimen == specimen and last.refusal(current) is none {
+    last.entry.measurement
+  } else {
+    current
+  }
+}

@@ -2,7 +2,7 @@
 import io
 import ./log_format { Base }
 import ./memtable { Memtable }
-import ./results { Entry, Refusal, Write }
+import ./results { Entry, Measurement, Refusal, Write, after_writes }
 import ./run { Run }
 import ./sorted_entries
 import ./store { NoStore, Store }
@@ -90,6 +90,22 @@ fn remove_other_runs(folder: Path, needed: [Size]) {
   }
 }
 
+// Each write was judged by the result that its specimen had after the earlier ones.
+spec fn are_answers(refusals: [Refusal?], writes: [Write], start: Store, stored: Stored) -> Bool {
+  refusals.size == writes.size and every i, write in writes {
+    specimen = write.entry.specimen
+    refusals[i]
+      == write.refusal(after_writes(writes[..i], specimen, start.newest(stored, specimen)))
+  }
+}
+
+// `now` is `start` with the writes that should be accepted, and no other change.
+spec fn is_outcome(now: Store, writes: [Write], start: Store, stored: Stored) -> Bool {
+  every specimen: Text {
+    now.newest(stored, specimen) == after_writes(writes, specimen, start.newest(stored, specimen))
+  }
+}
+
 // Makes the writes in order, and returns for each one why it was refused, or none if it's now
 // durable. After a failure, each may or may not have been made, and the writer has to be reopened.
 pub fn Writer.apply(edit self, writes: [Write]) -> List<Refusal?> {
@@ -102,12 +118,36 @@ pub fn Writer.apply(edit self, writes: [Write]) -> List<Refusal?> {
   claim @is_usable == succeeds
   claim if succeeds { WriteLog.append never failed and WriteLog.start never failed }
 
+  // However often it flushes, it acts as if each write were tried in turn on one big table.
+  spec start = old @store
+  claim every stored: Stored {
+    if succeeds and stored.is_behind(start.runs) {
+      stored.has_runs(@store.runs)
+        and are_answers(result, writes, start, stored)
+        and is_outcome(@store, writes, start, stored)
+    }
+  }
+
   @is_usable = false
   var refusals = List<Refusal?>()
   while refusals.size < writes.size {
+    spec done = writes[..refusals.size]
+
+    invariant refusals.size <= writes.size
+    invariant every stored: Stored {
+      if stored.is_behind(start.runs) {
+        stored.has_runs(@store.runs)
+          and are_answers(refusals, done, start, stored)
+          and is_outcome(@store, done, start, stored)
+      }
+    }
+
     if @logged >= @table_size { @flush() }
     group = writes[refusals.size..].first_items(@table_size - @logged)
-    refusals.append(@commit(group))
+    spec middle = @store
+    answers = @commit(group)
+    proof groups_join(start, middle, @store, writes, refusals, group, answers)
+    refusals.append(answers)
   }
 
   @is_usable = true
@@ -162,6 +202,12 @@ fn Writer.commit(edit self, writes: [Write]) -> List<Refusal?> {
     }
   }
 
+  claim every stored: Stored {
+    if succeeds and stored.is_source_of(start.runs) {
+      are_answers(result, writes, start, stored) and is_outcome(@store, writes, start, stored)
+    }
+  }
+
   var accepted = Memtable.new(), refusals = List<Refusal?>()
   for done, write in writes {
     invariant refusals.size == done
@@ -175,6 +221,15 @@ fn Writer.commit(edit self, writes: [Write]) -> List<Refusal?> {
       entry = Entry { specimen, measurement }
       (any i in 0..done { refusals[i] is none and writes[i].entry == entry })
         and any Write.refusal(asked) returned none { asked.entry == entry }
+    }
+
+    invariant every stored: Stored {
+      if stored.is_source_of(start.runs) {
+        are_answers(refusals, writes[..done], start, stored) and every specimen: Text {
+          first = start.newest(stored, specimen)
+          (accepted.get(specimen) else first) == after_writes(writes[..done], specimen, first)
+        }
+      }
     }
 
     specimen = write.entry.specimen

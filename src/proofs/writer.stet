@@ -27,3 +27,55 @@ proof fn flush_keeps_results(start: Store, merged: Int, flushed: Run, base: Base
     }
   }
 }
+
+proof fn writes_join(earlier: [Write], later: [Write], specimen: Str, first: Measurement?) {
+  claim after_writes(earlier + later, specimen, first)
+    == after_writes(later, specimen, after_writes(earlier, specimen, first))
+}
+
+// A group that's made after the writes that `refusals` answers carries on from them.
+proof fn groups_join(
+  start: Store,
+  middle: Store,
+  end: Store,
+  writes: [Write],
+  refusals: [Refusal?],
+  group: [Write],
+  answers: [Refusal?],
+) {
+  require refusals.size + group.size <= writes.size
+
+  spec earlier = writes[..refusals.size]
+  spec all = writes[..refusals.size + group.size]
+
+  require all == earlier + group
+
+  claim every stored: Stored {
+    if are_answers(refusals, earlier, start, stored)
+        and is_outcome(middle, earlier, start, stored)
+        and are_answers(answers, group, middle, stored)
+        and is_outcome(end, group, middle, stored) {
+      are_answers(refusals + answers, all, start, stored) and is_outcome(end, all, start, stored)
+    }
+  } by {
+    prove every specimen: Text {
+      end.newest(stored, specimen) == after_writes(all, specimen, start.newest(stored, specimen))
+    } by {
+      writes_join(earlier, group, specimen, start.newest(stored, specimen))
+    }
+
+    prove every i in refusals.size..all.size {
+      specimen = all[i].entry.specimen
+      answers[i - refusals.size]
+        == all[i].refusal(after_writes(all[..i], specimen, start.newest(stored, specimen)))
+    } by {
+      prove all[..i] == earlier + group[..i - refusals.size]
+      writes_join(
+        earlier,
+        group[..i - refusals.size],
+        all[i].entry.specimen,
+        start.newest(stored, all[i].entry.specimen),
+      )
+    }
+  }
+}
