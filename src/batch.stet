@@ -41,6 +41,9 @@ fn Progress.apply_lines(edit self, edit writer: Writer, input: [u8]) -> Text {
   proved require writer.is_usable
   claim if succeeds { writer.is_usable }
 
+  // Nothing is printed while the writes are being made.
+  claim never uses Stdout
+
   var lines = List<Line>(), writes = List<Write>()
   for line in input.split('\n') {
     if line.trim().is_empty() {
@@ -83,6 +86,12 @@ fn Progress.apply_lines(edit self, edit writer: Writer, input: [u8]) -> Text {
 // arrived share a sync, and are answered before it waits for more.
 pub fn run(edit writer: Writer) -> Bool {
   proved require writer.is_usable
+
+  // It prints only the answers to writes that have been made, and refusals.
+  claim before io.write_stdout(text) {
+    (last Progress.apply_lines returned answers and text == answers.bytes)
+      or (last Progress.refuse returned answer and text == answer.bytes)
+  }
 
   var progress = Progress {}, unfinished = List<u8>()
   while io.read_stdin_chunk() is some(chunk) {

@@ -7,7 +7,7 @@ import ./results { Entry, Reading, Specimen, Write }
 import ./run as run_file
 import ./store { Store }
 import ./write_log { WriteLog }
-import ./writer { TableSize, Writer }
+import ./writer { TableSize, Writer, are_logged }
 
 // The log that this process last started or resumed is on the disk, and doesn't name the run. Until
 // then, a power cut could bring back a log that does.
@@ -32,6 +32,14 @@ claim never uses files except [
   WriteLog.resume,
   WriteLog.append,
 ]
+
+// No command acknowledges a write until the writer has accepted it, and synced it to the log.
+claim before Write.acknowledgment(write) {
+  any Writer.apply(_, writes) returned refusals {
+    are_logged(writes, refusals)
+      and any i in 0..writes.size { writes[i] == write and refusals.get(i) is some(none) }
+  }
+}
 
 const exit_refused: u8 = 1
 const exit_failed: u8 = 3

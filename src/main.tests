@@ -2,7 +2,7 @@
 import codec
 import server/scenarios {
   CommandResult, becomes_true, power_loss, start_command, check_all_or_nothing, check_concurrent,
-  read_file_bytes, remove_file, run_command, write_file,
+  read_file_bytes, remove_file, run_command, wait, write_file,
 }
 
 fn with_machine(scene: fn()) { scenarios.run(main, autostart: false, scene) }
@@ -235,6 +235,20 @@ test "a batch answers a line as it arrives, and doesn't hold up readers" with sc
   })
 }
 
+test "a batch joins a line that arrives in several pieces" with scenarios {
+  with_machine(() => {
+    process = start_command("lab batch")
+    for piece in ["record A1 5", "00", " 2", "0\nrecord A1", " 1 1\n"] {
+      process.type_text(piece)
+      wait(1s)
+    }
+
+    expect process.stdout()
+      == "recorded A1\nrefused line 2: A1 already has a different result (use correct to change it)\n"
+    expect run_command("lab list") == printed("A1\t500\t20\n")
+  })
+}
+
 // Each line, with the listing once it has been made.
 const history: List<(Text, Text)> = [
   ("record B2 400 10", "B2\t400\t10\n"),
@@ -267,5 +281,24 @@ test "whatever fails in a new store, all that was acknowledged is kept" with sce
     // Only the one write that was under way may have gone either way.
     listings = ["Z9\t1\t1\n"] + history.map(step => "{step.1}Z9\t1\t1\n")
     expect listings[acknowledged..].first_items(2).has(run_command("lab list").stdout)
+  })
+}
+
+test "whatever fails, lines that arrive together are only acknowledged once they're kept"
+    with scenarios {
+  with_machine(() => {
+    succeed(["record Z9 1 1"])
+    answers = simulate(() => {
+      process = start_command("lab --table-size 2 batch")
+      process.type_text(history.map(step => "{step.0}\nrecord Z9 2 2\n").join(""))
+      process.close_input()
+      _ = process.wait_for_exit(10m)
+      process.stdout()
+    })
+
+    power_loss()
+    acknowledged = answers.lines().count(answer => not answer.starts_with("refused"))
+    listings = ["Z9\t1\t1\n"] + history.map(step => "{step.1}Z9\t1\t1\n")
+    expect listings[acknowledged..].has(run_command("lab list").stdout)
   })
 }

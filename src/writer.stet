@@ -113,6 +113,8 @@ pub fn Writer.apply(edit self, writes: [Write]) -> List<Refusal?> {
   proved require @is_usable
   claim if succeeds { result.size == writes.size }
 
+  claim if succeeds { are_logged(writes, result) }
+
   // After a failed sync, a later one could succeed and still leave a hole in the log. So no failure
   // is passed over, and a writer that has failed makes no more writes.
   claim @is_usable == succeeds
@@ -133,7 +135,7 @@ pub fn Writer.apply(edit self, writes: [Write]) -> List<Refusal?> {
   while refusals.size < writes.size {
     spec done = writes[..refusals.size]
 
-    invariant refusals.size <= writes.size
+    invariant refusals.size <= writes.size and are_logged(writes, refusals)
     invariant every stored: Stored {
       if stored.is_behind(start.runs) {
         stored.has_runs(@store.runs)
@@ -163,18 +165,20 @@ spec fn is_last_accepted(writes: [Write], refusals: [Refusal?], i: Int) -> Bool 
     }
 }
 
+// Each accepted write has been synced to the log, unless a later one has replaced it.
+pub spec fn are_logged(writes: [Write], refusals: [Refusal?]) -> Bool {
+  every i in 0..writes.size {
+    if is_last_accepted(writes, refusals, i) {
+      any WriteLog.append(_, entries) returned _ { entries.has(writes[i].entry) }
+    }
+  }
+}
+
 // Makes a group of writes with one sync.
 fn Writer.commit(edit self, writes: [Write]) -> List<Refusal?> {
   claim if succeeds { result.size == writes.size }
 
-  // Each accepted write is in the synced log, unless a later one in the group has replaced it.
-  claim if succeeds {
-    every i in 0..writes.size {
-      if is_last_accepted(writes, result, i) {
-        any WriteLog.append(_, entries) returned _ { entries.has(writes[i].entry) }
-      }
-    }
-  }
+  claim if succeeds { are_logged(writes, result) }
 
   // A refused write stays out of the log, even if the append fails.
   claim before WriteLog.append(_, entries) {
