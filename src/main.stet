@@ -6,6 +6,7 @@ import ./batch
 import ./results { Entry, Reading, Specimen, Write }
 import ./run as run_file
 import ./store { Store }
+import ./stored { Stored }
 import ./write_log { WriteLog }
 import ./writer { TableSize, Writer, are_logged }
 
@@ -86,6 +87,19 @@ fn write_many(folder: Path, table_size: TableSize) -> u8 {
 fn get(folder: Path, specimen: Str) -> u8 {
   claim never uses files except [files.read]
 
+  // It prints the newest result, and only says that there's none if that's so.
+  claim every stored: Stored {
+    every Store.open returned store {
+      if succeeds and stored.is_source_of(store.runs) {
+        if store.newest(stored, specimen) is some(measurement) {
+          result == 0 and io.printed() == Entry { specimen, measurement }.line().bytes
+        } else {
+          result == exit_refused and io.write_stdout never called
+        }
+      }
+    }
+  }
+
   measurement =
     Store.open(folder).get(specimen) else return report(exit_refused, "{specimen} has no result")
   io.write_stdout(Entry { specimen, measurement }.line())
@@ -94,6 +108,7 @@ fn get(folder: Path, specimen: Str) -> u8 {
 
 fn list(folder: Path) -> u8 {
   claim never uses files except [files.read]
+  claim if succeeds { Store.scan returned _ }
 
   store = Store.open(folder)
   io.with_stdout(add => store.scan(entries => for entry in entries { add(entry.line()) }))

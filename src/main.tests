@@ -54,6 +54,10 @@ test "a bad number is refused, and never rounded" with scenarios {
 
 test "a correction or a read doesn't create a store" with scenarios {
   with_machine(() => {
+    if each(false, true) {
+      write_file("lab/readme.txt", "The folder is there, with no store in it.")
+    }
+
     for command in ["correct A1 500 20", "get A1", "list"] {
       expect run_command("lab {command}") == complained(3, "there's no store in lab")
     }

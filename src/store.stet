@@ -30,6 +30,14 @@ pub fn load_log(folder: Path) -> Contents? {
 }
 
 pub fn Store.open(folder: Path) -> Store {
+  claim every stored: Stored {
+    if succeeds {
+      last load_log returned found and found is not none and every specimen: Text {
+        result.newest(stored, specimen) == stored.in_found_log(found, specimen)
+      }
+    }
+  }
+
   var failed_marker: List<u8>? = none
   loop {
     contents = load_log(folder) else fail NoStore { folder: folder.display() }
@@ -99,5 +107,11 @@ pub fn Store.get(self, specimen: Str) -> Measurement? {
 
 // Passes on each specimen's newest entry in ascending order, some at a time.
 pub fn Store.scan<E>(self, visit: fn([Entry]) fails E | io.Error | Damage) {
+  claim every stored: Stored {
+    if succeeds and stored.is_source_of(@runs) {
+      stored.is_listing(scan.passed_on(), @memtable, @runs)
+    }
+  }
+
   scan.newest_entries(@memtable, @runs, visit)
 }
