@@ -1,7 +1,10 @@
+import random
 import system { FakeDisk }
 import ./samples { entry_of, table_of }
 
 with Fs, Disk, FileInfo, FileControl = FakeDisk.new()
+
+type Count = Int where 0 <= it <= 600
 
 fn name_of(number: Int) -> Text { "S{number.zero_pad(4)}" }
 
@@ -34,6 +37,24 @@ test "a run reads back, and finds just the specimens that it has" {
     expect run.get(name_of(2 * i)) is none
     expect run.get(name_of(2 * i + 1)) == entries.get(i)?.measurement
   }
+}
+
+// The proofs about lookups, scans and flushes suppose this (src/stored.stet).
+test "a run's blocks and index read back as they were written" (count: Count, seed: u8) {
+  var rng = random.new(seed)
+  entries =
+    List.filled_by(count, i => entry_of(name_of(i) + "x".repeat(rng.below(9)), rng.below(9999)))
+  run = Run.open(".", write(".", 1, count, table_of(entries)).info)
+
+  var position = 0
+  for block in entries.chunks(entries_per_block) {
+    expect run.read_block(position) == copy block
+    expect run.index.blocks[position].last_specimen == block[block.size - 1].specimen
+    position += 1
+  }
+
+  expect run.read_block(position) is none and run.index.blocks.size == position
+  expect entries.all(entry => run.index.filter.may_have(entry.specimen))
 }
 
 test "a run that's cut short anywhere is refused" {
