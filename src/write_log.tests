@@ -40,3 +40,14 @@ test "someone else's file isn't taken for a log" {
   io.save("results.log", "Monday: pulled three bars\n")
   expect load(".") fails Damage.unreadable("./results.log", 0)
 }
+
+test "the remains of an earlier log aren't taken for appends to a later one" {
+  earlier = WriteLog.start(".", Base {})
+  start_size = io.read("results.log").size
+  earlier.append([entry_of("a", 1)])
+  remains = copy io.read("results.log")[start_size..]
+
+  _ = WriteLog.start(".", Base {})
+  io.open_to_write("results.log").add(remains)
+  expect loaded().appended.is_empty() and not loaded().is_clean
+}

@@ -1,4 +1,5 @@
 import system { FakeDisk }
+import ./damage { Damage }
 import ./results { Action, Entry }
 import ./samples { Name, entry_of, table_of }
 
@@ -161,4 +162,44 @@ test "a refused write never reaches the log" {
 
   expect writer.apply([rival, write_of("c"), stray]) == [:already_recorded, none, :not_recorded]
   expect write_log.load("lab")?.appended == [entry_of("a", 1), entry_of("c", 1)]
+}
+
+test "what recovery carried over still counts toward filling the table" {
+  {
+    var writer = Writer.open("lab", 2, may_create: true)
+    for specimen in ["a", "b"] { record(edit writer, specimen) }
+  }
+
+  io.open_to_write("lab/results.log").add("a torn append")
+  for _ in 0..each(0, 1) { _ = Writer.open("lab", 2, may_create: false) }
+
+  var writer = Writer.open("lab", 2, may_create: false)
+  record(edit writer, "c")
+  expect Store.open("lab").memtable.sorted_entries() == [entry_of("c", 1)]
+}
+
+test "a store that's started and flushed while a reader looks for it isn't taken for damage" {
+  var writer = Writer.open("lab", 1, may_create: true)
+  for specimen in ["a", "b"] { record(edit writer, specimen) }
+
+  // The reader's first look for the log comes before all of that.
+  Disk.open.answer_next(:failed(:missing))
+  expect listing() == [entry_of("a", 1), entry_of("b", 1)]
+}
+
+test "a flush that meets a damaged run fails, and changes no file" {
+  {
+    var writer = Writer.open("lab", 1, may_create: true)
+    for specimen in ["first", "second"] { record(edit writer, specimen) }
+  }
+
+  var damaged = io.read("lab/00000001.run")
+  at = damaged.find_bytes("first") else panic("the run has the entry")
+  damaged[at] ^= 1
+  io.save("lab/00000001.run", damaged)
+
+  before = copy Fs.files
+  var writer = Writer.open("lab", 1, may_create: false)
+  expect writer.apply([write_of("third")]) fails Damage.unreadable(_, _)
+  expect Fs.files == before
 }
