@@ -85,12 +85,7 @@ proof fn scan_ends(scan: Scan) {
       stored.is_listing(scan.passed, scan.memtable, scan.runs)
     }
   } by {
-    sources = scan.sources(stored)
     table_is_newest(scan, stored)
-    prove every i, source in sources { scan.cursors[i].position() == source.size }
-    prove every specimen: Text {
-      result_in(scan.passed, specimen) == newest_in(sources, specimen)
-    }
   }
 }
 
@@ -106,14 +101,8 @@ proof fn scan_goes_on(before: Scan, after: Scan, piece: [Entry]) {
       after.is_right_so_far(stored) and stored.are_newest(piece, before.memtable, before.runs)
     }
   } by {
-    sources = before.sources(stored)
     table_is_newest(before, stored)
-    prove every i, cursor in before.cursors {
-      is_ascending(sources[i]) and cursor.is_ready(sources[i])
-    }
-
-    prove every cursor in before.cursors { is_ascending(cursor.waiting()) }
-    piece_goes_on(before.passed, piece, before.cursors, after.cursors, sources)
+    piece_goes_on(before.passed, piece, before.cursors, after.cursors, before.sources(stored))
   }
 }
 
@@ -140,10 +129,9 @@ proof fn piece_goes_on(
   }
 
   prove every entry in piece { newest_in(sources, entry.specimen) == entry.measurement } by {
+    // Up to the bound, each source has nothing left but what's waiting.
     prove every i in 0..before.size {
       result_in(waiting[i], entry.specimen) == result_in(sources[i], entry.specimen)
-    } by {
-      waiting_is_enough(passed, before[i], sources[i], entry.specimen)
     }
 
     sorted_entries.newest_depends_on_results(waiting, sources, entry.specimen)
@@ -153,34 +141,5 @@ proof fn piece_goes_on(
     is_split_at(passed + piece, sources[i], after[i].position())
   } by {
     prove every entry in waiting[i] { entry.specimen > bound or mentions(piece, entry.specimen) }
-    split_moves(passed, piece, before[i], after[i], sources[i], bound)
   }
-}
-
-proof fn waiting_is_enough(passed: [Entry], cursor: Cursor, source: [Entry], specimen: Str) {
-  require is_ascending(source),
-    cursor.is_ready(source),
-    is_split_at(passed, source, cursor.position())
-  require not mentions(passed, specimen), cursor.reaches(specimen)
-  claim result_in(cursor.waiting(), specimen) == result_in(source, specimen)
-}
-
-proof fn split_moves(
-  passed: [Entry],
-  piece: [Entry],
-  before: Cursor,
-  after: Cursor,
-  source: [Entry],
-  bound: Str,
-) {
-  require is_ascending(source),
-    before.is_ready(source),
-    is_split_at(passed, source, before.position())
-  require has_taken(before, after, bound), before.reaches(bound)
-  require every entry in piece { entry.specimen <= bound }
-  require every entry in before.waiting() {
-    entry.specimen > bound or mentions(piece, entry.specimen)
-  }
-
-  claim is_split_at(passed + piece, source, after.position())
 }

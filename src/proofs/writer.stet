@@ -63,19 +63,5 @@ proof fn groups_join(
     } by {
       writes_join(earlier, group, specimen, start.newest(stored, specimen))
     }
-
-    prove every i in refusals.size..all.size {
-      specimen = all[i].entry.specimen
-      answers[i - refusals.size]
-        == all[i].refusal(after_writes(all[..i], specimen, start.newest(stored, specimen)))
-    } by {
-      prove all[..i] == earlier + group[..i - refusals.size]
-      writes_join(
-        earlier,
-        group[..i - refusals.size],
-        all[i].entry.specimen,
-        start.newest(stored, all[i].entry.specimen),
-      )
-    }
   }
 }
