@@ -61,28 +61,54 @@ An older copy of the log that's put back is believed too, if the runs that it na
 
 ## What's proved
 
+A proof can't see the disk. So those marked † suppose that each run's blocks and index read back as
+they were written (src/stored.stet). That part is tested, and guarded by checksums.
+
+**Reading**
+- † However many runs there are, a lookup gives the table's result, or else that of the newest run
+  that has one. `get` prints that result, and says that there's none only if that's so. How a line
+  is formatted is only tested.
+- † A scan gives every specimen once, in order, with its newest result. One that fails partway has
+  given no older value. That `list` prints each entry of the scan is only tested.
+- Opening a store opens just the runs that the log names, in its order, and replays the log so that
+  each specimen's last entry wins. `get` and `list` change no file.
+
+**Writing**
 - The rule for a write lets only a correction change a result, and accepts first results, their
-  corrections and repeats. Finding the current result to give that rule is only tested.
-- The memory table keeps each specimen's last entry, and sorts to all of them, each once.
-- Merging two sorted lists gives each specimen once, in order, with the newer list's entry. Feeding
-  it the right blocks of the right runs, newest first, is only tested.
-- A search of a sorted block finds its specimen, and a Bloom filter never hides one that was added.
-- A group's last accepted write for each specimen has been passed to the log, which writes and then
-  syncs it. `record` and `correct` acknowledge only what the writer has accepted. Splitting a batch
-  into groups, and matching its answers to its lines, is only tested.
+  corrections and repeats.
+- † Each write is judged by its specimen's newest result, counting earlier writes of the same batch,
+  and changes no other specimen's, however many flushes come between.
+- `record`, `correct` and `batch` make an acknowledgment only for a write that was accepted, and only
+  after it, or a later one that replaced it, was written to the log and synced. Reading a batch's
+  lines, and putting each answer in its line's place, is only tested.
+- A refused write stays out of the log, and the memory table changes by just what was logged.
+- A failed append or replacement of the log is never passed over, and a writer that has failed makes
+  no more writes.
+
+**Flushing and recovering**
+- † A flush keeps every specimen's result, both in memory and in the new log with the runs that it
+  names. The new run is in order, and its index and filter hide none of its entries.
 - A flush gives its run a number that none of the store's runs has, and saves it durably before the
-  log names it. It then removes no run that the new log names. That the new run and the runs that
-  are kept still hold every result is only tested.
-- Opening a store from a log opens only the runs that the log names. `get` and `list` change no file.
+  log names it.
+- A writer reads the log after taking the lock. If it replaces the log to recover, the new one has
+  the same runs and the same results.
+- No command removes a run until it has durably saved a log that doesn't name it, or has found such
+  a log ending in a marker. Files change only by making the folder, writing or removing a run, and
+  starting or appending to the log.
 - No log, however damaged, makes its decoder panic, and no line of a batch its parser.
 
 ## What's tested or checked
 
-That these parts add up to surviving a crash is tested, not proved. Simulations try a kill, a power
-cut and a failing disk at the file operations of a write, a flush, a merge and a recovery, and pause
-one command while another runs. Generated writes, restarts and power cuts are compared with a plain
-map. The file formats are tested with cut and changed bytes. test/kill.py kills the real program
-150 times, and test/large.py stores a million specimens.
+The proofs about the log stop at its entries. That its bytes decode to what was appended, and that a
+torn append is told from damage, is only tested, with cut, changed and wiped bytes, on both sides of
+the limit above. Runs are tested with cut and changed bytes too.
+
+That the parts add up to surviving a crash, and that commands can run at the same time, is tested
+and not proved. Simulations try a kill, a power cut and a failing disk at the file operations of a
+write, a batch, a flush, a merge and a recovery, and pause one command while another runs. One test
+cuts the power while a writer recovers from a failed flush. Generated writes, restarts and power cuts
+are compared with a plain map. test/kill.py kills the real program 150 times, and test/large.py
+stores a million specimens.
 
 Checksums are checked on every read of the log, an index or a block, and a run's order is checked as
 it's written.
