@@ -10,9 +10,9 @@ type SmallTable = Int where 1 <= it <= 4
 data Change { action: Action, name: Name, strength: Strength }
 type Step = apply(List<Change>) | reopen(SmallTable) | cut_power(seed: u8)
 
-fn listing() -> List<Entry> {
+fn listing(folder: Path = "lab") -> List<Entry> {
   var entries = List<Entry>()
-  Store.open("lab").scan(piece => entries.extend(piece))
+  Store.open(folder).scan(piece => entries.extend(piece))
   entries
 }
 
@@ -202,4 +202,18 @@ test "a flush that meets a damaged run fails, and changes no file" {
   var writer = Writer.open("lab", 1, may_create: false)
   expect writer.apply([write_of("third")]) fails Damage.unreadable(_, _)
   expect Fs.files == before
+}
+
+test "a writer whose folder is renamed leaves a new store at the old name alone" {
+  var earlier = Writer.open("lab", 1, may_create: true)
+  record(edit earlier, "a")
+  io.rename("lab", "archive")
+  {
+    var later = Writer.open("lab", 1, may_create: true)
+    record(edit later, "new")
+  }
+
+  record(edit earlier, "b")
+  expect listing("lab") == [entry_of("new", 1)]
+  expect listing("archive") == [entry_of("a", 1), entry_of("b", 1)]
 }
