@@ -10,6 +10,10 @@ type SmallTable = Int where 1 <= it <= 4
 data Change { action: Action, name: Name, strength: Strength }
 type Step = apply(List<Change>) | reopen(SmallTable) | cut_power(seed: u8)
 
+fn Change.write(self) -> Write {
+  Write { action: @action, entry: entry_of(@name.name, @strength) }
+}
+
 fn listing(folder: Path = "lab") -> List<Entry> {
   var entries = List<Entry>()
   Store.open(folder).scan(piece => entries.extend(piece))
@@ -28,11 +32,11 @@ fn change_model(edit model: Map<Name, Int>, change: Change) -> Refusal? {
   none
 }
 
-fn expect_store_matches(model: Map<Name, Int>) {
+fn expect_store_matches(folder: Path, model: Map<Name, Int>) {
   expected = Name.all.filter_map(name => entry_of(name.name, try model.get(name)))
-  expect listing() == expected
+  expect listing(folder) == expected
 
-  reader = Store.open("lab")
+  reader = Store.open(folder)
   for name in Name.all {
     expect reader.get(name.name)
       == expected.first_where(entry => entry.specimen == name.name)?.measurement
@@ -45,10 +49,7 @@ test "the store agrees with a plain map" (first_size: SmallTable, steps: List<St
     match step {
       :apply(changes) => {
         var open = writer.take() else Writer.open("lab", table_size, may_create: true)
-        writes = changes.map(change => {
-          Write { action: change.action, entry: entry_of(change.name.name, change.strength) }
-        })
-
+        writes = changes.map(change => change.write())
         expect open.apply(writes) == changes.map(change => change_model(edit model, change))
         writer = open
       }
@@ -59,7 +60,7 @@ test "the store agrees with a plain map" (first_size: SmallTable, steps: List<St
       }
     }
 
-    if not model.is_empty() { expect_store_matches(model) }
+    if not model.is_empty() { expect_store_matches("lab", model) }
   }
 }
 
@@ -216,4 +217,35 @@ test "a writer whose folder is renamed leaves a new store at the old name alone"
   record(edit earlier, "b")
   expect listing("lab") == [entry_of("new", 1)]
   expect listing("archive") == [entry_of("a", 1), entry_of("b", 1)]
+}
+
+type Which = Int where 0 <= it <= 1
+type Move = write(Which, Change) | close(Which) | swap_folders
+
+test "two stores each keep their own results, whenever their folders swap names" (
+  table_size: SmallTable,
+  moves: List<Move>,
+) {
+  var folders: List<Path> = ["lab", "archive"]
+  var models = List.filled(2, Map<Name, Int>())
+  var writers = folders.map(folder => some(Writer.open(folder, table_size, may_create: true)))
+  for move in moves {
+    match move {
+      :write(which, change) => {
+        var open =
+          writers[which].take() else Writer.open(folders[which], table_size, may_create: false)
+        expect open.apply([change.write()]) == [change_model(edit models[which], change)]
+        writers[which] = open
+      }
+      :close(which) => writers[which] = none
+      :swap_folders => {
+        io.rename("lab", "spare")
+        io.rename("archive", "lab")
+        io.rename("spare", "archive")
+        folders.swap(0, 1)
+      }
+    }
+
+    for which, folder in folders { expect_store_matches(folder, models[which]) }
+  }
 }
