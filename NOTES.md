@@ -29,6 +29,8 @@
   is `refused line N: …` on standard output. It then exits with 1.
 - A batch refuses a last line that has no line ending, since its number may have been cut short.
 - An open batch keeps other writers waiting until its input ends.
+- A command stays with the folder that it opened, even if that's renamed and a new store takes its
+  name. The folder may be a symbolic link, but the log and the runs in it may not.
 - A reader sees the store as it was when it started, which may include a write that's still waiting
   to be acknowledged.
 - A damaged or missing file fails each command that needs the damaged part. Nothing is skipped or

@@ -25,7 +25,8 @@ claim before run_file.remove(_, number) { is_unneeded(number) }
 
 claim never uses files except [
   files.read,
-  io.lock,
+  io.Folder.open_to_edit,
+  io.Folder.lock,
   io.make_folders,
   run_file.write,
   run_file.remove,

@@ -58,18 +58,16 @@ spec fn Index.describes(self, entries: [Entry]) -> Bool {
 
 fn file_name(number: Int) -> Text { "{number.zero_pad(8)}.run" }
 
-fn path_in(folder: Path, number: Int) -> Path { "{folder}/{file_name(number)}" }
-
 // Returns none unless the name is exactly what a run would be given.
 fn number_of(name: Str) -> Size? {
   number = try Size.of(try (try name.strip_suffix(".run")).parse_digits(10))
   if name == file_name(number) { number } else { none }
 }
 
-pub fn numbers_in(folder: Path) -> List<Size> { io.list_names(folder).filter_map(number_of) }
+pub fn numbers_in(folder: io.Folder) -> List<Size> { folder.list_names().filter_map(number_of) }
 
 // If a power cut brings the file back, it's only a leftover again.
-pub fn remove(folder: Path, number: Size) { io.remove(path_in(folder, number), durable: false) }
+pub fn remove(folder: io.Folder, number: Size) { folder.remove(file_name(number), durable: false) }
 
 // Lays a run out, and passes its bytes to each method's `add`.
 type Builder {
@@ -168,14 +166,14 @@ pub data Written { info: RunInfo, entries: ProofOnly<List<Entry>> }
 // Writes a run with each specimen's newest entry in the table and the runs, which are ordered from
 // newest to oldest. The file gets its name only when it's whole, and is durable when this returns.
 pub fn write(
-  folder: Path,
+  folder: io.Folder,
   number: Size,
   expected_count: Size,  // This only sizes the filter.
   memtable: Memtable,
   runs: [Run] = [],
 ) -> Written {
   claim if succeeds {
-    result.info.number == number and io.save_with(durable: true) returned _
+    result.info.number == number and io.Folder.save_with(durable: true) returned _
   }
 
   claim every stored: Stored {
@@ -184,7 +182,7 @@ pub fn write(
 
   var builder = Builder { index: Index { blocks: [], filter: Filter.new(expected_count) } }
   var index: Extent? = none
-  io.save_with(path_in(folder, number), add => { index = builder.fill(memtable, runs, add) })
+  folder.save_with(file_name(number), add => { index = builder.fill(memtable, runs, add) })
 
   info = RunInfo {
     number,
@@ -208,10 +206,10 @@ fn read_part(file: io.File, extent: Extent) -> List<u8> {
   part
 }
 
-pub fn Run.open(folder: Path, info: RunInfo) -> Run {
-  path = path_in(folder, info.number)
-  file = io.open(path) catch io.Error { reason: :missing, .. } {
-    fail Damage.missing(path.display())
+pub fn Run.open(folder: io.Folder, info: RunInfo) -> Run {
+  name = file_name(info.number)
+  file = folder.open(name) catch io.Error { reason: :missing, .. } {
+    fail Damage.missing(folder.name_of(name))
   }
 
   index = bytes.try_decode<Index>(read_part(file, info.index))

@@ -1,6 +1,6 @@
 import random
 import system { FakeDisk }
-import ./samples { entry_of, table_of }
+import ./samples { entry_of, here, table_of }
 
 with Fs, Disk, FileInfo, FileControl = FakeDisk.new()
 
@@ -14,7 +14,7 @@ fn odd_entries(count: Size) -> List<Entry> {
 }
 
 fn read_all(info: RunInfo) -> List<Entry> {
-  run = Run.open(".", info)
+  run = Run.open(here(), info)
   var entries = List<Entry>(), position = 0
   while run.read_block(position) is some(block) {
     entries.extend(block)
@@ -28,11 +28,11 @@ test "a run reads back, and finds just the specimens that it has" {
   entries = odd_entries(each(0, 1, 127, 128, 129, 256, 300))
 
   // A filter that's far too small lets absent specimens through to the search.
-  info = write(".", 1, each(0, entries.size), table_of(entries)).info
+  info = write(here(), 1, each(0, entries.size), table_of(entries)).info
   expect info.entry_count == entries.size
   expect read_all(info) == entries
 
-  run = Run.open(".", info)
+  run = Run.open(here(), info)
   for i in 0..=entries.size {
     expect run.get(name_of(2 * i)) is none
     expect run.get(name_of(2 * i + 1)) == entries.get(i)?.measurement
@@ -44,7 +44,7 @@ test "a run's blocks and index read back as they were written" (count: Count, se
   var rng = random.new(seed)
   entries =
     List.filled_by(count, i => entry_of(name_of(i) + "x".repeat(rng.below(9)), rng.below(9999)))
-  run = Run.open(".", write(".", 1, count, table_of(entries)).info)
+  run = Run.open(here(), write(here(), 1, count, table_of(entries)).info)
 
   var position = 0
   for block in entries.chunks(entries_per_block) {
@@ -58,14 +58,14 @@ test "a run's blocks and index read back as they were written" (count: Count, se
 }
 
 test "a run that's cut short anywhere is refused" {
-  info = write(".", 1, 3, table_of(odd_entries(3))).info
+  info = write(here(), 1, 3, table_of(odd_entries(3))).info
   whole = io.read("00000001.run")
   io.save("00000001.run", whole[..each(0..whole.size)])
   expect read_all(info) fails Damage.unreadable(_, _)
 }
 
 test "a changed byte in a block or in the index is noticed" {
-  info = write(".", 1, 3, table_of(odd_entries(3))).info
+  info = write(here(), 1, 3, table_of(odd_entries(3))).info
   var changed = io.read("00000001.run")
   at = each(magic.size..changed.size)
   changed[at] ^= 1
@@ -74,8 +74,8 @@ test "a changed byte in a block or in the index is noticed" {
 }
 
 test "a whole run can't stand in for another" {
-  info = write(".", 1, 1, table_of([entry_of("a", 500)])).info
-  _ = write(".", 1, 1, table_of([entry_of("a", 501)]))
+  info = write(here(), 1, 1, table_of([entry_of("a", 500)])).info
+  _ = write(here(), 1, 1, table_of([entry_of("a", 501)]))
   expect read_all(info) fails Damage.unreadable(_, _)
 }
 

@@ -1,6 +1,6 @@
 import random
 import system { FakeDisk }
-import ./samples { entry_of, table_of }
+import ./samples { entry_of, here, table_of }
 
 with Fs, Disk, FileInfo, FileControl = FakeDisk.new()
 
@@ -26,7 +26,7 @@ test "a scan gives each specimen's newest entry once, in order" (sources: Source
     if age == 0 {
       for entry in entries { memtable.put(entry) }
     } else {
-      runs.push(Run.open(".", run.write(".", age, entries.size, table_of(entries)).info))
+      runs.push(Run.open(here(), run.write(here(), age, entries.size, table_of(entries)).info))
     }
   }
 

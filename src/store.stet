@@ -20,16 +20,15 @@ pub NoStore is Shown {
 pub data Store { memtable: Memtable = Memtable.new(), runs: List<Run> = [] }
 
 // Returns none only if no store has been started in the folder.
-pub fn load_log(folder: Path) -> Contents? {
+pub fn load_log(folder: io.Folder) -> Contents? {
   if write_log.load(folder) is some(contents) { return contents }
-  numbers = run.numbers_in(folder) catch io.Error { reason: :missing, .. } { return none }
-  if numbers.is_empty() { return none }
+  if run.numbers_in(folder).is_empty() { return none }
 
   // Either a writer has started the store since we looked, or these runs have lost their log.
-  write_log.load(folder) else fail Damage.missing(write_log.path_in(folder).display())
+  write_log.load(folder) else fail Damage.missing(folder.name_of(write_log.file_name))
 }
 
-pub fn Store.open(folder: Path) -> Store {
+pub fn Store.open(path: Path) -> Store {
   claim every stored: Stored {
     if succeeds {
       last load_log returned found and found is not none and every specimen: Text {
@@ -38,9 +37,12 @@ pub fn Store.open(folder: Path) -> Store {
     }
   }
 
+  no_store = NoStore { folder: path.display() }
+  folder = io.Folder.open_to_read(path) catch io.Error { reason: :missing, .. } { fail no_store }
+
   var failed_marker: List<u8>? = none
   loop {
-    contents = load_log(folder) else fail NoStore { folder: folder.display() }
+    contents = load_log(folder) else fail no_store
     return Store.from_log(folder, contents) catch Damage(damage) {
       // A writer may have merged a run away since the log was read. If so, there's a new log.
       if failed_marker == contents.marker { fail damage }
@@ -50,7 +52,7 @@ pub fn Store.open(folder: Path) -> Store {
   }
 }
 
-pub fn Store.from_log(folder: Path, contents: Contents) -> Store {
+pub fn Store.from_log(folder: io.Folder, contents: Contents) -> Store {
   // A run that the log doesn't name, such as one from an interrupted flush, is never opened.
   claim before Run.open(_, info) { contents.base.runs.has(info) }
   claim if succeeds { result.runs.map(run => run.info) == contents.base.runs }

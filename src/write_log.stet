@@ -4,12 +4,12 @@ import ./damage { Damage }
 import ./log_format { Base, Contents }
 import ./results { Entry }
 
-pub fn path_in(folder: Path) -> Path { "{folder}/results.log" }
+pub const file_name = "results.log"
 
 // Returns none if the folder has no log. It's safe while a writer appends to the log or replaces
 // it.
-pub fn load(folder: Path) -> Contents? {
-  file = io.open(path_in(folder)) catch io.Error { reason: :missing, .. } { return none }
+pub fn load(folder: io.Folder) -> Contents? {
+  file = folder.open(file_name) catch io.Error { reason: :missing, .. } { return none }
   size = file.size()
   log = file.read_exact(0, size) else fail Damage.unreadable(file.name, 0)
   log_format.decode(log) catch e { fail Damage.unreadable(file.name, e.at) }
@@ -19,25 +19,25 @@ pub fn load(folder: Path) -> Contents? {
 pub type WriteLog { file: io.File, marker: List<u8> }
 
 // Atomically replaces the folder's log, if it has one, with a new one that holds only `base`.
-pub fn WriteLog.start(folder: Path, base: Base) -> WriteLog {
+pub fn WriteLog.start(folder: io.Folder, base: Base) -> WriteLog {
   // The marker says that the log and its name are on the disk.
-  claim before io.File.add(_, _) { io.save(durable: true) returned _ }
-  claim if succeeds { io.save(durable: true) returned _ }
+  claim before io.File.add(_, _) { io.Folder.save(durable: true) returned _ }
+  claim if succeeds { io.Folder.save(durable: true) returned _ }
 
   marker = Random.bytes(log_format.marker_size)
-  io.save(path_in(folder), log_format.encode_start(marker, base))
-  file = io.open_to_write(path_in(folder), create: false)
+  folder.save(file_name, log_format.encode_start(marker, base))
+  file = folder.open_to_write(file_name, create: false)
   file.add(marker)
   WriteLog { file, marker }
 }
 
 // Goes on with the log that `contents` was loaded from.
-pub fn WriteLog.resume(folder: Path, contents: Contents) -> WriteLog {
+pub fn WriteLog.resume(folder: io.Folder, contents: Contents) -> WriteLog {
   // Any other log may end in bytes whose sync failed. Those read back, but no later sync saves
   // them, so such a log has to be replaced and can't be mended in place.
   proved require contents.is_clean
 
-  WriteLog { file: io.open_to_write(path_in(folder), create: false), marker: contents.marker }
+  WriteLog { file: folder.open_to_write(file_name, create: false), marker: contents.marker }
 }
 
 // The entries are durable when this returns. After a failure, the log mustn't be used again.

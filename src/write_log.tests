@@ -1,14 +1,14 @@
 import system { FakeDisk }
-import ./samples { entry_of }
+import ./samples { entry_of, here }
 
 with Fs, Disk, FileInfo, FileControl = FakeDisk.new()
 
-fn loaded() -> Contents { load(".") else panic("the log was started") }
+fn loaded() -> Contents { load(here()) else panic("the log was started") }
 
-test "a folder with no log has no contents" { expect load(".") is none }
+test "a folder with no log has no contents" { expect load(here()) is none }
 
 test "appended entries survive a power cut" {
-  log = WriteLog.start(".", Base { entries: [entry_of("a", 1)] })
+  log = WriteLog.start(here(), Base { entries: [entry_of("a", 1)] })
   log.append([entry_of("b", 2)])
   log.append([entry_of("a", 3)])
   Disk.restart(each(0..10))
@@ -18,11 +18,11 @@ test "appended entries survive a power cut" {
 }
 
 test "a clean log is resumed" {
-  _ = WriteLog.start(".", Base {})
+  _ = WriteLog.start(here(), Base {})
   for strength in [1, 2] {
     contents = loaded()
     if not contents.is_clean { panic("nothing failed") }
-    log = WriteLog.resume(".", contents)
+    log = WriteLog.resume(here(), contents)
     log.append([entry_of("a", strength)])
   }
 
@@ -30,7 +30,7 @@ test "a clean log is resumed" {
 }
 
 test "a log whose sync failed isn't clean" {
-  log = WriteLog.start(".", Base {})
+  log = WriteLog.start(here(), Base {})
   Fs.failing_syncs = 1
   expect log.append([entry_of("a", 1)]) fails io.Error { .. }
   expect not loaded().is_clean
@@ -38,16 +38,16 @@ test "a log whose sync failed isn't clean" {
 
 test "someone else's file isn't taken for a log" {
   io.save("results.log", "Monday: pulled three bars\n")
-  expect load(".") fails Damage.unreadable("./results.log", 0)
+  expect load(here()) fails Damage.unreadable("results.log", 0)
 }
 
 test "the remains of an earlier log aren't taken for appends to a later one" {
-  earlier = WriteLog.start(".", Base {})
+  earlier = WriteLog.start(here(), Base {})
   start_size = io.read("results.log").size
   earlier.append([entry_of("a", 1)])
   remains = copy io.read("results.log")[start_size..]
 
-  _ = WriteLog.start(".", Base {})
+  _ = WriteLog.start(here(), Base {})
   io.open_to_write("results.log").add(remains)
   expect loaded().appended.is_empty() and not loaded().is_clean
 }

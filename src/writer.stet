@@ -15,7 +15,7 @@ pub type TableSize = Int where it >= 1, "has to be at least 1"
 
 // Holds the store's lock until it's dropped, so that writers take turns.
 pub type Writer {
-  folder: Path,
+  folder: io.Folder,  // Its path could come to name another store, which this writer hasn't locked.
   table_size: TableSize,
   lock: io.Lock,
   log: WriteLog,
@@ -24,11 +24,11 @@ pub type Writer {
   pub readonly is_usable: Bool = true,  // After a failure, memory may no longer match the disk.
 }
 
-pub fn Writer.open(folder: Path, table_size: TableSize, may_create: Bool) -> Writer {
+pub fn Writer.open(path: Path, table_size: TableSize, may_create: Bool) -> Writer {
   claim if succeeds { result.is_usable }
 
   // The log is read under the lock, and only that log is gone on with.
-  claim before store.load_log(_) { io.lock returned _ }
+  claim before store.load_log(_) { io.Folder.lock returned _ }
   claim before WriteLog.resume(_, contents) {
     last store.load_log returned found and found == contents
   }
@@ -56,9 +56,10 @@ pub fn Writer.open(folder: Path, table_size: TableSize, may_create: Bool) -> Wri
     }
   }
 
-  no_store = NoStore { folder: folder.display() }
-  if may_create and not io.exists(write_log.path_in(folder)) { io.make_folders(folder) }
-  lock = io.lock("{folder}/") catch io.Error { reason: :missing, .. } { fail no_store }
+  no_store = NoStore { folder: path.display() }
+  if may_create and not io.exists("{path}/{write_log.file_name}") { io.make_folders(path) }
+  folder = io.Folder.open_to_edit(path) catch io.Error { reason: :missing, .. } { fail no_store }
+  lock = folder.lock()
 
   found = store.load_log(folder)
   if found is none and not may_create { fail no_store }
@@ -82,7 +83,7 @@ pub fn Writer.open(folder: Path, table_size: TableSize, may_create: Bool) -> Wri
   Writer { folder, table_size, lock, log, store: current, logged }
 }
 
-fn remove_other_runs(folder: Path, needed: [Size]) {
+fn remove_other_runs(folder: io.Folder, needed: [Size]) {
   claim before run.remove(_, number) { not needed.has(number) }
 
   for number in run.numbers_in(folder) {

@@ -14,11 +14,13 @@ fn Change.write(self) -> Write {
   Write { action: @action, entry: entry_of(@name.name, @strength) }
 }
 
-fn listing(folder: Path = "lab") -> List<Entry> {
+fn entries_in(reader: Store) -> List<Entry> {
   var entries = List<Entry>()
-  Store.open(folder).scan(piece => entries.extend(piece))
+  reader.scan(piece => entries.extend(piece))
   entries
 }
+
+fn listing(folder: Path = "lab") -> List<Entry> { entries_in(Store.open(folder)) }
 
 // The model is one Map, with no log and no runs.
 fn change_model(edit model: Map<Name, Int>, change: Change) -> Refusal? {
@@ -82,7 +84,7 @@ test "the write after the table fills flushes it, even if it holds only repeats"
 
 test "a whole run that the log doesn't name is ignored and removed, unlike other files" {
   _ = Writer.open("lab", 3, may_create: true)
-  _ = run.write("lab", 1, 1, table_of([entry_of("a", 1)]))
+  _ = run.write(io.Folder.open_to_edit("lab"), 1, 1, table_of([entry_of("a", 1)]))
   io.save("lab/1.run", "not ours")
   expect listing().is_empty()
 
@@ -162,7 +164,8 @@ test "a refused write never reaches the log" {
   expect io.read("lab/results.log") == before
 
   expect writer.apply([rival, write_of("c"), stray]) == [:already_recorded, none, :not_recorded]
-  expect write_log.load("lab")?.appended == [entry_of("a", 1), entry_of("c", 1)]
+  expect write_log.load(io.Folder.open_to_read("lab"))?.appended
+    == [entry_of("a", 1), entry_of("c", 1)]
 }
 
 test "what recovery carried over still counts toward filling the table" {
@@ -184,8 +187,10 @@ test "a store that's started and flushed while a reader looks for it isn't taken
   for specimen in ["a", "b"] { record(edit writer, specimen) }
 
   // The reader's first look for the log comes before all of that.
+  folder = io.Folder.open_to_read("lab")
   Disk.open.answer_next(:failed(:missing))
-  expect listing() == [entry_of("a", 1), entry_of("b", 1)]
+  contents = store.load_log(folder) else panic("the store has been started")
+  expect entries_in(Store.from_log(folder, contents)) == [entry_of("a", 1), entry_of("b", 1)]
 }
 
 test "a flush that meets a damaged run fails, and changes no file" {
