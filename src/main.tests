@@ -1,8 +1,8 @@
 // These tests run the real main on a simulated machine.
 import codec
 import server/scenarios {
-  CommandResult, becomes_true, power_loss, start_command, check_all_or_nothing, check_concurrent,
-  read_file_bytes, remove_file, run_command, wait, write_file,
+  CommandResult, becomes_true, power_loss, read_file, start_command, check_all_or_nothing,
+  check_concurrent, read_file_bytes, remove_file, run_command, wait, write_file,
 }
 
 fn with_machine(scene: fn()) { scenarios.run(main, autostart: false, scene) }
@@ -304,5 +304,41 @@ test "whatever fails, lines that arrive together are only acknowledged once they
     acknowledged = answers.lines().count(answer => not answer.starts_with("refused"))
     listings = ["Z9\t1\t1\n"] + history.map(step => "{step.1}Z9\t1\t1\n")
     expect listings[acknowledged..].has(run_command("lab list").stdout)
+  })
+}
+
+test "an old copy of the log is reported, and the runs written since aren't removed"
+    with scenarios {
+  with_machine(() => {
+    succeed(["record A1 500 20"])
+    old_log = read_file_bytes("lab/results.log") else panic("the store has a log")
+    succeed(["correct A1 501 21", "record B2 400 10", "record C3 300 5", "record D4 200 2"])
+    new_log = read_file_bytes("lab/results.log") else panic("the store has a log")
+
+    write_file("lab/results.log", old_log)
+    outcome = run_command("lab {each("correct Z9 1 1", "record Z9 1 1", "get A1", "list")}")
+    write_file("lab/results.log", new_log)
+    expect run_command("lab list") == printed("A1\t501\t21\nB2\t400\t10\nC3\t300\t5\nD4\t200\t2\n")
+    expect outcome.exit_code == 3 and outcome.stdout == ""
+  })
+}
+
+test "a lab's own file that's named like a run isn't removed" with scenarios {
+  with_machine(() => {
+    process = start_command("lab --table-size 1 batch")
+    process.type_text("record A1 500 20\n")
+    expect becomes_true(1s, () => process.stdout() == "recorded A1\n")
+
+    write_file("lab/20270106.run", "the day's raw data")
+    process.type_text("record B2 400 10\n")
+    process.close_input()
+    expect becomes_true(1s, () => process.exit_code() == 0)
+    expect read_file("lab/20270106.run") == "the day's raw data"
+
+    expect run_command("lab record C3 300 5") == complained(
+      3,
+      "the store is damaged: its log is an old copy, or lab/20270106.run isn't one of its runs",
+    )
+    expect read_file("lab/20270106.run") == "the day's raw data"
   })
 }
