@@ -33,6 +33,11 @@ pub spec fn Base.names(self, number: Int) -> Bool {
   any info in @runs { info.number == number }
 }
 
+// Whether this log's own flush, or an earlier one, could have written a run with this number.
+pub spec fn Base.accounts_for(self, number: Int) -> Bool {
+  number <= 1 or any info in @runs { number <= info.number + 1 }
+}
+
 // `appended` is in the order of writing. `is_clean` means that the log can be appended to: it's
 // of the current version, and ends with a marker, so all of it is known to be on the disk.
 pub data Contents { marker: List<u8>, base: Base, appended: List<Entry>, is_clean: Bool }

@@ -11,12 +11,14 @@ import ./write_log { WriteLog }
 import ./writer { TableSize, Writer, are_logged }
 
 // The log that this process last started or resumed is on the disk, and doesn't name the run. Until
-// then, a power cut could bring back a log that does.
+// then, a power cut could bring back a log that does. Nor can the run be from after a later log.
 spec fn is_unneeded(number: Int) -> Bool {
   if WriteLog.start called {
-    last WriteLog.start(_, base) returned _ and not base.names(number)
+    last WriteLog.start(_, base) returned _ and not base.names(number) and base.accounts_for(number)
   } else {
-    last WriteLog.resume(_, contents) returned _ and not contents.base.names(number)
+    last WriteLog.resume(_, contents) returned _
+      and not contents.base.names(number)
+      and contents.base.accounts_for(number)
   }
 }
 

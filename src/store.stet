@@ -21,6 +21,13 @@ pub data Store { memtable: Memtable = Memtable.new(), runs: List<Run> = [] }
 
 // Returns none only if no store has been started in the folder.
 pub fn load_log(folder: io.Folder) -> Contents? {
+  // A log isn't believed if the folder's runs show that there has been a later one.
+  claim if succeeds and result is some(contents) {
+    any run.numbers_in returned numbers {
+      every number in numbers { contents.base.accounts_for(number) }
+    }
+  }
+
   if write_log.load(folder) is some(contents) { return contents }
   if run.numbers_in(folder).is_empty() { return none }
 
