@@ -34,9 +34,10 @@
 - A reader sees the store as it was when it started, which may include a write that's still waiting
   to be acknowledged.
 - A damaged or missing file fails each command that needs the damaged part. Nothing is skipped or
-  repaired, so restore the whole folder from a backup. The exception is a log that looks just as a
-  crash could have left it, which README.md describes under "Damage that can't be noticed".
+  repaired, so restore a whole backup into an empty folder. The exception is a log that looks just
+  as a crash could have left it, which README.md describes under "Damage that can't be noticed".
 - A log of the first version is still read, and the next writer replaces it with a current one, which
   earlier builds refuse as damaged.
 - Files in the store's folder with names like `00000007.run` belong to the engine. Others are left
-  alone.
+  alone. One that's numbered above the log's next run is never removed, and every command fails
+  until the right log is put back or that file is moved away.

@@ -57,7 +57,10 @@ The store then goes back to how it was before the first append that was hit. It 
 or none for the writes since, and exits as if nothing were wrong. Only writes since the last flush
 can be lost like this. If only the last marker is hit, nothing is lost.
 
-An older copy of the log that's put back is believed too, if the runs that it names are still there.
+An older copy of the log that's put back is believed too, if the runs that it names are still there
+and at most one flush has come since. That looks like a kill during the flush, so the next writer
+removes the flush's run. Any older copy is reported. A log that's removed before the first flush
+leaves a folder with no store, in which `record` and `batch` start a new one.
 
 ## What's proved
 

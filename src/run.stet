@@ -56,7 +56,7 @@ spec fn Index.describes(self, entries: [Entry]) -> Bool {
     and every entry in entries { @filter.may_have(entry.specimen) }
 }
 
-fn file_name(number: Int) -> Text { "{number.zero_pad(8)}.run" }
+pub fn file_name(number: Int) -> Text { "{number.zero_pad(8)}.run" }
 
 // Returns none unless the name is exactly what a run would be given.
 fn number_of(name: Str) -> Size? {
@@ -65,6 +65,9 @@ fn number_of(name: Str) -> Size? {
 }
 
 pub fn numbers_in(folder: io.Folder) -> List<Size> { folder.list_names().filter_map(number_of) }
+
+// The number that a flush gives its run, in a store with these runs. No crash leaves a higher one.
+pub fn next_number(runs: [RunInfo]) -> Int { (runs.map(info => info.number).max() else 0) + 1 }
 
 // If a power cut brings the file back, it's only a leftover again.
 pub fn remove(folder: io.Folder, number: Size) { folder.remove(file_name(number), durable: false) }

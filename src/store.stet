@@ -28,11 +28,17 @@ pub fn load_log(folder: io.Folder) -> Contents? {
     }
   }
 
-  if write_log.load(folder) is some(contents) { return contents }
-  if run.numbers_in(folder).is_empty() { return none }
+  found = write_log.load(folder)
+  newest = run.numbers_in(folder).max() else return found
+  if found is some(contents) and newest <= run.next_number(contents.base.runs) { return found }
 
-  // Either a writer has started the store since we looked, or these runs have lost their log.
-  write_log.load(folder) else fail Damage.missing(folder.name_of(write_log.file_name))
+  // Either a writer has saved a log since we looked, or the newest run has lost its log.
+  contents = write_log.load(folder) else fail Damage.missing(folder.name_of(write_log.file_name))
+  if newest > run.next_number(contents.base.runs) {
+    fail Damage.newer_than_log(folder.name_of(run.file_name(newest)))
+  }
+
+  contents
 }
 
 pub fn Store.open(path: Path) -> Store {

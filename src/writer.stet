@@ -3,7 +3,7 @@ import io
 import ./log_format { Base }
 import ./memtable { Memtable }
 import ./results { Entry, Measurement, Refusal, Write, after_writes }
-import ./run { Run }
+import ./run { Run, RunInfo }
 import ./sorted_entries
 import ./store { NoStore, Store }
 import ./stored { Stored, last_in }
@@ -79,15 +79,20 @@ pub fn Writer.open(path: Path, table_size: TableSize, may_create: Bool) -> Write
 
   // This has to wait for the log to be durable, since an earlier log may name other runs. A claim
   // in main.stet holds every removal to that.
-  remove_other_runs(folder, current.runs.map(run => run.info.number))
+  remove_leftovers(folder, current.runs.map(run => run.info))
   Writer { folder, table_size, lock, log, store: current, logged }
 }
 
-fn remove_other_runs(folder: io.Folder, needed: [Size]) {
-  claim before run.remove(_, number) { not needed.has(number) }
+// Removes the runs that were merged away, and the one that an interrupted flush may have left.
+fn remove_leftovers(folder: io.Folder, needed: [RunInfo]) {
+  claim before run.remove(_, number) {
+    base = Base { runs: needed }
+    not base.names(number) and base.accounts_for(number)
+  }
 
   for number in run.numbers_in(folder) {
-    if not needed.has(number) { run.remove(folder, number) }
+    is_needed = needed.any(info => info.number == number)
+    if not is_needed and number <= run.next_number(needed) { run.remove(folder, number) }
   }
 }
 
@@ -281,9 +286,9 @@ fn Writer.flush(edit self) {
   }
 
   // A run is only removed once a log that doesn't name it is on the disk.
-  claim before remove_other_runs(_, needed) {
+  claim before remove_leftovers(_, needed) {
     any WriteLog.start(_, base) returned _ {
-      every info in base.runs { needed.has(info.number) }
+      every info in base.runs { needed.has(info) }
     }
   }
 
@@ -317,7 +322,7 @@ fn Writer.flush(edit self) {
   infos = @store.runs.map(run => run.info)
   table_entries = @store.memtable.by_specimen.size
   merged = runs_to_merge(table_entries, infos.map(info => info.entry_count))
-  number = (infos.map(info => info.number).max() else 0) + 1
+  number = run.next_number(infos)
   most_entries = table_entries + infos[..merged].sum(info => info.entry_count)
   written = run.write(@folder, number, most_entries, @store.memtable, @store.runs[..merged])
   flushed = Run.open(@folder, written.info)
@@ -331,5 +336,5 @@ fn Writer.flush(edit self) {
   @store.memtable = Memtable.new()
   @logged = 0
   prove identical(@store.runs, runs)  // This makes the proof quick.
-  remove_other_runs(@folder, base.runs.map(info => info.number))
+  remove_leftovers(@folder, base.runs)
 }

@@ -254,3 +254,37 @@ test "two stores each keep their own results, whenever their folders swap names"
     for which, folder in folders { expect_store_matches(folder, models[which]) }
   }
 }
+
+// This is the limit that README.md gives.
+test "an old copy of the log is reported, unless it looks like a kill during the last flush" {
+  (before_copy, after_copy) = (each(0..6), each(0..4))
+  {
+    var writer = Writer.open("lab", 1, may_create: true)
+    for number in 0..=before_copy { record(edit writer, "old{number}") }
+    old_log = io.read("lab/results.log")
+    for number in 0..after_copy { record(edit writer, "new{number}") }
+    _ = take writer
+    io.save("lab/results.log", old_log)
+  }
+
+  // Every second flush merges, and so removes a run that the log before it names.
+  if after_copy == 0 or (after_copy == 1 and before_copy % 2 == 0) {
+    expect listing() == List.filled_by(before_copy + 1, number => entry_of("old{number}", 1))
+  } else {
+    files = copy Fs.files
+    expect listing() fails Damage(_)
+    expect Writer.open("lab", 1, may_create: true) fails Damage(_)
+    expect Fs.files == files
+  }
+}
+
+test "runs that are flushed while a reader opens the store aren't taken for damage" {
+  var writer = Writer.open("lab", 1, may_create: true)
+  first_log = io.open("lab/results.log")
+  for specimen in ["a", "b", "c"] { record(edit writer, specimen) }
+
+  // The reader's first look finds the log from before both flushes.
+  folder = io.Folder.open_to_read("lab")
+  Disk.open.answer_next(:ok(first_log.into_handle()))
+  expect store.load_log(folder)?.appended == [entry_of("c", 1)]
+}
