@@ -222,6 +222,10 @@ pub fn Run.open(folder: io.Folder, info: RunInfo) -> Run {
 
 // Returns the entries of a block, counting from 0, or none if it's past the last one.
 pub fn Run.read_block(self, position: Int) -> List<Entry>? {
+  // A block that can't be read isn't taken for the end of the run.
+  claim if succeeds { (result is not none) == (0 <= position < @index.blocks.size) }
+  claim if succeeds { read_part never failed }
+
   extent = (try @index.blocks.get(position)).extent
   bytes.try_decode<List<Entry>>(read_part(@file, extent))
     else fail Damage.unreadable(@file.name, extent.at)

@@ -21,6 +21,11 @@ pub data Store { memtable: Memtable = Memtable.new(), runs: List<Run> = [] }
 
 // Returns none only if no store has been started in the folder.
 pub fn load_log(folder: io.Folder) -> Contents? {
+  claim if succeeds { last write_log.load returned found and found == result }
+  claim if succeeds and result is none {
+    any run.numbers_in returned numbers { numbers.is_empty() }
+  }
+
   // A log isn't believed if the folder's runs show that there has been a later one.
   claim if succeeds and result is some(contents) {
     any run.numbers_in returned numbers {

@@ -9,6 +9,9 @@ pub const file_name = "results.log"
 // Returns none if the folder has no log. It's safe while a writer appends to the log or replaces
 // it.
 pub fn load(folder: io.Folder) -> Contents? {
+  // A log that can't be read isn't taken for none, which a writer would replace with an empty one.
+  claim if succeeds and result is none { io.Folder.open failed io.Error { reason: :missing, .. } }
+
   file = folder.open(file_name) catch io.Error { reason: :missing, .. } { return none }
   size = file.size()
   log = file.read_exact(0, size) else fail Damage.unreadable(file.name, 0)
