@@ -70,7 +70,12 @@ pub fn numbers_in(folder: io.Folder) -> List<Size> { folder.list_names().filter_
 pub fn next_number(runs: [RunInfo]) -> Int { (runs.map(info => info.number).max() else 0) + 1 }
 
 // If a power cut brings the file back, it's only a leftover again.
-pub fn remove(folder: io.Folder, number: Size) { folder.remove(file_name(number), durable: false) }
+pub fn remove(folder: io.Folder, number: Size) {
+  claim never uses files except [io.Folder.remove]
+  claim before io.Folder.remove(_, name) { name == file_name(number) }
+
+  folder.remove(file_name(number), durable: false)
+}
 
 // Lays a run out, and passes its bytes to each method's `add`.
 type Builder {
@@ -175,6 +180,8 @@ pub fn write(
   memtable: Memtable,
   runs: [Run] = [],
 ) -> Written {
+  claim never uses files except [files.read, io.Folder.save_with]
+  claim before io.Folder.save_with(_, name) { name == file_name(number) }
   claim if succeeds {
     result.info.number == number and io.Folder.save_with(durable: true) returned _
   }

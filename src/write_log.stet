@@ -23,6 +23,13 @@ pub type WriteLog { file: io.File, marker: List<u8> }
 
 // Atomically replaces the folder's log, if it has one, with a new one that holds only `base`.
 pub fn WriteLog.start(folder: io.Folder, base: Base) -> WriteLog {
+  claim never uses files except [io.Folder.save, io.Folder.open_to_write, io.File.add]
+  claim before io.Folder.save(_, name, saved) {
+    name == file_name and any log_format.encode_start(_, encoded) returned start {
+      encoded == base and saved == start
+    }
+  }
+
   // The marker says that the log and its name are on the disk.
   claim before io.File.add(_, _) { io.Folder.save(durable: true) returned _ }
   claim if succeeds { io.Folder.save(durable: true) returned _ }
@@ -39,12 +46,15 @@ pub fn WriteLog.resume(folder: io.Folder, contents: Contents) -> WriteLog {
   // Any other log may end in bytes whose sync failed. Those read back, but no later sync saves
   // them, so such a log has to be replaced and can't be mended in place.
   proved require contents.is_clean
+  claim never uses files except [io.Folder.open_to_write]
 
   WriteLog { file: folder.open_to_write(file_name, create: false), marker: contents.marker }
 }
 
 // The entries are durable when this returns. After a failure, the log mustn't be used again.
 pub fn WriteLog.append(self, entries: List<Entry>) {
+  claim never uses files except [io.File.add, io.File.sync]
+
   // The entries are written and then synced.
   claim before io.File.sync(_) {
     any io.File.add(_, added) returned _ { added == log_format.encode_batch(@marker, entries) }

@@ -28,9 +28,21 @@ pub fn Writer.open(path: Path, table_size: TableSize, may_create: Bool) -> Write
   claim if succeeds { result.is_usable }
 
   // The log is read under the lock, and only that log is gone on with.
-  claim before store.load_log(_) { io.Folder.lock returned _ }
+  claim before store.load_log(loaded) {
+    any io.Folder.lock(locked, _, is_shared) returned _ {
+      identical(locked, loaded) and not is_shared
+    }
+  }
+
   claim before WriteLog.resume(_, contents) {
     last store.load_log returned found and found == contents
+  }
+
+  // The writer keeps that lock, and works in the folder that it locked.
+  claim if succeeds {
+    every io.Folder.lock(locked) returned lock {
+      identical(result.folder, locked) and identical(result.lock, lock)
+    }
   }
 
   // Recovery keeps the runs that the log names.
