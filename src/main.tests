@@ -342,3 +342,14 @@ test "a lab's own file that's named like a run isn't removed" with scenarios {
     expect read_file("lab/20270106.run") == "the day's raw data"
   })
 }
+
+test "a long listing has every result, from the table and from runs of many blocks" with scenarios {
+  table_size = each(150, 10_000)
+  names = List.filled_by(1000, number => "S{number.zero_pad(3)}")
+  with_machine(() => {
+    input = names.reversed().map(name => "record {name} 500 20\n").join("")
+    expect run_command("lab --table-size {table_size} batch", input: input)
+      == printed(names.reversed().map(name => "recorded {name}\n").join(""))
+    expect run_command("lab list") == printed(names.map(name => "{name}\t500\t20\n").join(""))
+  })
+}
