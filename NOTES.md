@@ -10,7 +10,12 @@
 - **Must every loss of the log's end be noticed?** Some look just like a power cut (see the limit
   below), and then rules 1 and 2 fail silently. Noticing them needs the log's length kept in a second
   place, which costs each write another block and can make a copy of a live store look damaged. The
-  spec asks only about being killed, so that isn't done.
+  spec asks only about being killed, so that isn't done. The same record would show up a log that's
+  put back from just before the last flush, or removed before the first.
+- **Are names that look the same one specimen?** They're compared byte by byte, so `A1` with a pasted
+  zero-width space in it, or `ü` spelled in two ways, makes a second specimen that looks like a
+  double in a listing. The alternative is to refuse invisible characters and to normalize accents,
+  which needs a rule for such names that are already stored.
 
 ## Rules that must always hold
 1. Once I'm told that a result is stored, it's never lost, whenever the program is killed.
@@ -28,6 +33,7 @@
 - A batch isn't all or nothing. It skips blank lines, and goes on after a refused line, whose answer
   is `refused line N: …` on standard output. It then exits with 1.
 - A batch refuses a last line that has no line ending, since its number may have been cut short.
+- A batch refuses a first line that begins with a byte-order mark.
 - An open batch keeps other writers waiting until its input ends.
 - A command stays with the folder that it opened, even if that's renamed and a new store takes its
   name. The folder may be a symbolic link, but the log and the runs in it may not.

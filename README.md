@@ -25,6 +25,7 @@ writes fill the memory table (10,000 by default).
 | 1 | A write was refused, or `get` found no result. |
 | 2 | The command line is wrong. |
 | 3 | The store is missing or damaged, or reading or writing failed. A listing may be incomplete. |
+| 141 | Whatever was reading `list`'s output stopped, as `head` does. |
 
 A write that wasn't acknowledged may or may not have been stored. It's safe to send it again as the
 next write for that specimen. The next writer recovers the store by itself.
@@ -75,6 +76,10 @@ they were written (src/stored.stet). That part is tested, and guarded by checksu
   given no older value. That `list` prints each entry of the scan is only tested.
 - Opening a store opens just the runs that the log names, in its order, and replays the log so that
   each specimen's last entry wins. `get` and `list` change no file.
+- A log that can't be read isn't taken for a missing one, nor a block for the end of its run. A
+  folder that has runs isn't taken for a new store.
+- A log is refused if the folder has a run numbered above the one that its next flush would write.
+  That a good log isn't refused is only tested.
 
 **Writing**
 - The rule for a write lets only a correction change a result, and accepts first results, their
@@ -93,11 +98,11 @@ they were written (src/stored.stet). That part is tested, and guarded by checksu
   names. The new run is in order, and its index and filter hide none of its entries.
 - A flush gives its run a number that none of the store's runs has, and saves it durably before the
   log names it.
-- A writer reads the log after taking the lock. If it replaces the log to recover, the new one has
-  the same runs and the same results.
+- A writer reads the log after taking its folder's exclusive lock. If it replaces the log to recover,
+  the new one has the same runs and the same results.
 - No command removes a run until it has durably saved a log that doesn't name it, or has found such
-  a log ending in a marker. Files change only by making the folder, writing or removing a run, and
-  starting or appending to the log.
+  a log ending in a marker. It never removes one that's numbered above that log's next run. Files
+  change only by making the folder, writing or removing a run, and starting or appending to the log.
 - No log, however damaged, makes its decoder panic, and no line of a batch its parser.
 
 ## What's tested or checked
@@ -110,8 +115,8 @@ That the parts add up to surviving a crash, and that commands can run at the sam
 and not proved. Simulations try a kill, a power cut and a failing disk at the file operations of a
 write, a batch, a flush, a merge and a recovery, and pause one command while another runs. One test
 cuts the power while a writer recovers from a failed flush. Generated writes, restarts and power cuts
-are compared with a plain map. test/kill.py kills the real program 150 times, and test/large.py
-stores a million specimens.
+are compared with a plain map, and so are two stores whose folders swap names as they're written.
+test/kill.py kills the real program 150 times, and test/large.py stores a million specimens.
 
 Checksums are checked on every read of the log, an index or a block, and a run's order is checked as
 it's written.
