@@ -45,5 +45,5 @@
 - A log of the first version is still read, and the next writer replaces it with a current one, which
   earlier builds refuse as damaged.
 - Files in the store's folder with names like `00000007.run` belong to the engine. Others are left
-  alone. One that's numbered above the log's next run is never removed, and every command fails
-  until the right log is put back or that file is moved away.
+  alone. One that's numbered above the log's next run is never removed, and each new command
+  fails until the right log is put back or that file is moved away.
