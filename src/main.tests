@@ -160,14 +160,59 @@ const first_version_log: List<Text> = [
   "343f532e51acbc32c981b662657453e9",
 ]
 
+fn write_hex(file: Str, hex: [Text]) {
+  write_file(file, codec.from_hex(hex.join("")) else panic("it's hex"))
+}
+
 test "a log of the first version is read, and the next writer replaces it" with scenarios {
   with_machine(() => {
-    write_file("lab/results.log", codec.from_hex(first_version_log.join("")) else panic("it's hex"))
+    write_hex("lab/results.log", first_version_log)
     expect run_command("lab list") == printed("A1\t501\t21\n")
 
     succeed(["record B2 400 10"])
     expect run_command("lab list") == printed("A1\t501\t21\nB2\t400\t10\n")
     expect read_file_bytes("lab/results.log") is some(log) and log.starts_with("specimen log 2\n")
+  })
+}
+
+// A store from a build that accepted invisible characters. Its run has H7-01 both with and without
+// U+FEFF before it, and its log has B2 with U+200B inside it.
+const invisible_names_run: List<Text> = [
+  "73706563696d656e2072756e20310aa2028d8fc9e682000dcaf81934531a1cf5074548372d303182000dcaf81934",
+  "531af4d10748efbbbf48372d30318296afceb7813df6eb010090300090000108a1026e0d64fa48efbbbf48372d30",
+  "3183ad4287abfcfa0f1b547940e1182d",
+]
+
+const invisible_names_log: List<Text> = [
+  "73706563696d656e206c6f6720320abf3708a315ec2c6a80d6b858ccd5edf820000000000000009b62cf2ff7e857",
+  "e982abed09f760a103766ba1a080f90183ad4287abfcfa183c1b00504352183002bf3708a315ec2c6a80d6b858cc",
+  "d5edf8180000000000000082ec8fc790a6137aa1028d8fc9e682000dcaf819384a1a5099074542e2808b32bf3708",
+  "a315ec2c6a80d6b858ccd5edf8",
+]
+
+test "a stored name with an invisible character is listed, looked up, repeated and corrected"
+    with scenarios {
+  (marked, spaced) = ("\u{feff}H7-01", "B\u{200b}2")
+  (name, strength, stretch) = each((marked, "512.5", "21.3"), (spaced, "498", "19"))
+  later_records = each(0, 4)  // Four are enough to flush the log's name and merge the run's.
+  with_machine(() => {
+    write_hex("lab/00000001.run", invisible_names_run)
+    write_hex("lab/results.log", invisible_names_log)
+    for _ in 0..later_records { succeed(["record H7-01 521.5 21.3"]) }
+    listing = "{spaced}\t498\t19\nH7-01\t521.5\t21.3\n{marked}\t512.5\t21.3\n"
+    line = "{name}\t{strength}\t{stretch}\n"
+    expect run_command("lab list") == printed(listing)
+    expect run_command("lab get {name}") == printed(line)
+
+    expect run_command("lab record {name} {strength} {stretch}") == printed("recorded {name}\n")
+    expect run_command("lab record {name} 1 1")
+      == complained(1, "{name} already has a different result (use correct to change it)")
+    expect run_command("lab correct {name} 2 2") == printed("corrected {name}\n")
+
+    input = "record {name} 2 2\ncorrect {name} 3 3\nrecord {name} 3 3\n"
+    expect run_command("lab --table-size 1 batch", input: input)
+      == printed("recorded {name}\ncorrected {name}\nrecorded {name}\n")
+    expect run_command("lab list") == printed(listing.replace(line, "{name}\t3\t3\n"))
   })
 }
 
