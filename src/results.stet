@@ -8,6 +8,15 @@ fn is_name(text: Str) -> Bool {
   not text.is_empty() and text.chars.all(c => not c.is_space() and not c.is_unsafe_to_print())
 }
 
+// Unicode's default ignorable code points, which don't show when a name is printed.
+spec fn is_invisible(c: Char) -> Bool {
+  Int(c) is 0xad | 0x34f | 0x61c | 0x115f..=0x1160 | 0x17b4..=0x17b5 | 0x180b..=0x180f
+    | 0x200b..=0x200f | 0x202a..=0x202e | 0x2060..=0x206f | 0x3164 | 0xfe00..=0xfe0f | 0xfeff
+    | 0xffa0 | 0xfff0..=0xfff8 | 0x1bca0..=0x1bca3 | 0x1d173..=0x1d17a | 0xe0000..=0xe0fff
+}
+
+pub spec fn is_visible(name: Str) -> Bool { name.chars.all(c => not is_invisible(c)) }
+
 pub type Thousandths = Decimal(3)
 pub type Reading = Thousandths where it >= 0, "can't be negative"
 
@@ -48,9 +57,13 @@ pub fn Write.refusal(self, current: Measurement?) -> Refusal? {
 
   claim if result is none and current is none { @action is :record }
 
-  // A first result and its corrections are accepted. So is a repeat, by someone who missed the
-  // acknowledgment.
-  claim if @action is :record and current is none { result is none }
+  // A first result is accepted just if all of its name can be seen.
+  claim if @action is :record and current is none {
+    (result is none) == is_visible(@entry.specimen)
+  }
+
+  // Whatever its name, a stored result can be corrected. It can also be repeated, by someone who
+  // missed the acknowledgment.
   claim if @action is :correct and current is not none { result is none }
   claim if current == @entry.measurement { result is none }
 
@@ -79,6 +92,9 @@ pub spec fn after_writes(writes: [Write], specimen: Str, first: Measurement?) ->
         and result == write.entry.measurement
     }
   }
+
+  // No new specimen has an invisible character in its name.
+  claim if first is none and result is not none { is_visible(specimen) }
 
   last = writes.last() else return first
   current = after_writes(writes[..writes.size - 1], specimen, first)

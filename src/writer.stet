@@ -2,7 +2,7 @@
 import io
 import ./log_format { Base }
 import ./memtable { Memtable }
-import ./results { Entry, Measurement, Refusal, Write, after_writes }
+import ./results { Entry, Measurement, Refusal, Write, after_writes, is_visible }
 import ./run { Run, RunInfo }
 import ./sorted_entries
 import ./store { NoStore, Store }
@@ -145,6 +145,17 @@ pub fn Writer.apply(edit self, writes: [Write]) -> List<Refusal?> {
       stored.has_runs(@store.runs)
         and are_answers(result, writes, start, stored)
         and is_outcome(@store, writes, start, stored)
+    }
+  }
+
+  // No specimen joins the store with an invisible character in its name.
+  claim every stored: Stored {
+    if succeeds and stored.is_behind(start.runs) {
+      every specimen: Text {
+        if start.newest(stored, specimen) is none and not is_visible(specimen) {
+          @store.newest(stored, specimen) is none
+        }
+      }
     }
   }
 
