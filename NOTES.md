@@ -1,21 +1,7 @@
 # Notes
 
 ## Open questions about the spec
-- **Units and precision aren't given.** Strength is taken to be in MPa and stretch in percent, each
-  exact to three decimal places and never negative. A finer number is refused, not rounded.
-- **May a specimen be recorded twice?** It breaks only once, so a second `record` with other values
-  is taken for a mistyped name and refused, as is a `correct` of a specimen that has no result.
-- **Is the history of corrections wanted?** The spec asks only for the newest, so older values are
-  dropped when runs are merged.
-- **Must every loss of the log's end be noticed?** Some look just like a power cut (see the limit
-  below), and then rules 1 and 2 fail silently. Noticing them needs the log's length kept in a second
-  place, which costs each write another block and can make a copy of a live store look damaged. The
-  spec asks only about being killed, so that isn't done. The same record would show up a log that's
-  put back from just before the last flush, or removed before the first.
-- **Are names that look the same one specimen?** They're compared byte by byte, so `A1` with a pasted
-  zero-width space in it, or `ü` spelled in two ways, makes a second specimen that looks like a
-  double in a listing. The alternative is to refuse invisible characters and to normalize accents,
-  which needs a rule for such names that are already stored.
+None.
 
 ## Rules that must always hold
 1. Once I'm told that a result is stored, it's never lost, whenever the program is killed.
@@ -24,10 +10,18 @@
 4. A half-written or damaged file is never shown to me as results.
 5. A run is never changed after it's written, and isn't removed while the store needs it.
 6. Only a correction changes a result that I've recorded.
+7. No new specimen ever gets a name with an invisible character.
+8. Every result that's already stored can be listed, looked up and corrected, whatever its name.
 
 ## Other rules that a user would notice
-- Names are compared byte by byte, so `a1` isn't `A1`, and `S10` is listed before `S2`.
-- A `record` that repeats a specimen's current values succeeds.
+- Numbers are exact to three decimal places and never negative. A finer one is refused, not rounded.
+- Names are listed in the order of their bytes, so `S10` comes before `S2`.
+- A `record` that repeats a specimen's current values succeeds. One with other values is refused, and
+  so is a `correct` of a specimen that has no result.
+- An invisible character is the reason for a refusal only if there's no other. So a name with a
+  direction mark is malformed, and a `correct` of an unknown name is told that it has no result.
+- A `record` that's refused for an invisible character still creates a missing store, empty.
+- No history of corrections is kept. Older values are dropped when runs are merged.
 - A full table is flushed by the next write. Repeats and corrections count toward filling it, though
   a specimen counts once among the lines of a batch that share a sync.
 - A batch isn't all or nothing. It skips blank lines, and goes on after a refused line, whose answer

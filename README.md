@@ -33,6 +33,18 @@ next write for that specimen. The next writer recovers the store by itself.
 On the machine that it was built on, ten million specimens took 16 s and 50 MB of memory to record,
 230 MB of disk, 2 s to list and about 25 ms to look up.
 
+## Names
+
+A `record` that would start a new specimen is refused if the name has an invisible character, which
+means one of Unicode's default ignorable code points, such as a zero-width space. The reason gives
+the first one, as in `the name has an invisible character, U+200B`. A specimen that an earlier build
+stored under such a name can still be listed, looked up, corrected and recorded again with the same
+values.
+
+Names are compared byte by byte. Accents aren't normalized, and letters that look alike stay
+different. So `a1` isn't `A1`, and `ü` spelled in two ways, or a Latin and a Cyrillic `A`, makes two
+specimens that look the same in a listing.
+
 ## How it works
 
 - `results.log` names the store's runs, and then has the writes since the last flush
@@ -82,8 +94,10 @@ they were written (src/stored.stet). That part is tested, and guarded by checksu
   That a good log isn't refused is only tested.
 
 **Writing**
-- The rule for a write lets only a correction change a result, and accepts first results, their
-  corrections and repeats.
+- The rule for a write lets only a correction change a result. It accepts a first result just if the
+  name has no invisible character, and a correction or a repeat of a stored one whatever its name.
+  Which character a refusal names is only tested.
+- † Writes that finish add no specimen with an invisible character in its name.
 - † Each write is judged by its specimen's newest result, counting earlier writes of the same batch,
   and changes no other specimen's, however many flushes come between.
 - `record`, `correct` and `batch` make an acknowledgment only for a write that was accepted, and only

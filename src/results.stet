@@ -1,5 +1,6 @@
 // What the lab stores about a specimen, and the rule for which writes are accepted.
 import bytes { Bytes }
+import unicode
 
 // A name is one printable word, so that it can't pass for several columns or lines of a listing.
 pub type Specimen = Text where is_name(it), "has to be one word of printable characters"
@@ -15,7 +16,15 @@ spec fn is_invisible(c: Char) -> Bool {
     | 0xffa0 | 0xfff0..=0xfff8 | 0x1bca0..=0x1bca3 | 0x1d173..=0x1d17a | 0xe0000..=0xe0fff
 }
 
-pub spec fn is_visible(name: Str) -> Bool { name.chars.all(c => not is_invisible(c)) }
+pub spec fn is_visible(name: Str) -> Bool {
+  every c in name.char_list() { not is_invisible(c) }
+}
+
+fn first_invisible(name: Str) -> Char? {
+  claim (result is none) == is_visible(name)
+
+  name.chars.first_where(c => unicode.is_default_ignorable(c))
+}
 
 pub type Thousandths = Decimal(3)
 pub type Reading = Thousandths where it >= 0, "can't be negative"
@@ -46,7 +55,7 @@ pub fn Write.new(action: Action, specimen: Specimen, strength: Reading, stretch:
 
 pub fn Write.acknowledgment(self) -> Text { "{@action.past_tense} {@entry.specimen}\n" }
 
-pub type Refusal = already_recorded | not_recorded
+pub type Refusal = already_recorded | not_recorded | invisible(Char)
 
 // Returns why a write can't be made, given the result that its specimen has now.
 pub fn Write.refusal(self, current: Measurement?) -> Refusal? {
@@ -69,6 +78,7 @@ pub fn Write.refusal(self, current: Measurement?) -> Refusal? {
 
   match (@action, current) {
     (:record, some(held)) if held != @entry.measurement => :already_recorded
+    (:record, none) if first_invisible(@entry.specimen) is some(c) => :invisible(c)
     (:correct, none) => :not_recorded
     else => none
   }
@@ -78,6 +88,7 @@ pub fn Refusal.message(self, specimen: Str) -> Text {
   match self {
     :already_recorded => "{specimen} already has a different result (use correct to change it)"
     :not_recorded => "{specimen} has no result to correct (use record to add one)"
+    :invisible(c) => "the name has an invisible character, U+{Int(c).hex(4).upper_ascii()}"
   }
 }
 

@@ -21,6 +21,18 @@ test "a name is one printable word" {
   expect not is_name(each("", "A 1", "A\t1", "A1\n", "A\u{a0}1", "\u{1b}[2J"))
 }
 
+test "a new name is refused for its first invisible character, and not for one that shows" {
+  (name, refusal) = each(
+    ("\u{feff}A1", some(Refusal.invisible('\u{feff}'))),
+    ("A\u{2060}1\u{ad}", :invisible('\u{2060}')),
+    ("试\u{e0fff}", :invisible('\u{e0fff}')),
+    ("\u{3164}", :invisible('\u{3164}')),
+    ("Su\u{308}d\u{2010}1", none),
+  )
+
+  expect Write(:record, name, 500, 20).refusal(none) == refusal
+}
+
 test "a line shows the numbers exactly" {
   expect Entry { specimen: "A1", measurement: second }.line() == "A1\t512.5\t20.001\n"
   expect Measurement { strength: 500, stretch: 0 }.columns() == "500\t0"

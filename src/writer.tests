@@ -7,11 +7,24 @@ with Fs, Disk, FileInfo, FileControl = FakeDisk.new()
 
 type Strength = Int where 1 <= it <= 3
 type SmallTable = Int where 1 <= it <= 4
-data Change { action: Action, name: Name, strength: Strength }
+
+// These are in the order of a listing, each with its first invisible character.
+table Label | text: Str         | invisible: Char? {
+  a         | "a"               | none
+  ab        | "ab"              | none
+  spaced_a  | "a\u{200b}"       | '\u{200b}'
+  b         | "b"               | none
+  c         | "c"               | none
+  d         | "d"               | none
+  e         | "e"               | none
+  marked_a  | "\u{feff}a\u{ad}" | '\u{feff}'
+}
+
+data Change { action: Action, label: Label, strength: Strength }
 type Step = apply(List<Change>) | reopen(SmallTable) | cut_power(seed: u8)
 
 fn Change.write(self) -> Write {
-  Write { action: @action, entry: entry_of(@name.name, @strength) }
+  Write { action: @action, entry: entry_of(@label.text, @strength) }
 }
 
 fn entries_in(reader: Store) -> List<Entry> {
@@ -23,30 +36,44 @@ fn entries_in(reader: Store) -> List<Entry> {
 fn listing(folder: Path = "lab") -> List<Entry> { entries_in(Store.open(folder)) }
 
 // The model is one Map, with no log and no runs.
-fn change_model(edit model: Map<Name, Int>, change: Change) -> Refusal? {
-  held = copy model.get(change.name)
+fn change_model(edit model: Map<Label, Int>, change: Change) -> Refusal? {
+  held = copy model.get(change.label)
   if change.action is :correct and held is none { return :not_recorded }
   if change.action is :record and held is not none and held != change.strength {
     return :already_recorded
   }
 
-  model[change.name] = change.strength
+  if held is none and change.label.invisible is some(c) { return :invisible(c) }
+
+  model[change.label] = change.strength
   none
 }
 
-fn expect_store_matches(folder: Path, model: Map<Name, Int>) {
-  expected = Name.all.filter_map(name => entry_of(name.name, try model.get(name)))
+fn expect_store_matches(folder: Path, model: Map<Label, Int>) {
+  expected = Label.all.filter_map(label => entry_of(label.text, try model.get(label)))
   expect listing(folder) == expected
 
   reader = Store.open(folder)
-  for name in Name.all {
-    expect reader.get(name.name)
-      == expected.first_where(entry => entry.specimen == name.name)?.measurement
+  for label in Label.all {
+    expect reader.get(label.text)
+      == expected.first_where(entry => entry.specimen == label.text)?.measurement
   }
 }
 
-test "the store agrees with a plain map" (first_size: SmallTable, steps: List<Step>) {
-  var model = Map<Name, Int>(), table_size = first_size, writer: Writer? = none
+test "the store agrees with a plain map" (
+  inherited: Label?,
+  first_size: SmallTable,
+  steps: List<Step>,
+) {
+  var model = Map<Label, Int>(), table_size = first_size, writer: Writer? = none
+
+  // An earlier build may have stored a name that would be refused today.
+  if inherited is some(label) {
+    io.make_folders("lab")
+    _ = WriteLog.start(io.Folder.open_to_edit("lab"), Base { entries: [entry_of(label.text, 1)] })
+    model[label] = 1
+  }
+
   for step in steps {
     match step {
       :apply(changes) => {
@@ -232,7 +259,7 @@ test "two stores each keep their own results, whenever their folders swap names"
   moves: List<Move>,
 ) {
   var folders: List<Path> = ["lab", "archive"]
-  var models = List.filled(2, Map<Name, Int>())
+  var models = List.filled(2, Map<Label, Int>())
   var writers = folders.map(folder => some(Writer.open(folder, table_size, may_create: true)))
   for move in moves {
     match move {
