@@ -338,6 +338,41 @@ test "a batch joins a line that arrives in several pieces" with scenarios {
   })
 }
 
+fn partly_refused(answers: [Str]) -> CommandResult {
+  CommandResult { exit_code: 1, stdout: answers.map(answer => "{answer}\n").join("") }
+}
+
+test "a batch skips a byte-order mark before its first line" with scenarios {
+  with_machine(() => {
+    expect run_command("lab batch", input: "\u{feff}record A1 512.5 21.3\r\nrecord B2 498 19\r\n")
+      == printed("recorded A1\nrecorded B2\n")
+    expect run_command("lab list") == printed("A1\t512.5\t21.3\nB2\t498\t19\n")
+  })
+}
+
+test "a batch skips only one byte-order mark, which needs no write after it" with scenarios {
+  input = concat([
+    "\u{feff}\nrecord S\u{fc}d-1 500 20\nrecord Su\u{308}d-1 501 20\n",
+    "record 试\u{2010}1 502 20\nrecord G7\u{fe0f} 503 20\n",
+  ])
+  with_machine(() => {
+    expect run_command("lab batch", input: "\u{feff}") == printed("")
+    expect run_command("lab batch", input: input) == partly_refused([
+      "recorded S\u{fc}d-1",
+      "recorded Su\u{308}d-1",
+      "recorded 试\u{2010}1",
+      "refused line 5: the name has an invisible character, U+FE0F",
+    ])
+    expect run_command("lab batch", input: "\u{feff}\u{feff}record H8 500 20\nrecord H9 500 20\n")
+      == partly_refused([
+        "refused line 1: expected record or correct, and then SPECIMEN STRENGTH STRETCH",
+        "recorded H9",
+      ])
+    expect run_command("lab list")
+      == printed("H9\t500\t20\nSu\u{308}d-1\t501\t20\nS\u{fc}d-1\t500\t20\n试\u{2010}1\t502\t20\n")
+  })
+}
+
 // Each line, with the listing once it has been made.
 const history: List<(Text, Text)> = [
   ("record B2 400 10", "B2\t400\t10\n"),
