@@ -373,6 +373,65 @@ test "a batch skips only one byte-order mark, which needs no write after it" wit
   })
 }
 
+// Kinds of line, each with the reason that it's refused for.
+table SentLine | bytes: List<u8>                      | reason: Str? {
+  blank        | concat(["\r"])                       | none
+  good         | concat(["record A1 500 20"])         | none
+  marked       | concat(["\u{feff}record A1 500 20"]) | wrong_words
+  only_mark    | concat(["\u{feff}"])                 | wrong_words
+  part_of_mark | [0xef, 0xbb]                         | "it isn't UTF-8"
+  marked_name  | concat(["record \u{feff}A1 500 20"]) | "the name has an invisible character, U+FEFF"
+}
+
+const wrong_words = "expected record or correct, and then SPECIMEN STRENGTH STRETCH"
+
+fn answers_to(lines: [SentLine], unfinished: SentLine?) -> CommandResult {
+  var answers = List<Text>()
+  for index, line in lines {
+    if line.reason is some(reason) { answers.push("refused line {index + 1}: {reason}\n") }
+    if line is :good { answers.push("recorded A1\n") }
+  }
+
+  if unfinished is some(line) and line is not :blank {
+    reason = "it has no line ending, so it may have been cut short"
+    answers.push("refused line {lines.size + 1}: {reason}\n")
+  }
+
+  exit_code = if answers.any(answer => answer.starts_with("refused")) { 1 } else { 0 }
+  CommandResult { exit_code, stdout: answers.join("") }
+}
+
+type PieceSize = Int where 1 <= it <= 40
+
+test "a batch gets the same answers with or without a byte-order mark, however its bytes arrive" (
+  lines: List<SentLine>,
+  unfinished: SentLine?,
+  piece_sizes: List<PieceSize>,
+) with scenarios {
+  var text = lines.flat_map(line => concat([line.bytes, "\n"]))
+  if unfinished is some(line) { text.extend(line.bytes) }
+
+  with_machine(() => {
+    for mark in ["", "\u{feff}"] {
+      // Text that begins with U+FEFF can't be saved without a mark, since that would be one.
+      if mark.is_empty() and text.starts_with("\u{feff}") { continue }
+
+      process = start_command("lab batch")
+      var unsent = concat([mark, text])
+      for size in piece_sizes {
+        process.type_bytes(unsent.first_items(size))
+        unsent.remove_range(0, min(size, unsent.size))
+        wait(1s)
+      }
+
+      process.type_bytes(unsent)
+      process.close_input()
+      exit_code = process.wait_for_exit(1m) else panic("the batch's input has ended")
+      expect CommandResult { exit_code, stdout: process.stdout() } == answers_to(lines, unfinished)
+    }
+  })
+}
+
 // Each line, with the listing once it has been made.
 const history: List<(Text, Text)> = [
   ("record B2 400 10", "B2\t400\t10\n"),
