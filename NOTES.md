@@ -12,6 +12,7 @@ None.
 6. Only a correction changes a result that I've recorded.
 7. No new specimen ever gets a name with an invisible character.
 8. Every result that's already stored can be listed, looked up and corrected, whatever its name.
+9. A batch gets the same answers whether its file was saved with a byte-order mark or without one.
 
 ## Other rules that a user would notice
 - Numbers are exact to three decimal places and never negative. A finer one is refused, not rounded.
@@ -27,7 +28,8 @@ None.
 - A batch isn't all or nothing. It skips blank lines, and goes on after a refused line, whose answer
   is `refused line N: …` on standard output. It then exits with 1.
 - A batch refuses a last line that has no line ending, since its number may have been cut short.
-- A batch refuses a first line that begins with a byte-order mark.
+- A batch skips one byte-order mark at the very start of its input, and no other. So a second one
+  right after it is part of the first line, and an input of the mark alone is an empty batch.
 - An open batch keeps other writers waiting until its input ends.
 - A command stays with the folder that it opened, even if that's renamed and a new store takes its
   name. The folder may be a symbolic link, but the log and the runs in it may not.

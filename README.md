@@ -16,8 +16,9 @@ changes. The newest correction always wins, and the program can be killed at any
 
 The first operand is the store's folder, which `record` and `batch` create. A result is a specimen's
 name (one word), its strength in MPa and its stretch in percent, printed with tabs between them.
-`batch` takes a write on each line and answers each line as it goes. `--table-size N` sets how many
-writes fill the memory table (10,000 by default).
+`batch` takes a write on each line and answers each line as it goes. Its input is UTF-8, with or
+without a byte-order mark. `--table-size N` sets how many writes fill the memory table (10,000 by
+default).
 
 | Exit code | Meaning |
 |-|-|
@@ -131,6 +132,10 @@ write, a batch, a flush, a merge and a recovery, and pause one command while ano
 cuts the power while a writer recovers from a failed flush. Generated writes, restarts and power cuts
 are compared with a plain map, and so are two stores whose folders swap names as they're written.
 test/kill.py kills the real program 150 times, and test/large.py stores a million specimens.
+
+That a batch's answers are the same with or without a byte-order mark is only tested, on generated
+lines that arrive in generated pieces. Stored names with invisible characters are tested on files
+that an earlier build wrote.
 
 Checksums are checked on every read of the log, an index or a block, and a run's order is checked as
 it's written.

@@ -34,6 +34,17 @@ fn Progress.refuse(edit self, reason: Str) -> Text {
   "refused line {@line_number}: {reason}\n"
 }
 
+const byte_order_mark = "\u{feff}"
+
+// Drops one byte-order mark, if the lines that come next are the first of the input. They're only
+// looked at once they've ended, so a mark that arrived in pieces is whole by then.
+fn Progress.without_mark(self, next_lines: [u8]) -> [u8] {
+  from next_lines
+
+  if @line_number > 0 { return next_lines }
+  next_lines.strip_prefix(byte_order_mark) else next_lines
+}
+
 type Line = blank | write | bad(BadLine)
 
 // Makes the writes in some whole lines, and returns an answer for each line that isn't blank.
@@ -45,7 +56,7 @@ fn Progress.apply_lines(edit self, edit writer: Writer, input: [u8]) -> Text {
   claim never uses Stdout
 
   var lines = List<Line>(), writes = List<Write>()
-  for line in input.split('\n') {
+  for line in @without_mark(input).split('\n') {
     if line.trim().is_empty() {
       lines.push(:blank)
       continue
@@ -106,7 +117,7 @@ pub fn run(edit writer: Writer) -> Bool {
   }
 
   // If the sender died in the middle of 21.3, then 2 would still be a number.
-  if not unfinished.trim().is_empty() {
+  if not progress.without_mark(unfinished).trim().is_empty() {
     progress.line_number += 1
     io.write_stdout(progress.refuse(BadLine.unfinished.message))
   }
