@@ -1,7 +1,8 @@
 # Notes
 
 ## Open questions about the spec
-None.
+- What's a "printable word" in a reason? It's taken to mean what it does for a name. So a reason with
+  a no-break space is refused, and one with an invisible character, such as U+200B, is accepted.
 
 ## Rules that must always hold
 1. Once I'm told that a result is stored, it's never lost, whenever the program is killed.
@@ -9,22 +10,34 @@ None.
 3. A listing shows each specimen exactly once, in order.
 4. A half-written or damaged file is never shown to me as results.
 5. A run is never changed after it's written, and isn't removed while the store needs it.
-6. Only a correction changes a result that I've recorded.
+6. Only a correction or a withdrawal changes a result that I've recorded.
 7. No new specimen ever gets a name with an invisible character.
-8. Every result that's already stored can be listed, looked up and corrected, whatever its name.
+8. Every result that's already stored can be listed, looked up, corrected and withdrawn, and has a
+   history, whatever its name.
 9. A batch gets the same answers whether its file was saved with a byte-order mark or without one.
+10. A history only grows. Each acknowledged revision stays in it exactly once, unchanged and under
+    its number, through every flush, merge, kill and recovery.
+11. `get` and `list` always agree with the history's last line, so a withdrawn result never comes
+    back by itself.
+12. Sending a write again, once this build has acknowledged it, changes no result and no history,
+    however much later it comes.
+13. An earlier build never misreads a store that this one has written to.
 
 ## Other rules that a user would notice
 - Numbers are exact to three decimal places and never negative. A finer one is refused, not rounded.
 - Names are listed in the order of their bytes, so `S10` comes before `S2`.
-- A `record` that repeats a specimen's current values succeeds. One with other values is refused, and
-  so is a `correct` of a specimen that has no result.
+- A `record` that repeats a specimen's current values succeeds. One with other values is refused, even
+  if they were its first, and so is a `correct` of a specimen that was never recorded.
+- A reason's words are split at ASCII white space, even a line break inside an argument. Reasons are
+  compared byte by byte, so `Slipped` is a new reason after `slipped`.
+- A word of a reason may start with a dash. But an argument that's one of the command's own options,
+  such as `-h`, is taken as that option unless it comes after `--`.
+- A batch line that isn't UTF-8 is refused as that, even if the bad bytes are in its reason.
 - An invisible character is the reason for a refusal only if there's no other. So a name with a
   direction mark is malformed, and a `correct` of an unknown name is told that it has no result.
 - A `record` that's refused for an invisible character still creates a missing store, empty.
-- No history of corrections is kept. Older values are dropped when runs are merged.
-- A full table is flushed by the next write. Repeats and corrections count toward filling it, though
-  a specimen counts once among the lines of a batch that share a sync.
+- Each revision counts toward filling the table, and a full table is flushed by the next write that
+  adds one. Repeats aren't logged, so they don't count.
 - A batch isn't all or nothing. It skips blank lines, and goes on after a refused line, whose answer
   is `refused line N: …` on standard output. It then exits with 1.
 - A batch refuses a last line that has no line ending, since its number may have been cut short.
@@ -38,8 +51,8 @@ None.
 - A damaged or missing file fails each command that needs the damaged part. Nothing is skipped or
   repaired, so restore a whole backup into an empty folder. The exception is a log that looks just
   as a crash could have left it, which README.md describes under "Damage that can't be noticed".
-- A log of the first version is still read, and the next writer replaces it with a current one, which
-  earlier builds refuse as damaged.
+- An earlier build's log is still read. The next writer replaces it with a current one, even if its
+  write is then refused, and from then on earlier builds refuse the store as damaged.
 - Files in the store's folder with names like `00000007.run` belong to the engine. Others are left
   alone. One that's numbered above the log's next run is never removed, and each new command
   fails until the right log is put back or that file is moved away.
