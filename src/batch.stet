@@ -1,6 +1,6 @@
 // Many writes from one stream, a line for each, such as "record A1 512.5 21.3".
 import io
-import ./results { Action, Reading, Specimen, Thousandths, Write }
+import ./results { Measurement, Reading, Specimen, Thousandths, Write }
 import ./writer { Writer }
 
 table BadLine | message: Str {
@@ -13,18 +13,26 @@ table BadLine | message: Str {
 
 fn parse_reading(word: Str) -> Reading? { Reading.of(try Thousandths.read(word)) }
 
+fn parse_name(word: Str) -> Specimen { Specimen.of(word) else fail BadLine.bad_name }
+
+fn parse_measurement(strength: Str, stretch: Str) -> Measurement {
+  Measurement {
+    strength: parse_reading(strength) else fail BadLine.bad_number,
+    stretch: parse_reading(stretch) else fail BadLine.bad_number,
+  }
+}
+
 fn parse(line: [u8]) -> Write {
   claim never panics
 
   text = line.utf8() else fail BadLine.not_utf8
-  words = text.words().list()
-  [action, specimen, strength, stretch] = words else fail BadLine.wrong_words
-  Write(
-    Action.from_name(action) else fail BadLine.wrong_words,
-    Specimen.of(specimen) else fail BadLine.bad_name,
-    parse_reading(strength) else fail BadLine.bad_number,
-    parse_reading(stretch) else fail BadLine.bad_number,
-  )
+  match text.words().list() {
+    ["record", name, strength, stretch] =>
+      Write(parse_name(name), :recorded(parse_measurement(strength, stretch)))
+    ["correct", name, strength, stretch] =>
+      Write(parse_name(name), :corrected(parse_measurement(strength, stretch), none))
+    else => fail BadLine.wrong_words
+  }
 }
 
 type Progress { line_number: Int = 0, has_refusal: Bool = false }
@@ -81,7 +89,7 @@ fn Progress.apply_lines(edit self, edit writer: Writer, input: [u8]) -> Text {
       :write => {
         write = writes[answered]
         answers.add(match refusals[answered] {
-          some(refusal) => @refuse(refusal.message(write.entry.specimen))
+          some(refusal) => @refuse(refusal.message(write.specimen))
           none => write.acknowledgment()
         })
 

@@ -15,10 +15,14 @@ import crc
 import ./results { Entry }
 import ./run { RunInfo }
 
-// The first version's frames have no head_checksum. Its logs are read, and never appended to.
+// The first version's frames have no head_checksum, and the first two versions' entries have no
+// revisions. Their logs are read, and never appended to. So a build that knows only those finds a
+// magic that it refuses before it can meet a revision, and no one changed byte turns it into
+// theirs.
 table Version | magic: Str         | head_size: Size {
   first       | "specimen log 1\n" | 12
-  current     | "specimen log 2\n" | 16
+  second      | "specimen log 2\n" | 16
+  current     | "revision log 3\n" | 16
 }
 
 const magic_size = 15
@@ -67,7 +71,7 @@ fn first_payload(version: Version, marker: [u8], rest: [u8]) -> [u8]? {
 
   size = try match version {
     :first => Size.of(try rest.le64(0))
-    :current => checked_size(marker, rest)
+    :second | :current => checked_size(marker, rest)
   }
 
   payload = try rest.slice(version.head_size, version.head_size + size)

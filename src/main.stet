@@ -3,7 +3,7 @@ import cli
 import io
 import system
 import ./batch
-import ./results { Entry, Reading, Specimen, Write }
+import ./results { Measurement, Reading, Specimen, Write }
 import ./run as run_file
 import ./store { Store }
 import ./stored { Stored }
@@ -37,7 +37,8 @@ claim never uses files except [
   WriteLog.append,
 ]
 
-// No command acknowledges a write until the writer has accepted it, and synced it to the log.
+// No command acknowledges a write until the writer has accepted it, and synced what it adds to the
+// log.
 claim before Write.acknowledgment(write) {
   any Writer.apply(_, writes) returned refusals {
     are_logged(writes, refusals)
@@ -73,9 +74,9 @@ fn write_one(folder: Path, table_size: TableSize, write: Write) -> u8 {
     any Writer.apply returned refusals { refusals == [none] }
   }
 
-  var writer = Writer.open(folder, table_size, may_create: write.action is :record)
+  var writer = Writer.open(folder, table_size, may_create: write.revision is :recorded(_))
   if writer.apply([write])[0] is some(refusal) {
-    return report(exit_refused, refusal.message(write.entry.specimen))
+    return report(exit_refused, refusal.message(write.specimen))
   }
 
   io.write_stdout(write.acknowledgment())
@@ -94,8 +95,8 @@ fn get(folder: Path, specimen: Str) -> u8 {
   claim every stored: Stored {
     every Store.open returned store {
       if succeeds and stored.is_source_of(store.runs) {
-        if store.newest(stored, specimen) is some(measurement) {
-          result == 0 and io.printed() == Entry { specimen, measurement }.line().bytes
+        if store.history_of(stored, specimen).last()?.measurement() is some(measurement) {
+          result == 0 and io.printed() == measurement.line(specimen).bytes
         } else {
           result == exit_refused and io.write_stdout never called
         }
@@ -103,9 +104,9 @@ fn get(folder: Path, specimen: Str) -> u8 {
     }
   }
 
-  measurement =
-    Store.open(folder).get(specimen) else return report(exit_refused, "{specimen} has no result")
-  io.write_stdout(Entry { specimen, measurement }.line())
+  measurement = Store.open(folder).get(specimen)?.measurement()
+    else return report(exit_refused, "{specimen} has no result")
+  io.write_stdout(measurement.line(specimen))
   0
 }
 
@@ -114,7 +115,15 @@ fn list(folder: Path) -> u8 {
   claim if succeeds { Store.scan returned _ }
 
   store = Store.open(folder)
-  io.with_stdout(add => store.scan(entries => for entry in entries { add(entry.line()) }))
+  io.with_stdout(
+    add => store.scan(
+      entries => for entry in entries {
+        if entry.revisions.last()?.measurement() is some(current) {
+          add(current.line(entry.specimen))
+        }
+      }
+    )
+  )
   0
 }
 
@@ -123,9 +132,12 @@ fn run(options: Options) -> u8 {
   table_size = options.table_size
   match options.command {
     :record(specimen, strength, stretch) =>
-      write_one(folder, table_size, Write(:record, specimen, strength, stretch))
-    :correct(specimen, strength, stretch) =>
-      write_one(folder, table_size, Write(:correct, specimen, strength, stretch))
+      write_one(folder, table_size, Write(specimen, :recorded(Measurement { strength, stretch })))
+    :correct(specimen, strength, stretch) => write_one(
+      folder,
+      table_size,
+      Write(specimen, :corrected(Measurement { strength, stretch }, none)),
+    )
     :get(specimen) => get(folder, specimen)
     :list => list(folder)
     :batch => write_many(folder, table_size)

@@ -182,7 +182,7 @@ test "zeros over the end of a correction are reported, and the older value isn't
 
     for command in ["get A1", "list", "record B2 1 1"] {
       expect run_command("lab {command}")
-        == complained(3, "the store is damaged: lab/results.log can't be read from byte 123")
+        == complained(3, "the store is damaged: lab/results.log can't be read from byte 130")
     }
 
     expect read_file_bytes("lab/results.log") == log
@@ -211,7 +211,7 @@ test "a log of the first version is read, and the next writer replaces it" with 
 
     succeed(["record B2 400 10"])
     expect run_command("lab list") == printed("A1\t501\t21\nB2\t400\t10\n")
-    expect read_file_bytes("lab/results.log") is some(log) and log.starts_with("specimen log 2\n")
+    expect read_file_bytes("lab/results.log") is some(log) and log.starts_with("revision log 3\n")
   })
 }
 

@@ -1,6 +1,7 @@
 // What the lab stores about a specimen, and the rule for which writes are accepted.
 import bytes { Bytes }
 import unicode
+import ./revision { Revision, Revisions }
 
 // A name is one printable word, so that it can't pass for several columns or lines of a listing.
 pub type Specimen = Text where is_name(it), "has to be one word of printable characters"
@@ -33,53 +34,77 @@ pub type Reading = Thousandths where it >= 0, "can't be negative"
 pub data Measurement { strength: Reading, stretch: Reading }
 
 // The name is a plain Text, so that what was once stored stays readable if `is_name` gets stricter.
-pub data Entry { specimen: Text, measurement: Measurement }
-pub Entry is Bytes { is_saved = true }
+pub data Entry { specimen: Text, revisions: Revisions }
+
+pub Entry is Bytes {
+  is_saved = true
+  version = 2
+  fn upgrade(take old: EntryV1) -> Entry {
+    Entry { specimen: old.specimen, revisions: [:earlier(old.measurement)] }
+  }
+}
+
+// What builds without histories stored.
+data EntryV1 { specimen: Text, measurement: Measurement }
+pub EntryV1 is Bytes
 
 pub fn Measurement.columns(self) -> Text {
   "{@strength.text().without_trailing_zeros()}\t{@stretch.text().without_trailing_zeros()}"
 }
 
-pub fn Entry.line(self) -> Text { "{@specimen}\t{@measurement.columns()}\n" }
+pub fn Measurement.line(self, specimen: Str) -> Text { "{specimen}\t{@columns()}\n" }
 
-pub table Action | past_tense: Str {
-  record         | "recorded"
-  correct        | "corrected"
+// A request to add a revision to a specimen's history.
+pub data Write { specimen: Text, revision: Revision } where revision is not :earlier(_)
+
+pub fn Write.new(specimen: Specimen, revision: Revision) -> Write {
+  require revision is not :earlier(_)
+
+  Write { specimen, revision }
 }
 
-pub data Write { action: Action, entry: Entry }
+pub fn Write.entry(self) -> Entry { Entry { specimen: @specimen, revisions: [@revision] } }
 
-pub fn Write.new(action: Action, specimen: Specimen, strength: Reading, stretch: Reading) -> Write {
-  Write { action, entry: Entry { specimen, measurement: Measurement { strength, stretch } } }
-}
-
-pub fn Write.acknowledgment(self) -> Text { "{@action.past_tense} {@entry.specimen}\n" }
+pub fn Write.acknowledgment(self) -> Text { "{@revision.kind()} {@specimen}\n" }
 
 pub type Refusal = already_recorded | not_recorded | invisible(Char)
 
-// Returns why a write can't be made, given the result that its specimen has now.
-pub fn Write.refusal(self, current: Measurement?) -> Refusal? {
-  // Only a correction changes a result, and it never makes up a specimen.
-  claim if result is none and current is some(held) and held != @entry.measurement {
-    @action is :correct
+// Whether the history already ends as this write would leave it, so that there's nothing to add.
+pub fn Write.is_in_effect(self, history: [Revision]) -> Bool {
+  newest = history.last() else return false
+  if @revision is :recorded(measurement) {
+    newest.measurement() == measurement
+  } else {
+    newest == @revision
+  }
+}
+
+// Returns why a write can't be made, given its specimen's history.
+pub fn Write.refusal(self, history: [Revision]) -> Refusal? {
+  // A record never changes a result, and nothing else makes up a specimen.
+  claim if result is none
+      and @revision is :recorded(measurement)
+      and history.last() is some(newest) {
+    newest.measurement() == measurement
   }
 
-  claim if result is none and current is none { @action is :record }
+  claim if result is none and history.is_empty() { @revision is :recorded(_) }
 
   // A first result is accepted just if all of its name can be seen.
-  claim if @action is :record and current is none {
-    (result is none) == is_visible(@entry.specimen)
+  claim if @revision is :recorded(_) and history.is_empty() {
+    (result is none) == is_visible(@specimen)
   }
 
   // Whatever its name, a stored result can be corrected. It can also be repeated, by someone who
   // missed the acknowledgment.
-  claim if @action is :correct and current is not none { result is none }
-  claim if current == @entry.measurement { result is none }
+  claim if @revision is :corrected(_, _) and not history.is_empty() { result is none }
+  claim if @is_in_effect(history) { result is none }
 
-  match (@action, current) {
-    (:record, some(held)) if held != @entry.measurement => :already_recorded
-    (:record, none) if first_invisible(@entry.specimen) is some(c) => :invisible(c)
-    (:correct, none) => :not_recorded
+  if @is_in_effect(history) { return none }
+  match (@revision, history.last()) {
+    (:recorded(_), none) => first_invisible(@specimen).map(c => Refusal.invisible(c))
+    (:recorded(_), some(_)) => :already_recorded
+    (_, none) => :not_recorded
     else => none
   }
 }
@@ -92,26 +117,29 @@ pub fn Refusal.message(self, specimen: Str) -> Text {
   }
 }
 
-// A specimen's result once these writes have been tried in order, if it began as `first`.
-pub spec fn after_writes(writes: [Write], specimen: Str, first: Measurement?) -> Measurement? {
-  // Only a correction changes a result, and nothing takes one away.
-  claim if first is not none { result is not none }
-  claim if first is not none and result != first {
-    any write in writes {
-      write.action is :correct
-        and write.entry.specimen == specimen
-        and result == write.entry.measurement
-    }
+pub spec fn Write.adds_to(self, history: [Revision]) -> Bool {
+  @refusal(history) is none and not @is_in_effect(history)
+}
+
+// A specimen's history once these writes have been tried in order, if it began as `first`.
+pub spec fn after_writes(writes: [Write], specimen: Str, first: [Revision]) -> [Revision] {
+  // A history only grows, and only by what was written.
+  claim first.size <= result.size and result[..first.size] == first
+  claim every i in first.size..result.size {
+    any write in writes { write.specimen == specimen and write.revision == result[i] }
   }
 
+  // Only its first revision is a record, so a record never changes a result.
+  claim every i in first.size..result.size { (result[i] is :recorded(_)) == (i == 0) }
+
   // No new specimen has an invisible character in its name.
-  claim if first is none and result is not none { is_visible(specimen) }
+  claim if first.is_empty() and not result.is_empty() { is_visible(specimen) }
 
   last = writes.last() else return first
-  current = after_writes(writes[..writes.size - 1], specimen, first)
-  if last.entry.specimen == specimen and last.refusal(current) is none {
-    last.entry.measurement
+  history = after_writes(writes[..writes.size - 1], specimen, first)
+  if last.specimen == specimen and last.adds_to(history) {
+    history + [last.revision]
   } else {
-    current
+    history
   }
 }

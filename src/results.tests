@@ -1,19 +1,17 @@
 const first = Measurement { strength: 512.5, stretch: 20 }
 const second = Measurement { strength: 512.5, stretch: 20.001 }
 
-fn write_of(action: Action, measurement: Measurement) -> Write {
-  Write { action, entry: Entry { specimen: "A1", measurement } }
-}
+fn write_of(revision: Revision) -> Write { Write("A1", revision) }
 
 test "a record adds a result or repeats it, and never changes it" {
-  expect write_of(:record, first).refusal(none) is none
-  expect write_of(:record, first).refusal(first) is none
-  expect write_of(:record, second).refusal(first) == :already_recorded
+  expect write_of(:recorded(first)).refusal([]) is none
+  expect write_of(:recorded(first)).refusal([:recorded(first)]) is none
+  expect write_of(:recorded(second)).refusal([:recorded(first)]) == :already_recorded
 }
 
 test "a correction needs a result to correct" {
-  expect write_of(:correct, second).refusal(first) is none
-  expect write_of(:correct, second).refusal(none) == :not_recorded
+  expect write_of(:corrected(second, none)).refusal([:recorded(first)]) is none
+  expect write_of(:corrected(second, none)).refusal([]) == :not_recorded
 }
 
 test "a name is one printable word" {
@@ -30,10 +28,10 @@ test "a new name is refused for its first invisible character, and not for one t
     ("Su\u{308}d\u{2010}1", none),
   )
 
-  expect Write(:record, name, 500, 20).refusal(none) == refusal
+  expect Write(name, :recorded(first)).refusal([]) == refusal
 }
 
 test "a line shows the numbers exactly" {
-  expect Entry { specimen: "A1", measurement: second }.line() == "A1\t512.5\t20.001\n"
+  expect second.line("A1") == "A1\t512.5\t20.001\n"
   expect Measurement { strength: 500, stretch: 0 }.columns() == "500\t0"
 }

@@ -10,12 +10,13 @@ import io
 import ./bloom { Filter }
 import ./damage { Damage }
 import ./memtable { Memtable }
-import ./results { Entry, Measurement }
+import ./results { Entry }
+import ./revision { Revisions }
 import ./scan { Scan }
-import ./sorted_entries { is_ascending, result_in }
+import ./sorted_entries { is_ascending, revisions_in }
 import ./stored { Stored }
 
-const magic = "specimen run 1\n"
+const magic = "specimen run 2\n"
 pub const entries_per_block = 128
 
 pub data Extent { at: Size, size: Size, checksum: u32 }
@@ -171,7 +172,7 @@ fn Builder.fill(
 
 pub data Written { info: RunInfo, entries: ProofOnly<List<Entry>> }
 
-// Writes a run with each specimen's newest entry in the table and the runs, which are ordered from
+// Writes a run with each specimen's revisions in the table and the runs, which are ordered from
 // newest to oldest. The file gets its name only when it's whole, and is durable when this returns.
 pub fn write(
   folder: io.Folder,
@@ -238,11 +239,11 @@ pub fn Run.read_block(self, position: Int) -> List<Entry>? {
     else fail Damage.unreadable(@file.name, extent.at)
 }
 
-pub fn Run.get(self, specimen: Str) -> Measurement? {
+pub fn Run.get(self, specimen: Str) -> Revisions? {
   // Neither the filter nor the index hides an entry.
   claim every stored: Stored {
     if succeeds and stored.agrees_with_reads() and @is_index_of(stored.entries(self)) {
-      result == result_in(stored.entries(self), specimen)
+      (result else []) == revisions_in(stored.entries(self), specimen)
     }
   }
 

@@ -35,7 +35,7 @@ test "a run reads back, and finds just the specimens that it has" {
   run = Run.open(here(), info)
   for i in 0..=entries.size {
     expect run.get(name_of(2 * i)) is none
-    expect run.get(name_of(2 * i + 1)) == entries.get(i)?.measurement
+    expect run.get(name_of(2 * i + 1)) == entries.get(i)?.revisions
   }
 }
 

@@ -4,7 +4,7 @@ import ./damage { Damage }
 import ./memtable { Memtable }
 import ./results { Entry }
 import ./run { Run, entries_per_block }
-import ./sorted_entries { is_ascending, mentions, newest_in, result_in }
+import ./sorted_entries { is_ascending, mentions, joined_in, revisions_in }
 import ./stored { Stored }
 
 part proofs/scan
@@ -38,11 +38,11 @@ spec fn has_taken(before: Cursor, after: Cursor, bound: Str) -> Bool {
     }
 }
 
-// `piece` has the newest waiting entry of each specimen up to `bound`, and nothing else.
+// `piece` has the waiting revisions of each specimen up to `bound`, and nothing else.
 spec fn is_piece(piece: [Entry], cursors: [Cursor], bound: Str) -> Bool {
   is_ascending(piece) and every specimen: Text {
-    newest = newest_in(cursors.map(cursor => cursor.waiting()), specimen)
-    result_in(piece, specimen) == if specimen <= bound { newest } else { none }
+    waiting = joined_in(cursors.map(cursor => cursor.waiting()), specimen)
+    revisions_in(piece, specimen) == if specimen <= bound { waiting } else { [] }
   }
 }
 
@@ -91,8 +91,8 @@ fn next_piece(edit newest_first: [Cursor]) -> List<Entry>? {
   piece
 }
 
-// Gives each specimen's newest entry in ascending order, some at a time. The runs are ordered from
-// newest to oldest, and the memory table is newer than them all.
+// Gives each specimen with all its revisions, in ascending order and some at a time. The runs are
+// ordered from newest to oldest, and the memory table is newer than them all.
 pub type Scan {
   pub readonly memtable: ProofOnly<Memtable>,
   pub readonly runs: [Run],
@@ -120,7 +120,7 @@ pub fn Scan.next(edit self) -> List<Entry>? {
   claim every stored: Stored {
     if succeeds and stored.is_source_of(@runs) and start.is_right_so_far(stored) {
       if result is some(piece) {
-        @is_right_so_far(stored) and stored.are_newest(piece, @memtable, @runs)
+        @is_right_so_far(stored) and stored.are_histories(piece, @memtable, @runs)
       } else {
         stored.is_listing(@passed, @memtable, @runs)
       }
@@ -156,15 +156,15 @@ fn pass_on<E>(piece: [Entry], visit: fn([Entry]) fails E) -> ProofOnly<List<Entr
 pub spec fn passed_on() -> [Entry] { pass_on.calls.flat_map(call => call.result else []) }
 
 // Passes on all that a scan gives.
-pub fn newest_entries<E>(
+pub fn joined_entries<E>(
   memtable: Memtable,
   runs: [Run],
   visit: fn([Entry]) fails E | io.Error | Damage,
 ) {
-  // No older value is passed on, even by a scan that goes on to fail.
+  // No history is passed on with a part missing, even by a scan that goes on to fail.
   claim before pass_on(piece, _) {
     every stored: Stored {
-      if stored.is_source_of(runs) { stored.are_newest(piece, memtable, runs) }
+      if stored.is_source_of(runs) { stored.are_histories(piece, memtable, runs) }
     }
   }
 

@@ -3,10 +3,11 @@ import io
 import ./damage { Damage }
 import ./log_format { Contents }
 import ./memtable { Memtable }
-import ./results { Entry, Measurement }
+import ./results { Entry }
+import ./revision { Revision, Revisions, join }
 import ./run { Run }
 import ./scan
-import ./sorted_entries { first_mention_wins, mentions }
+import ./sorted_entries { mentions }
 import ./stored { Stored }
 import ./write_log
 
@@ -50,7 +51,7 @@ pub fn Store.open(path: Path) -> Store {
   claim every stored: Stored {
     if succeeds {
       last load_log returned found and found is not none and every specimen: Text {
-        result.newest(stored, specimen) == stored.in_found_log(found, specimen)
+        result.history_of(stored, specimen) == stored.in_found_log(found, specimen)
       }
     }
   }
@@ -75,11 +76,12 @@ pub fn Store.from_log(folder: io.Folder, contents: Contents) -> Store {
   claim before Run.open(_, info) { contents.base.runs.has(info) }
   claim if succeeds { result.runs.map(run => run.info) == contents.base.runs }
 
-  // Replaying the log gives each specimen the result that the log stands for.
+  // Replaying the log gives each specimen the history that the log stands for.
   claim every stored: Stored {
     if succeeds {
       every specimen: Text {
-        result.newest(stored, specimen) == stored.in_log(contents.base, contents.appended, specimen)
+        result.history_of(stored, specimen)
+          == stored.in_log(contents.base, contents.appended, specimen)
       }
     }
   }
@@ -91,19 +93,20 @@ pub fn Store.from_log(folder: io.Folder, contents: Contents) -> Store {
   store
 }
 
-pub spec fn Store.newest(self, stored: Stored, specimen: Str) -> Measurement? {
-  stored.newest(@memtable, @runs, specimen)
+pub spec fn Store.history_of(self, stored: Stored, specimen: Str) -> [Revision] {
+  stored.history_of(@memtable, @runs, specimen)
 }
 
-pub fn Store.get(self, specimen: Str) -> Measurement? {
+// Returns the last revision of the specimen's history, without reading the runs before it.
+pub fn Store.get(self, specimen: Str) -> Revision? {
   claim every stored: Stored {
-    if succeeds and stored.is_source_of(@runs) { result == @newest(stored, specimen) }
+    if succeeds and stored.is_source_of(@runs) { result == @history_of(stored, specimen).last() }
   }
 
   // If a run can't be read, an older one doesn't answer in its place.
   claim if succeeds { Run.read_block never failed }
 
-  if @memtable.get(specimen) is some(measurement) { return measurement }
+  if @memtable.get(specimen).last() is some(newest) { return newest }
   for age, run in @runs {
     invariant every stored: Stored {
       if stored.is_source_of(@runs) {
@@ -111,21 +114,31 @@ pub fn Store.get(self, specimen: Str) -> Measurement? {
       }
     }
 
-    if run.get(specimen) is some(measurement) {
-      prove every stored: Stored {
-        if stored.is_source_of(@runs) { @newest(stored, specimen) == measurement }
-      } by {
-        first_mention_wins(stored.lists(@runs), age, specimen)
-      }
-
-      return measurement
-    }
+    if run.get(specimen) is some(revisions) { return revisions[revisions.size - 1] }
   }
 
   none
 }
 
-// Passes on each specimen's newest entry in ascending order, some at a time.
+// Returns no revisions if the specimen was never recorded.
+pub fn Store.history(self, specimen: Str) -> List<Revision> {
+  claim every stored: Stored {
+    if succeeds and stored.is_source_of(@runs) { result == @history_of(stored, specimen) }
+  }
+
+  // If a run can't be read, its revisions aren't just left out.
+  claim if succeeds { Run.read_block never failed }
+
+  var history = copy @memtable.get(specimen)
+  for run in @runs {
+    if history.size > 0 and history[0].is_first() { break }
+    if run.get(specimen) is some(older) { history = older + history }
+  }
+
+  history
+}
+
+// Passes on each specimen with its history, in ascending order and some at a time.
 pub fn Store.scan<E>(self, visit: fn([Entry]) fails E | io.Error | Damage) {
   claim every stored: Stored {
     if succeeds and stored.is_source_of(@runs) {
@@ -133,5 +146,5 @@ pub fn Store.scan<E>(self, visit: fn([Entry]) fails E | io.Error | Damage) {
     }
   }
 
-  scan.newest_entries(@memtable, @runs, visit)
+  scan.joined_entries(@memtable, @runs, visit)
 }

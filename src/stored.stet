@@ -2,9 +2,10 @@
 // None of this is built into the program.
 import ./log_format { Base, Contents }
 import ./memtable { Memtable }
-import ./results { Entry, Measurement }
+import ./results { Entry }
+import ./revision { Revision, joined }
 import ./run { Run, RunInfo, is_block }
-import ./sorted_entries { is_ascending, newest_in, result_in }
+import ./sorted_entries { is_ascending, joined_in, revisions_in }
 
 // The entries in each run's file, by its number. A proof can't see the disk, so each claim is made
 // for every `Stored` that the calls so far agree with.
@@ -41,28 +42,28 @@ pub spec fn Stored.is_behind(self, runs: [Run]) -> Bool {
 
 pub spec fn Stored.lists(self, runs: [Run]) -> [[Entry]] { runs.map(run => @entries(run)) }
 
-// The result that a specimen should have: the table's, or else that of the newest run that has one.
-pub spec fn Stored.newest(
+// The history that a specimen should have: its revisions in each run, and then those in the table.
+pub spec fn Stored.history_of(
   self,
   memtable: Memtable,
   newest_first: [Run],
   specimen: Str,
-) -> Measurement? {
-  memtable.get(specimen) else newest_in(@lists(newest_first), specimen)
+) -> [Revision] {
+  joined(joined_in(@lists(newest_first), specimen), memtable.get(specimen))
 }
 
-pub spec fn Stored.are_newest(
+pub spec fn Stored.are_histories(
   self,
   entries: [Entry],
   memtable: Memtable,
   newest_first: [Run],
 ) -> Bool {
   every entry in entries {
-    @newest(memtable, newest_first, entry.specimen) == entry.measurement
+    @history_of(memtable, newest_first, entry.specimen) == entry.revisions
   }
 }
 
-// `entries` has just the specimens that have a result, each once, in order and with its newest one.
+// `entries` has just the specimens that have revisions, each once, in order and with all of them.
 pub spec fn Stored.is_listing(
   self,
   entries: [Entry],
@@ -70,29 +71,27 @@ pub spec fn Stored.is_listing(
   newest_first: [Run],
 ) -> Bool {
   is_ascending(entries) and every specimen: Text {
-    result_in(entries, specimen) == @newest(memtable, newest_first, specimen)
+    revisions_in(entries, specimen) == @history_of(memtable, newest_first, specimen)
   }
 }
 
-// The specimen's last result in some entries that are in the order of writing.
-pub spec fn last_in(entries: [Entry], specimen: Str) -> Measurement? {
-  claim if is_ascending(entries) { result == result_in(entries, specimen) }
+// The specimen's revisions after some entries in the order of writing, if they began as `first`.
+pub spec fn replayed(entries: [Entry], specimen: Str, first: [Revision]) -> [Revision] {
+  claim if is_ascending(entries) { result == joined(first, revisions_in(entries, specimen)) }
 
-  last = entries.last() else return none
-  if last.specimen == specimen {
-    last.measurement
-  } else {
-    last_in(entries[..entries.size - 1], specimen)
-  }
+  last = entries.last() else return first
+  before = replayed(entries[..entries.size - 1], specimen, first)
+  if last.specimen == specimen { joined(before, last.revisions) } else { before }
 }
 
-// The result that a log stands for: its own last entry, or else that of its newest run with one.
-pub spec fn Stored.in_log(self, base: Base, appended: [Entry], specimen: Str) -> Measurement? {
-  last_in(appended, specimen)
-    else last_in(base.entries, specimen)
-    else newest_in(base.runs.map(info => @in_file(info)), specimen)
+// The history that a log stands for: what's in its runs, and then its own entries.
+pub spec fn Stored.in_log(self, base: Base, appended: [Entry], specimen: Str) -> [Revision] {
+  joined(
+    joined_in(base.runs.map(info => @in_file(info)), specimen),
+    replayed(appended, specimen, replayed(base.entries, specimen, [])),
+  )
 }
 
-pub spec fn Stored.in_found_log(self, found: Contents?, specimen: Str) -> Measurement? {
-  if found is some(log) { @in_log(log.base, log.appended, specimen) } else { none }
+pub spec fn Stored.in_found_log(self, found: Contents?, specimen: Str) -> [Revision] {
+  if found is some(log) { @in_log(log.base, log.appended, specimen) } else { [] }
 }

@@ -2,11 +2,12 @@
 import io
 import ./log_format { Base }
 import ./memtable { Memtable }
-import ./results { Entry, Measurement, Refusal, Write, after_writes, is_visible }
+import ./results { Entry, Refusal, Write, after_writes, is_visible }
+import ./revision { Revision }
 import ./run { Run, RunInfo }
 import ./sorted_entries
 import ./store { NoStore, Store }
-import ./stored { Stored, last_in }
+import ./stored { Stored, replayed }
 import ./write_log { WriteLog }
 
 part proofs/writer
@@ -20,7 +21,7 @@ pub type Writer {
   lock: io.Lock,
   log: WriteLog,
   store: Store,
-  logged: Size,  // This counts repeats too, so that correcting one specimen can't bloat the log.
+  logged: Size,  // This counts revisions, so that correcting one specimen can't bloat the log.
   pub readonly is_usable: Bool = true,  // After a failure, memory may no longer match the disk.
 }
 
@@ -50,12 +51,12 @@ pub fn Writer.open(path: Path, table_size: TableSize, may_create: Bool) -> Write
     any store.load_log returned found { base.runs == (found?.base.runs else []) }
   }
 
-  // The writer starts with the results that the log stands for, and a log that recovery saves
+  // The writer starts with the histories that the log stands for, and a log that recovery saves
   // stands for the same ones.
   claim every stored: Stored {
     if succeeds {
       last store.load_log returned found and every specimen: Text {
-        result.store.newest(stored, specimen) == stored.in_found_log(found, specimen)
+        result.store.history_of(stored, specimen) == stored.in_found_log(found, specimen)
       }
     }
   }
@@ -78,20 +79,21 @@ pub fn Writer.open(path: Path, table_size: TableSize, may_create: Bool) -> Write
   current = if found is some(contents) { Store.from_log(folder, contents) } else { Store {} }
 
   // Recovery is one atomic save, so a crash during it leaves the same work for the next writer.
-  (log, logged) = if found is some(contents) and contents.is_clean {
-    (WriteLog.resume(folder, contents), contents.base.entries.size + contents.appended.size)
+  log = if found is some(contents) and contents.is_clean {
+    WriteLog.resume(folder, contents)
   } else {
     base = Base {
       runs: current.runs.map(run => run.info),
       entries: current.memtable.sorted_entries(),
     }
 
-    (WriteLog.start(folder, base), base.entries.size)
+    WriteLog.start(folder, base)
   }
 
   // This has to wait for the log to be durable, since an earlier log may name other runs. A claim
   // in main.stet holds every removal to that.
   remove_leftovers(folder, current.runs.map(run => run.info))
+  logged = current.memtable.revision_count()
   Writer { folder, table_size, lock, log, store: current, logged }
 }
 
@@ -108,19 +110,20 @@ fn remove_leftovers(folder: io.Folder, needed: [RunInfo]) {
   }
 }
 
-// Each write was judged by the result that its specimen had after the earlier ones.
+// Each write was judged by the history that its specimen had after the earlier ones.
 spec fn are_answers(refusals: [Refusal?], writes: [Write], start: Store, stored: Stored) -> Bool {
   refusals.size == writes.size and every i, write in writes {
-    specimen = write.entry.specimen
+    specimen = write.specimen
     refusals[i]
-      == write.refusal(after_writes(writes[..i], specimen, start.newest(stored, specimen)))
+      == write.refusal(after_writes(writes[..i], specimen, start.history_of(stored, specimen)))
   }
 }
 
 // `now` is `start` with the writes that should be accepted, and no other change.
 spec fn is_outcome(now: Store, writes: [Write], start: Store, stored: Stored) -> Bool {
   every specimen: Text {
-    now.newest(stored, specimen) == after_writes(writes, specimen, start.newest(stored, specimen))
+    now.history_of(stored, specimen)
+      == after_writes(writes, specimen, start.history_of(stored, specimen))
   }
 }
 
@@ -132,6 +135,21 @@ pub fn Writer.apply(edit self, writes: [Write]) -> List<Refusal?> {
   claim if succeeds { result.size == writes.size }
 
   claim if succeeds { are_logged(writes, result) }
+
+  // A refused write stays out of the log, even if the append fails.
+  claim before WriteLog.append(_, entries) {
+    every entry in entries {
+      any Write.refusal(write) returned none { write.entry() == entry }
+    }
+  }
+
+  claim if succeeds {
+    every WriteLog.append(_, entries) returned _ {
+      every entry in entries {
+        any i in 0..writes.size { result[i] is none and writes[i].entry() == entry }
+      }
+    }
+  }
 
   // After a failed sync, a later one could succeed and still leave a hole in the log. So no failure
   // is passed over, and a writer that has failed makes no more writes.
@@ -152,130 +170,84 @@ pub fn Writer.apply(edit self, writes: [Write]) -> List<Refusal?> {
   claim every stored: Stored {
     if succeeds and stored.is_behind(start.runs) {
       every specimen: Text {
-        if start.newest(stored, specimen) is none and not is_visible(specimen) {
-          @store.newest(stored, specimen) is none
+        if start.history_of(stored, specimen).is_empty() and not is_visible(specimen) {
+          @store.history_of(stored, specimen).is_empty()
         }
       }
     }
   }
 
   @is_usable = false
-  var refusals = List<Refusal?>()
-  while refusals.size < writes.size {
-    spec done = writes[..refusals.size]
-
-    invariant refusals.size <= writes.size and are_logged(writes, refusals)
-    invariant every stored: Stored {
-      if stored.is_behind(start.runs) {
-        stored.has_runs(@store.runs)
-          and are_answers(refusals, done, start, stored)
-          and is_outcome(@store, done, start, stored)
-      }
-    }
-
+  Verdicts { refusals, added } = judge(writes, @store)
+  var done = 0
+  while done < added.size {
     if @logged >= @table_size { @flush() }
-    group = writes[refusals.size..].first_items(@table_size - @logged)
-    spec middle = @store
-    answers = @commit(group)
-    proof groups_join(start, middle, @store, writes, refusals, group, answers)
-    refusals.append(answers)
+    group = copy added[done..].first_items(@table_size - @logged)
+    @commit(group)
+    done += group.size
   }
 
   @is_usable = true
   refusals
 }
 
-// Write i was accepted, and no later one that's been answered was accepted for the same specimen.
-spec fn is_last_accepted(writes: [Write], refusals: [Refusal?], i: Int) -> Bool {
-  0 <= i < refusals.size <= writes.size
-    and refusals[i] is none
-    and every later in i + 1..refusals.size {
-      refusals[later] is not none or writes[later].entry.specimen != writes[i].entry.specimen
-    }
-}
-
-// Each accepted write has been synced to the log, unless a later one has replaced it.
+// Each accepted write has been synced to the log, unless it was already in effect.
 pub spec fn are_logged(writes: [Write], refusals: [Refusal?]) -> Bool {
-  every i in 0..writes.size {
-    if is_last_accepted(writes, refusals, i) {
-      any WriteLog.append(_, entries) returned _ { entries.has(writes[i].entry) }
+  every i, write in writes {
+    if refusals.get(i) is some(none) {
+      (any Write.is_in_effect(asked) returned true { asked == write })
+        or any WriteLog.append(_, entries) returned _ { entries.has(write.entry()) }
     }
   }
 }
 
-// Makes a group of writes with one sync.
-fn Writer.commit(edit self, writes: [Write]) -> List<Refusal?> {
-  claim if succeeds { result.size == writes.size }
+// Why each of some writes is refused, if it is, and an entry for each that adds a revision.
+data Verdicts { refusals: List<Refusal?>, added: List<Entry> }
 
-  claim if succeeds { are_logged(writes, result) }
-
-  // A refused write stays out of the log, even if the append fails.
-  claim before WriteLog.append(_, entries) {
-    every entry in entries {
-      any Write.refusal(write) returned none { write.entry == entry }
-    }
-  }
-
-  claim if succeeds {
-    every WriteLog.append(_, entries) returned _ {
-      every entry in entries {
-        any i in 0..writes.size { result[i] is none and writes[i].entry == entry }
+// Each history is read only once, however many of the writes are for its specimen.
+fn judge(writes: [Write], start: Store) -> Verdicts {
+  claim if succeeds { result.refusals.size == writes.size }
+  claim every stored: Stored {
+    if succeeds and stored.is_source_of(start.runs) {
+      are_answers(result.refusals, writes, start, stored) and every specimen: Text {
+        first = start.history_of(stored, specimen)
+        replayed(result.added, specimen, first) == after_writes(writes, specimen, first)
       }
     }
   }
+
+  var histories = Map<Text, List<Revision>>(), refusals = List<Refusal?>(), added = List<Entry>()
+  for write in writes {
+    edit history = histories.get_or_insert_by(write.specimen, () => start.history(write.specimen))
+    refusal = write.refusal(history)
+    if refusal is none and not write.is_in_effect(history) {
+      history.push(write.revision)
+      added.push(write.entry())
+    }
+
+    refusals.push(refusal)
+  }
+
+  Verdicts { refusals, added }
+}
+
+// Stores a group of entries with one sync.
+fn Writer.commit(edit self, entries: List<Entry>) {
+  claim before WriteLog.append(_, appended) { appended == entries }
+  claim if succeeds { WriteLog.append returned _ }
 
   // The table changes by just what was logged, so replaying the log will give the same table.
   spec start = old @store
   claim WriteLog.append.calls.size <= 1 and identical(@store.runs, start.runs)
-  claim if WriteLog.append never called { identical(@store.memtable, start.memtable) }
-  claim every WriteLog.append(_, entries) returned _ {
+  claim if succeeds {
     every specimen: Text {
-      @store.memtable.get(specimen)
-        == (last_in(entries, specimen) else start.memtable.get(specimen))
+      @store.memtable.get(specimen) == replayed(entries, specimen, start.memtable.get(specimen))
     }
   }
 
-  claim every stored: Stored {
-    if succeeds and stored.is_source_of(start.runs) {
-      are_answers(result, writes, start, stored) and is_outcome(@store, writes, start, stored)
-    }
-  }
-
-  var accepted = Memtable.new(), refusals = List<Refusal?>()
-  for done, write in writes {
-    invariant refusals.size == done
-    invariant every i in 0..done {
-      if is_last_accepted(writes, refusals, i) {
-        accepted.by_specimen.get(writes[i].entry.specimen) == writes[i].entry.measurement
-      }
-    }
-
-    invariant every specimen, measurement in accepted.by_specimen {
-      entry = Entry { specimen, measurement }
-      (any i in 0..done { refusals[i] is none and writes[i].entry == entry })
-        and any Write.refusal(asked) returned none { asked.entry == entry }
-    }
-
-    invariant every stored: Stored {
-      if stored.is_source_of(start.runs) {
-        are_answers(refusals, writes[..done], start, stored) and every specimen: Text {
-          first = start.newest(stored, specimen)
-          (accepted.get(specimen) else first) == after_writes(writes[..done], specimen, first)
-        }
-      }
-    }
-
-    specimen = write.entry.specimen
-    refusal = write.refusal(accepted.get(specimen) else @store.get(specimen))
-    if refusal is none { accepted.put(write.entry) }
-    refusals.push(refusal)
-  }
-
-  entries = accepted.sorted_entries()
-  if not entries.is_empty() { @log.append(entries) }
+  @log.append(entries)
   @store.memtable.put_all(entries)
   @logged += entries.size
-  refusals
 }
 
 // Returns how many of the newest runs to merge with a table that's being flushed. That leaves each
@@ -315,13 +287,13 @@ fn Writer.flush(edit self) {
     }
   }
 
-  // Every specimen keeps its result, both in the new log and in memory.
+  // Every specimen keeps its history, both in the new log and in memory.
   spec start = old @store
   claim before WriteLog.start(_, base) {
     every stored: Stored {
       if stored.is_behind(start.runs) {
         every specimen: Text {
-          stored.in_log(base, [], specimen) == start.newest(stored, specimen)
+          stored.in_log(base, [], specimen) == start.history_of(stored, specimen)
         }
       }
     }
@@ -330,7 +302,7 @@ fn Writer.flush(edit self) {
   claim every stored: Stored {
     if succeeds and stored.is_behind(start.runs) {
       stored.has_runs(@store.runs) and every specimen: Text {
-        @store.newest(stored, specimen) == start.newest(stored, specimen)
+        @store.history_of(stored, specimen) == start.history_of(stored, specimen)
       }
     }
   }
@@ -352,7 +324,7 @@ fn Writer.flush(edit self) {
 
   base = Base { runs: [written.info] + infos[merged..] }
   spec runs = [flushed] + start.runs[merged..]
-  proof flush_keeps_results(start, merged, flushed, base)
+  proof flush_keeps_histories(start, merged, flushed, base)
   @log = WriteLog.start(@folder, base)
   @store.runs.remove_range(0, merged)
   @store.runs.insert(0, flushed)

@@ -1,7 +1,6 @@
 import system { FakeDisk }
 import ./damage { Damage }
-import ./results { Action, Entry }
-import ./samples { Name, entry_of, table_of }
+import ./samples { Name, correction, entry_of, measured, table_of }
 
 with Fs, Disk, FileInfo, FileControl = FakeDisk.new()
 
@@ -20,11 +19,15 @@ table Label | text: Str         | invisible: Char? {
   marked_a  | "\u{feff}a\u{ad}" | '\u{feff}'
 }
 
+type Action = record | correct
 data Change { action: Action, label: Label, strength: Strength }
 type Step = apply(List<Change>) | reopen(SmallTable) | cut_power(seed: u8)
 
 fn Change.write(self) -> Write {
-  Write { action: @action, entry: entry_of(@label.text, @strength) }
+  Write(@label.text, match @action {
+    :record => :recorded(measured(@strength))
+    :correct => correction(@strength)
+  })
 }
 
 fn entries_in(reader: Store) -> List<Entry> {
@@ -36,27 +39,37 @@ fn entries_in(reader: Store) -> List<Entry> {
 fn listing(folder: Path = "lab") -> List<Entry> { entries_in(Store.open(folder)) }
 
 // The model is one Map, with no log and no runs.
-fn change_model(edit model: Map<Label, Int>, change: Change) -> Refusal? {
-  held = copy model.get(change.label)
-  if change.action is :correct and held is none { return :not_recorded }
-  if change.action is :record and held is not none and held != change.strength {
-    return :already_recorded
+type Model = Map<Label, List<Revision>>
+
+fn change_model(edit model: Model, change: Change) -> Refusal? {
+  revision = change.write().revision
+  edit history = model.get(change.label) else {
+    if change.action is :correct { return :not_recorded }
+    if change.label.invisible is some(c) { return :invisible(c) }
+    model[change.label] = [revision]
+    return none
   }
 
-  if held is none and change.label.invisible is some(c) { return :invisible(c) }
+  newest = history[history.size - 1]
+  if change.action is :record {
+    return if newest.measurement() == measured(change.strength) { none } else { :already_recorded }
+  }
 
-  model[change.label] = change.strength
+  if newest != revision { history.push(revision) }
   none
 }
 
-fn expect_store_matches(folder: Path, model: Map<Label, Int>) {
-  expected = Label.all.filter_map(label => entry_of(label.text, try model.get(label)))
-  expect listing(folder) == expected
+fn expect_store_matches(folder: Path, model: Model) {
+  expect listing(folder) == Label.all.filter_map(label => Entry {
+    specimen: label.text,
+    revisions: try model.get(label),
+  })
 
   reader = Store.open(folder)
   for label in Label.all {
-    expect reader.get(label.text)
-      == expected.first_where(entry => entry.specimen == label.text)?.measurement
+    history = copy model.get(label) else []
+    expect reader.history(label.text) == history
+    expect reader.get(label.text) == history.last()
   }
 }
 
@@ -65,13 +78,14 @@ test "the store agrees with a plain map" (
   first_size: SmallTable,
   steps: List<Step>,
 ) {
-  var model = Map<Label, Int>(), table_size = first_size, writer: Writer? = none
+  var model = Model(), table_size = first_size, writer: Writer? = none
 
   // An earlier build may have stored a name that would be refused today.
   if inherited is some(label) {
     io.make_folders("lab")
-    _ = WriteLog.start(io.Folder.open_to_edit("lab"), Base { entries: [entry_of(label.text, 1)] })
-    model[label] = 1
+    entry = Entry { specimen: label.text, revisions: [:earlier(measured(1))] }
+    _ = WriteLog.start(io.Folder.open_to_edit("lab"), Base { entries: [entry] })
+    model[label] = entry.revisions
   }
 
   for step in steps {
@@ -93,20 +107,31 @@ test "the store agrees with a plain map" (
   }
 }
 
-fn write_of(specimen: Str) -> Write { Write { action: :record, entry: entry_of(specimen, 1) } }
+fn write_of(specimen: Str) -> Write { Write(specimen, :recorded(measured(1))) }
 
 fn record(edit writer: Writer, specimen: Str) {
   expect writer.apply([write_of(specimen)]) == [none]
 }
 
-test "the write after the table fills flushes it, even if it holds only repeats" {
+test "the write after the table fills flushes it, even if it holds only one specimen" {
   var writer = Writer.open("lab", 3, may_create: true)
-  for _ in 0..3 { record(edit writer, "a") }
+  record(edit writer, "a")
+  expect writer.apply([Write("a", correction(2)), Write("a", correction(3))]) == [none, none]
   expect io.list_names("lab") == ["results.log"]
 
   record(edit writer, "b")
   expect io.list_names("lab") == ["00000001.run", "results.log"]
   expect Store.open("lab").memtable.sorted_entries() == [entry_of("b", 1)]
+}
+
+test "a repeat changes no file, even if the table is full" {
+  var writer = Writer.open("lab", each(2, 100), may_create: true)
+  writes = [write_of("a"), Write("a", correction(1))]
+  expect writer.apply(writes) == [none, none]
+
+  before = copy Fs.files
+  expect writer.apply(writes) == [none, none]
+  expect Fs.files == before
 }
 
 test "a whole run that the log doesn't name is ignored and removed, unlike other files" {
@@ -132,7 +157,7 @@ test "a reader goes on after its runs have been merged away" {
   reader = Store.open("lab")
   record(edit writer, "c")
   expect not io.exists("lab/00000001.run")
-  expect reader.get("a") == entry_of("a", 1).measurement
+  expect reader.get("a") == :recorded(measured(1))
 }
 
 test "a run's bytes never change" (names: List<Name>) {
@@ -184,8 +209,8 @@ test "a writer that has failed can't be used, and a reopened one can" {
 test "a refused write never reaches the log" {
   var writer = Writer.open("lab", 100, may_create: true)
   record(edit writer, "a")
-  rival = Write { action: :record, entry: entry_of("a", 2) }
-  stray = Write { action: :correct, entry: entry_of("b", 2) }
+  rival = Write("a", :recorded(measured(2)))
+  stray = Write("b", correction(2))
   before = io.read("lab/results.log")
   expect writer.apply([rival, stray]) == [:already_recorded, :not_recorded]
   expect io.read("lab/results.log") == before
@@ -259,7 +284,7 @@ test "two stores each keep their own results, whenever their folders swap names"
   moves: List<Move>,
 ) {
   var folders: List<Path> = ["lab", "archive"]
-  var models = List.filled(2, Map<Label, Int>())
+  var models = List.filled(2, Model())
   var writers = folders.map(folder => some(Writer.open(folder, table_size, may_create: true)))
   for move in moves {
     match move {

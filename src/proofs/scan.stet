@@ -34,7 +34,7 @@ spec fn is_split_at(passed: [Entry], source: [Entry], position: Int) -> Bool {
 // `passed` is right, as far as the cursors have come.
 spec fn has_passed(passed: [Entry], cursors: [Cursor], sources: [[Entry]]) -> Bool {
   is_ascending(passed)
-    and (every entry in passed { newest_in(sources, entry.specimen) == entry.measurement })
+    and (every entry in passed { joined_in(sources, entry.specimen) == entry.revisions })
     and cursors.size == sources.size
     and every i, cursor in cursors { is_split_at(passed, sources[i], cursor.position()) }
 }
@@ -45,7 +45,7 @@ spec fn Scan.sources(self, stored: Stored) -> [[Entry]] {
 
 spec fn is_sorted_table(table: [Entry], memtable: Memtable) -> Bool {
   is_ascending(table)
-    and every specimen: Text { result_in(table, specimen) == memtable.get(specimen) }
+    and every specimen: Text { revisions_in(table, specimen) == memtable.get(specimen) }
 }
 
 // The cursors are in their sources, and those of the first `count` runs are ready.
@@ -72,9 +72,10 @@ pub spec fn Scan.is_under_way(self, memtable: Memtable, runs: [Run]) -> Bool {
 proof fn table_is_newest(scan: Scan, stored: Stored) {
   require scan.has_refilled(scan.runs.size, stored)
   claim every specimen: Text {
-    newest_in(scan.sources(stored), specimen) == stored.newest(scan.memtable, scan.runs, specimen)
+    joined_in(scan.sources(stored), specimen)
+      == stored.history_of(scan.memtable, scan.runs, specimen)
   } by {
-    sorted_entries.newest_of_joined([scan.cursors[0].entries], stored.lists(scan.runs), specimen)
+    sorted_entries.sources_join([scan.cursors[0].entries], stored.lists(scan.runs), specimen)
   }
 }
 
@@ -98,7 +99,7 @@ proof fn scan_goes_on(before: Scan, after: Scan, piece: [Entry]) {
 
   claim every stored: Stored {
     if stored.has_runs(before.runs) and before.has_refilled(before.runs.size, stored) {
-      after.is_right_so_far(stored) and stored.are_newest(piece, before.memtable, before.runs)
+      after.is_right_so_far(stored) and stored.are_histories(piece, before.memtable, before.runs)
     }
   } by {
     table_is_newest(before, stored)
@@ -121,20 +122,20 @@ proof fn piece_goes_on(
   bound = piece[piece.size - 1].specimen
   waiting = before.map(cursor => cursor.waiting())
   prove every entry in piece {
-    entry.specimen <= bound and newest_in(waiting, entry.specimen) == entry.measurement
+    entry.specimen <= bound and joined_in(waiting, entry.specimen) == entry.revisions
   }
 
   prove every entry in piece {
     every earlier in passed { earlier.specimen < entry.specimen }
   }
 
-  prove every entry in piece { newest_in(sources, entry.specimen) == entry.measurement } by {
+  prove every entry in piece { joined_in(sources, entry.specimen) == entry.revisions } by {
     // Up to the bound, each source has nothing left but what's waiting.
     prove every i in 0..before.size {
-      result_in(waiting[i], entry.specimen) == result_in(sources[i], entry.specimen)
+      revisions_in(waiting[i], entry.specimen) == revisions_in(sources[i], entry.specimen)
     }
 
-    sorted_entries.newest_depends_on_results(waiting, sources, entry.specimen)
+    sorted_entries.joined_depends_on_parts(waiting, sources, entry.specimen)
   }
 
   prove every i in 0..after.size {
