@@ -62,12 +62,15 @@ type Command =
   | record(specimen: Specimen, strength: Reading, stretch: Reading)  // store a new result
   | correct(specimen: Specimen, strength: Reading, stretch: Reading)  // replace a result
   | get(specimen: Specimen)  // print a specimen's newest result
+  | history(specimen: Specimen)  // print a specimen's revisions, oldest first
   | list  // print every specimen's newest result, in order
   | batch  // make the record or correct on each line of standard input
 
 fn report(code: u8, message: Str) -> u8 {
   io.report(code, "specimens: {system.unquoted_line(message)}")
 }
+
+fn report_unknown(specimen: Str) -> u8 { report(exit_refused, "{specimen} has no result") }
 
 fn write_one(folder: Path, table_size: TableSize, write: Write) -> u8 {
   claim before io.write_stdout(_) {
@@ -104,9 +107,17 @@ fn get(folder: Path, specimen: Str) -> u8 {
     }
   }
 
-  measurement = Store.open(folder).get(specimen)?.measurement()
-    else return report(exit_refused, "{specimen} has no result")
+  measurement = Store.open(folder).get(specimen)?.measurement() else return report_unknown(specimen)
   io.write_stdout(measurement.line(specimen))
+  0
+}
+
+fn print_history(folder: Path, specimen: Str) -> u8 {
+  claim never uses files except [files.read]
+
+  revisions = Store.open(folder).history(specimen)
+  if revisions.is_empty() { return report_unknown(specimen) }
+  io.with_stdout(add => for i, revision in revisions { add(revision.line(i + 1)) })
   0
 }
 
@@ -139,6 +150,7 @@ fn run(options: Options) -> u8 {
       Write(specimen, :corrected(Measurement { strength, stretch }, none)),
     )
     :get(specimen) => get(folder, specimen)
+    :history(specimen) => print_history(folder, specimen)
     :list => list(folder)
     :batch => write_many(folder, table_size)
   }

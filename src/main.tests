@@ -98,7 +98,7 @@ test "a correction or a read doesn't create a store" with scenarios {
       write_file("lab/readme.txt", "The folder is there, with no store in it.")
     }
 
-    for command in ["correct A1 500 20", "get A1", "list"] {
+    for command in ["correct A1 500 20", "get A1", "history A1", "list"] {
       expect run_command("lab {command}") == complained(3, "there's no store in lab")
     }
   })
@@ -108,21 +108,23 @@ test "whatever fails, a write is made whole or not at all" with scenarios {
   command = each("lab record B2 400 10", "lab correct A1 501 21")
   with_machine(() => {
     succeed(["record A1 500 20"])
-    check_all_or_nothing(command, reads: ["lab list"])
+    check_all_or_nothing(command, reads: ["lab list", "lab history A1"])
   })
 }
+
+const listing_and_histories: List<Text> = ["lab list", "lab history A1", "lab history B2"]
 
 test "whatever fails during a flush that merges, no result is lost or doubled" with scenarios {
   with_machine(() => {
     succeed(["record A1 500 20", "record B2 400 10", "correct A1 501 21", "record C3 300 5"])
-    check_all_or_nothing("lab --table-size 2 correct B2 401 11", reads: ["lab list"])
+    check_all_or_nothing("lab --table-size 2 correct B2 401 11", reads: listing_and_histories)
   })
 }
 
 test "whatever fails during the first flush, no result is lost or doubled" with scenarios {
   with_machine(() => {
     succeed(["record A1 500 20", "record B2 400 10"])
-    check_all_or_nothing("lab --table-size 2 correct B2 401 11", reads: ["lab list"])
+    check_all_or_nothing("lab --table-size 2 correct B2 401 11", reads: listing_and_histories)
   })
 }
 
@@ -133,7 +135,7 @@ test "whatever fails during recovery, no result is lost or doubled" with scenari
     write_file("lab/results.log", concat([log, "a torn append"]))
     write_file("lab/00000002.run", "specimen run 1\nhalf of a run")
     expect run_command("lab list") == printed("A1\t501\t21\nB2\t400\t10\n")
-    check_all_or_nothing("lab correct B2 401 11", reads: ["lab list"])
+    check_all_or_nothing("lab correct B2 401 11", reads: listing_and_histories)
   })
 }
 
@@ -143,7 +145,7 @@ test "a store that has lost a file says so, and nothing is written over it" with
     succeed(["record A1 500 20", "record B2 400 10", "correct A1 501 21"])
     before = read_file_bytes("lab/{kept}")
     remove_file("lab/{lost}")
-    for command in ["list", "get B2", "record C3 1 1", "correct B2 1 1"] {
+    for command in ["list", "get B2", "history B2", "record C3 1 1", "correct B2 1 1"] {
       expect run_command("lab {command}")
         == complained(3, "the store is damaged: lab/{lost} is missing")
     }
@@ -163,7 +165,7 @@ test "damage to a correction is reported, and the older value isn't given" with 
     contents[at] = 'Z'
     write_file(file, contents)
 
-    for command in ["get {specimen}", "list"] {
+    for command in ["get {specimen}", "history {specimen}", "list"] {
       outcome = run_command("lab {command}")
       expect outcome.exit_code == 3 and outcome.stdout == ""
       expect outcome.stderr.starts_with("specimens: the store is damaged: {file} can't be read")
@@ -180,7 +182,7 @@ test "zeros over the end of a correction are reported, and the older value isn't
     log[wiped_from..].fill(0)
     write_file("lab/results.log", log)
 
-    for command in ["get A1", "list", "record B2 1 1"] {
+    for command in ["get A1", "history A1", "list", "record B2 1 1"] {
       expect run_command("lab {command}")
         == complained(3, "the store is damaged: lab/results.log can't be read from byte 130")
     }
@@ -262,6 +264,7 @@ table Concurrent | arguments: Str {
   correct        | "lab correct A1 503 23"
   merge          | "lab --table-size 1 correct A1 502 22"
   get            | "lab get C3"
+  history        | "lab history A1"
   list           | "lab list"
 }
 
@@ -271,7 +274,7 @@ test "two commands at once act as if one ran after the other" with scenarios {
   second = each(Concurrent.all)
   with_machine(() => {
     succeed(["record A1 500 20", "record C3 300 5", "correct A1 501 21", "record D4 200 2"])
-    check_concurrent(first.arguments, second.arguments, reads: ["lab list"])
+    check_concurrent(first.arguments, second.arguments, reads: ["lab list", "lab history A1"])
   })
 }
 
@@ -316,6 +319,7 @@ test "a batch answers a line as it arrives, and doesn't hold up readers" with sc
     process.type_text("record A1 500 20\nrecord B2 4")
     expect becomes_true(1s, () => process.stdout() == "recorded A1\n")
     expect run_command("lab list") == printed("A1\t500\t20\n")
+    expect run_command("lab history A1") == printed("1\trecorded\t500\t20\t\n")
 
     process.type_text("00 10\n")
     expect becomes_true(1s, () => process.stdout() == "recorded A1\nrecorded B2\n")
@@ -530,5 +534,71 @@ test "a long listing has every result, from the table and from runs of many bloc
     expect run_command("lab --table-size {table_size} batch", input: input)
       == printed(names.reversed().map(name => "recorded {name}\n").join(""))
     expect run_command("lab list") == printed(names.map(name => "{name}\t500\t20\n").join(""))
+  })
+}
+
+test "a history has each revision in order, even within one batch, and no repeat" with scenarios {
+  input = "record A1 500 20\ncorrect A1 500 20\ncorrect A1 501.5 21\ncorrect A1 501.50 21\nrecord A1 501.5 21\n"
+  with_machine(() => {
+    expect run_command("lab --table-size {each(1, 2, 100)} batch", input: input)
+      == printed("recorded A1\ncorrected A1\ncorrected A1\ncorrected A1\nrecorded A1\n")
+    expect run_command("lab history A1")
+      == printed("1\trecorded\t500\t20\t\n2\tcorrected\t500\t20\t\n3\tcorrected\t501.5\t21\t\n")
+    expect run_command("lab history A2") == complained(1, "A2 has no result")
+  })
+}
+
+// A store from a build without histories. Its older run has A1, B2, C3 and D4 as 1 1. Its newer run
+// has A1 and B2 as 2 2, and its log has A1 as 3 3 and then as 4 4.
+const earlier_older_run: List<Text> = [
+  "73706563696d656e2072756e20310aa4028d8fc9e682000dcaf819e80319e80342413182000dcaf819e80319e803",
+  "42423282000dcaf819e80319e80342433382000dcaf819e80319e8034244348296afceb7813df6eb022018000484",
+  "0100010001004042221010a1026e0d64fa42443483ad4287abfcfa0f1b2302e964183e",
+]
+
+const earlier_newer_run: List<Text> = [
+  "73706563696d656e2072756e20310aa2028d8fc9e682000dcaf819d00719d00742413182000dcaf819d00719d007",
+  "4242328296afceb7813df6eb010019000004221001a1026e0d64fa42423283ad4287abfcfa0f1b0523970f1822",
+]
+
+const earlier_log: List<Text> = [
+  "73706563696d656e206c6f6720320a8483d095225bee7a86a0abe03b1d4c1e320000000000000039543f884176a5",
+  "e782abed09f760a203766ba1a080f90383ad4287abfcfa18311b5e680740182a020283ad4287abfcfa184d1b6cfe",
+  "d80c1832048483d095225bee7a86a0abe03b1d4c1e14000000000000004fc68e73633a5255a1028d8fc9e682000d",
+  "caf819b80b19b80b4241318483d095225bee7a86a0abe03b1d4c1e140000000000000041554421c2e46378a1028d",
+  "8fc9e682000dcaf819a00f19a00f4241318483d095225bee7a86a0abe03b1d4c1e",
+]
+
+fn write_earlier_store() {
+  write_hex("lab/00000002.run", earlier_older_run)
+  write_hex("lab/00000003.run", earlier_newer_run)
+  write_hex("lab/results.log", earlier_log)
+}
+
+test "an earlier build's newest result is revision 1, through every flush and merge"
+    with scenarios {
+  (name, value) = each(("A1", 4), ("B2", 2), ("C3", 1))
+  first_line = "1\tearlier\t{value}\t{value}\t\n"
+  with_machine(() => {
+    write_earlier_store()
+    expect run_command("lab history {name}") == printed(first_line)
+
+    succeed(["record {name} {value} {value}", "correct {name} {value} {value}"])
+    for number in 0..10 {
+      expect run_command("lab history {name}")
+        == printed("{first_line}2\tcorrected\t{value}\t{value}\t\n")
+      expect run_command("lab history D4") == printed("1\tearlier\t1\t1\t\n")
+      succeed(["record S{number} 1 1"])
+    }
+
+    expect read_file_bytes("lab/00000002.run") is none
+  })
+}
+
+test "whatever fails in the first write to an earlier build's store, its results are kept"
+    with scenarios {
+  with_machine(() => {
+    write_earlier_store()
+    check_all_or_nothing("lab --table-size 1 correct B2 5 5", reads: listing_and_histories)
   })
 }

@@ -27,6 +27,19 @@ pub fn Revision.measurement(self) -> Measurement? {
   }
 }
 
+fn Revision.reason(self) -> Text? {
+  match self {
+    :earlier(_) | :recorded(_) => none
+    :corrected(_, reason) => reason
+    :withdrawn(reason) => reason
+  }
+}
+
+pub fn Revision.line(self, number: Int) -> Text {
+  numbers = @measurement()?.columns() else "\t"
+  "{number}\t{@kind()}\t{numbers}\t{@reason() else ""}\n"
+}
+
 pub fn Revision.is_first(self) -> Bool { self is :earlier(_) | :recorded(_) }
 
 // Two parts of a history as one. Nothing comes before a first revision, which is how an earlier
