@@ -602,3 +602,22 @@ test "whatever fails in the first write to an earlier build's store, its results
     check_all_or_nothing("lab --table-size 1 correct B2 5 5", reads: listing_and_histories)
   })
 }
+
+test "an old batch that's sent again doesn't undo a later correction" with scenarios {
+  input = "record A1 500 20\ncorrect A1 501 21\n"
+  with_machine(() => {
+    expect run_command("lab batch", input: input) == printed("recorded A1\ncorrected A1\n")
+    succeed(["correct A1 502 22"])
+    expect run_command("lab batch", input: input) == partly_refused([
+      "refused line 1: A1 already has a different result (use correct to change it)",
+      "refused line 2: {already_had(2)}",
+    ])
+    expect run_command("lab correct A1 501.0 21") == complained(1, already_had(2))
+    expect run_command("lab history A1")
+      == printed("1\trecorded\t500\t20\t\n2\tcorrected\t501\t21\t\n3\tcorrected\t502\t22\t\n")
+  })
+}
+
+fn already_had(number: Int) -> Text {
+  "A1 already had that change, as revision {number} (give a new reason to make it again)"
+}

@@ -67,7 +67,7 @@ pub fn Write.entry(self) -> Entry { Entry { specimen: @specimen, revisions: [@re
 
 pub fn Write.acknowledgment(self) -> Text { "{@revision.kind()} {@specimen}\n" }
 
-pub type Refusal = already_recorded | not_recorded | invisible(Char)
+pub type Refusal = already_recorded | not_recorded | invisible(Char) | repeats(number: Int)
 
 // Whether the history already ends as this write would leave it, so that there's nothing to add.
 pub fn Write.is_in_effect(self, history: [Revision]) -> Bool {
@@ -95,9 +95,18 @@ pub fn Write.refusal(self, history: [Revision]) -> Refusal? {
     (result is none) == is_visible(@specimen)
   }
 
+  // A change that was made before isn't made again, and the refusal says which revision it was.
+  spec is_old_change =
+    @revision is not :recorded(_) and history.has(@revision) and history.last() != @revision
+  claim (result is some(:repeats(_))) == is_old_change
+  claim if result is some(:repeats(number)) { history.get(number - 1) == @revision }
+
   // Whatever its name, a stored result can be corrected. It can also be repeated, by someone who
   // missed the acknowledgment.
-  claim if @revision is :corrected(_, _) and not history.is_empty() { result is none }
+  claim if @revision is :corrected(_, _) and not history.is_empty() and not is_old_change {
+    result is none
+  }
+
   claim if @is_in_effect(history) { result is none }
 
   if @is_in_effect(history) { return none }
@@ -105,6 +114,7 @@ pub fn Write.refusal(self, history: [Revision]) -> Refusal? {
     (:recorded(_), none) => first_invisible(@specimen).map(c => Refusal.invisible(c))
     (:recorded(_), some(_)) => :already_recorded
     (_, none) => :not_recorded
+    _ if history.find(@revision) is some(i) => :repeats(i + 1)
     else => none
   }
 }
@@ -114,6 +124,7 @@ pub fn Refusal.message(self, specimen: Str) -> Text {
     :already_recorded => "{specimen} already has a different result (use correct to change it)"
     :not_recorded => "{specimen} has no result to correct (use record to add one)"
     :invisible(c) => "the name has an invisible character, U+{Int(c).hex(4).upper_ascii()}"
+    :repeats(number) => "{specimen} already had that change, as revision {number} (give a new reason to make it again)"
   }
 }
 

@@ -55,6 +55,10 @@ fn change_model(edit model: Model, change: Change) -> Refusal? {
     return if newest.measurement() == measured(change.strength) { none } else { :already_recorded }
   }
 
+  for number in 1..history.size {
+    if history[number - 1] == revision { return :repeats(number) }
+  }
+
   if newest != revision { history.push(revision) }
   none
 }
