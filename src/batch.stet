@@ -1,13 +1,14 @@
 // Many writes from one stream, a line for each, such as "record A1 512.5 21.3".
 import io
-import ./results { Measurement, Reading, Specimen, Thousandths, Write }
+import ./results { Measurement, Reading, Specimen, Thousandths, Write, reason_of }
 import ./writer { Writer }
 
 table BadLine | message: Str {
   not_utf8    | "it isn't UTF-8"
-  wrong_words | "expected record or correct, and then SPECIMEN STRENGTH STRETCH"
+  wrong_words | "expected record SPECIMEN STRENGTH STRETCH or correct SPECIMEN STRENGTH STRETCH [because REASON]"
   bad_name    | "a specimen's name has to be one word of printable characters"
   bad_number  | "a number has to be 0 or more, with at most three decimal places"
+  bad_reason  | "a reason has to be printable"
   unfinished  | "it has no line ending, so it may have been cut short"
 }
 
@@ -22,15 +23,22 @@ fn parse_measurement(strength: Str, stretch: Str) -> Measurement {
   }
 }
 
+fn parse_reason(words: [Str]) -> Text { reason_of(words) else fail BadLine.bad_reason }
+
 fn parse(line: [u8]) -> Write {
   claim never panics
 
   text = line.utf8() else fail BadLine.not_utf8
-  match text.words().list() {
+  words = text.words().list()
+  match words {
     ["record", name, strength, stretch] =>
       Write(parse_name(name), :recorded(parse_measurement(strength, stretch)))
     ["correct", name, strength, stretch] =>
       Write(parse_name(name), :corrected(parse_measurement(strength, stretch), none))
+    ["correct", name, strength, stretch, "because", _, ..] => Write(
+      parse_name(name),
+      :corrected(parse_measurement(strength, stretch), parse_reason(words[5..])),
+    )
     else => fail BadLine.wrong_words
   }
 }

@@ -4,3 +4,12 @@ test "a line with an unknown action or a bad number is refused" {
   expect parse("record A1 {number} 20") fails BadLine.bad_number
   expect parse("record A1 500 {number}") fails BadLine.bad_number
 }
+
+test "a reason's characters are only blamed if nothing else is wrong" {
+  expect parse("correct A1 500 20 because bad\u{7}grip") fails BadLine.bad_reason
+  expect parse("correct A1 -5 20 because bad\u{7}grip") fails BadLine.bad_number
+  expect parse("correct A\u{7}1 -5 20 because bad\u{7}grip") fails BadLine.bad_name
+  expect parse("correct A\u{7}1 -5 20 since bad\u{7}grip") fails BadLine.wrong_words
+  expect parse("correct A\u{7}1 -5 20 because") fails BadLine.wrong_words
+  expect parse("record A1 500 20 because bad\u{7}grip") fails BadLine.wrong_words
+}

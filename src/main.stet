@@ -3,7 +3,7 @@ import cli
 import io
 import system
 import ./batch
-import ./results { Measurement, Reading, Specimen, Write }
+import ./results { Measurement, Reading, Specimen, Write, reason_of }
 import ./run as run_file
 import ./store { Store }
 import ./stored { Stored }
@@ -60,11 +60,23 @@ Options is cli.Cli { store as "STORE", command as "COMMAND" }
 
 type Command =
   | record(specimen: Specimen, strength: Reading, stretch: Reading)  // store a new result
-  | correct(specimen: Specimen, strength: Reading, stretch: Reading)  // replace a result
-  | get(specimen: Specimen)  // print a specimen's newest result
+  // replace a result, optionally ending with: because REASON
+  | correct(specimen: Specimen, strength: Reading, stretch: Reading, because: OptionalReason)
+  | get(specimen: Specimen)      // print a specimen's newest result
   | history(specimen: Specimen)  // print a specimen's revisions, oldest first
-  | list  // print every specimen's newest result, in order
-  | batch  // make the record or correct on each line of standard input
+  | list                         // print every specimen's newest result, in order
+  | batch                        // make the record or correct on each line of standard input
+
+type OptionalReason = List<cli.AnyText>
+  where it.is_empty() or reason_in(it) is not none,
+    "has to be the word because, and then printable words"
+
+// The reason that follows "because", whose words may be in one argument or several.
+fn reason_in(arguments: [cli.AnyText]) -> Text? {
+  if (try arguments.first()).text() != "because" { return none }
+  text = arguments[1..].map(argument => argument.text()).join(" ")
+  reason_of(text.words().list())
+}
 
 fn report(code: u8, message: Str) -> u8 {
   io.report(code, "specimens: {system.unquoted_line(message)}")
@@ -144,10 +156,10 @@ fn run(options: Options) -> u8 {
   match options.command {
     :record(specimen, strength, stretch) =>
       write_one(folder, table_size, Write(specimen, :recorded(Measurement { strength, stretch })))
-    :correct(specimen, strength, stretch) => write_one(
+    :correct(specimen, strength, stretch, because) => write_one(
       folder,
       table_size,
-      Write(specimen, :corrected(Measurement { strength, stretch }, none)),
+      Write(specimen, :corrected(Measurement { strength, stretch }, reason_in(because))),
     )
     :get(specimen) => get(folder, specimen)
     :history(specimen) => print_history(folder, specimen)

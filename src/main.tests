@@ -51,7 +51,7 @@ test "a name with an invisible character doesn't start a second specimen" with s
     refused line 1: the name has an invisible character, U+FEFF
     recorded C3
     refused line 3: the name has an invisible character, U+00AD
-    refused line 4: expected record or correct, and then SPECIMEN STRENGTH STRETCH
+    refused line 4: {wrong_words}
     refused line 5: the name has an invisible character, U+E0001
     refused line 6: a specimen's name has to be one word of printable characters
     """
@@ -298,7 +298,7 @@ test "a batch answers each line in order, and goes on after a refusal" with scen
     corrected B2
     refused line 4: B2 already has a different result (use correct to change it)
     refused line 5: A1 has no result to correct (use record to add one)
-    refused line 6: expected record or correct, and then SPECIMEN STRENGTH STRETCH
+    refused line 6: {wrong_words}
     refused line 7: a number has to be 0 or more, with at most three decimal places
     refused line 8: a specimen's name has to be one word of printable characters
     refused line 9: it isn't UTF-8
@@ -368,10 +368,7 @@ test "a batch skips only one byte-order mark, which needs no write after it" wit
       "refused line 5: the name has an invisible character, U+FE0F",
     ])
     expect run_command("lab batch", input: "\u{feff}\u{feff}record H8 500 20\nrecord H9 500 20\n")
-      == partly_refused([
-        "refused line 1: expected record or correct, and then SPECIMEN STRENGTH STRETCH",
-        "recorded H9",
-      ])
+      == partly_refused(["refused line 1: {wrong_words}", "recorded H9"])
     expect run_command("lab list")
       == printed("H9\t500\t20\nSu\u{308}d-1\t501\t20\nS\u{fc}d-1\t500\t20\n试\u{2010}1\t502\t20\n")
   })
@@ -387,7 +384,8 @@ table SentLine | bytes: List<u8>                      | reason: Str? {
   marked_name  | concat(["record \u{feff}A1 500 20"]) | "the name has an invisible character, U+FEFF"
 }
 
-const wrong_words = "expected record or correct, and then SPECIMEN STRENGTH STRETCH"
+const wrong_words =
+  "expected record SPECIMEN STRENGTH STRETCH or correct SPECIMEN STRENGTH STRETCH [because REASON]"
 
 fn answers_to(lines: [SentLine], unfinished: SentLine?) -> CommandResult {
   var answers = List<Text>()
@@ -620,4 +618,37 @@ test "an old batch that's sent again doesn't undo a later correction" with scena
 
 fn already_had(number: Int) -> Text {
   "A1 already had that change, as revision {number} (give a new reason to make it again)"
+}
+
+test "a reason is kept with single spaces, and a new one makes an old change again" with scenarios {
+  with_machine(() => {
+    succeed(["record A1 500 20", "correct A1 501 21 because ' read\tat' '' -5 °C -ish"])
+    succeed(["correct A1 501 21"])
+    expect run_command("lab batch", input: "correct A1 501 21 because read  at -5\t°C -ish \r\n")
+      == partly_refused(["refused line 1: {already_had(2)}"])
+    succeed(["correct A1 501 21 because because"])
+    expect run_command("lab history A1").stdout.lines() == [
+      "1\trecorded\t500\t20\t",
+      "2\tcorrected\t501\t21\tread at -5 °C -ish",
+      "3\tcorrected\t501\t21\t",
+      "4\tcorrected\t501\t21\tbecause",
+    ]
+  })
+}
+
+test "a command with a malformed reason changes nothing" with scenarios {
+  ending = each(
+    "because",
+    "because ' '",
+    "slipped",
+    "'because it slipped'",
+    "because a\u{7}b",
+    "because a\u{a0}b",
+  )
+  with_machine(() => {
+    succeed(["record A1 500 20"])
+    expect run_command("lab correct A1 501 21 {ending}").exit_code == 2
+    expect run_command("lab record A1 500 20 because new").exit_code == 2
+    expect run_command("lab history A1") == printed("1\trecorded\t500\t20\t\n")
+  })
 }

@@ -4,10 +4,17 @@ import unicode
 import ./revision { Revision, Revisions }
 
 // A name is one printable word, so that it can't pass for several columns or lines of a listing.
-pub type Specimen = Text where is_name(it), "has to be one word of printable characters"
+pub type Specimen = Text where is_word(it), "has to be one word of printable characters"
 
-fn is_name(text: Str) -> Bool {
+fn is_word(text: Str) -> Bool {
   not text.is_empty() and text.chars.all(c => not c.is_space() and not c.is_unsafe_to_print())
+}
+
+// Returns the words with single spaces between them, or none unless they're one or more printable
+// words.
+pub fn reason_of(words: [Str]) -> Text? {
+  if words.is_empty() or not words.all(is_word) { return none }
+  words.join(" ")
 }
 
 // Unicode's default ignorable code points, which don't show when a name is printed.
@@ -33,7 +40,7 @@ pub type Reading = Thousandths where it >= 0, "can't be negative"
 // Strength is in MPa, and stretch is in percent.
 pub data Measurement { strength: Reading, stretch: Reading }
 
-// The name is a plain Text, so that what was once stored stays readable if `is_name` gets stricter.
+// The name is a plain Text, so that what was once stored stays readable if `is_word` gets stricter.
 pub data Entry { specimen: Text, revisions: Revisions }
 
 pub Entry is Bytes {
