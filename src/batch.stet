@@ -5,7 +5,7 @@ import ./writer { Writer }
 
 table BadLine | message: Str {
   not_utf8    | "it isn't UTF-8"
-  wrong_words | "expected record SPECIMEN STRENGTH STRETCH or correct SPECIMEN STRENGTH STRETCH [because REASON]"
+  wrong_words | "expected record SPECIMEN STRENGTH STRETCH, correct SPECIMEN STRENGTH STRETCH [because REASON] or withdraw SPECIMEN because REASON"
   bad_name    | "a specimen's name has to be one word of printable characters"
   bad_number  | "a number has to be 0 or more, with at most three decimal places"
   bad_reason  | "a reason has to be printable"
@@ -39,6 +39,8 @@ fn parse(line: [u8]) -> Write {
       parse_name(name),
       :corrected(parse_measurement(strength, stretch), parse_reason(words[5..])),
     )
+    ["withdraw", name, "because", _, ..] =>
+      Write(parse_name(name), :withdrawn(parse_reason(words[3..])))
     else => fail BadLine.wrong_words
   }
 }

@@ -62,10 +62,14 @@ type Command =
   | record(specimen: Specimen, strength: Reading, stretch: Reading)  // store a new result
   // replace a result, optionally ending with: because REASON
   | correct(specimen: Specimen, strength: Reading, stretch: Reading, because: OptionalReason)
-  | get(specimen: Specimen)      // print a specimen's newest result
+  | withdraw(specimen: Specimen, because: Reason)  // take a result out, ending with: because REASON
+  | get(specimen: Specimen)  // print a specimen's newest result
   | history(specimen: Specimen)  // print a specimen's revisions, oldest first
-  | list                         // print every specimen's newest result, in order
-  | batch                        // make the record or correct on each line of standard input
+  | list  // print every specimen's newest result, in order
+  | batch  // make the record, correct or withdraw on each line of standard input
+
+type Reason = List<cli.AnyText>
+  where reason_in(it) is not none, "has to be the word because, and then printable words"
 
 type OptionalReason = List<cli.AnyText>
   where it.is_empty() or reason_in(it) is not none,
@@ -106,7 +110,7 @@ fn write_many(folder: Path, table_size: TableSize) -> u8 {
 fn get(folder: Path, specimen: Str) -> u8 {
   claim never uses files except [files.read]
 
-  // It prints the newest result, and only says that there's none if that's so.
+  // It prints the result that the history ends with, and refuses only if there's none.
   claim every stored: Stored {
     every Store.open returned store {
       if succeeds and stored.is_source_of(store.runs) {
@@ -119,9 +123,14 @@ fn get(folder: Path, specimen: Str) -> u8 {
     }
   }
 
-  measurement = Store.open(folder).get(specimen)?.measurement() else return report_unknown(specimen)
-  io.write_stdout(measurement.line(specimen))
-  0
+  match Store.open(folder).get(specimen) {
+    none => report_unknown(specimen)
+    some(:withdrawn(reason)) => report(exit_refused, "{specimen} was withdrawn: {reason}")
+    some(:earlier(current) | :recorded(current) | :corrected(current, _)) => {
+      io.write_stdout(current.line(specimen))
+      0
+    }
+  }
 }
 
 fn print_history(folder: Path, specimen: Str) -> u8 {
@@ -161,6 +170,10 @@ fn run(options: Options) -> u8 {
       table_size,
       Write(specimen, :corrected(Measurement { strength, stretch }, reason_in(because))),
     )
+    :withdraw(specimen, because) => {
+      reason = reason_in(because) else panic("a Reason has one")
+      write_one(folder, table_size, Write(specimen, :withdrawn(reason)))
+    }
     :get(specimen) => get(folder, specimen)
     :history(specimen) => print_history(folder, specimen)
     :list => list(folder)

@@ -92,20 +92,26 @@ test "a bad number is refused, and never rounded" with scenarios {
   })
 }
 
-test "a correction or a read doesn't create a store" with scenarios {
+test "a correction, a withdrawal or a read doesn't create a store" with scenarios {
   with_machine(() => {
     if each(false, true) {
       write_file("lab/readme.txt", "The folder is there, with no store in it.")
     }
 
-    for command in ["correct A1 500 20", "get A1", "history A1", "list"] {
+    for command in [
+      "correct A1 500 20",
+      "withdraw A1 because bent",
+      "get A1",
+      "history A1",
+      "list",
+    ] {
       expect run_command("lab {command}") == complained(3, "there's no store in lab")
     }
   })
 }
 
 test "whatever fails, a write is made whole or not at all" with scenarios {
-  command = each("lab record B2 400 10", "lab correct A1 501 21")
+  command = each("lab record B2 400 10", "lab correct A1 501 21", "lab withdraw A1 because bent")
   with_machine(() => {
     succeed(["record A1 500 20"])
     check_all_or_nothing(command, reads: ["lab list", "lab history A1"])
@@ -232,7 +238,7 @@ const invisible_names_log: List<Text> = [
   "a315ec2c6a80d6b858ccd5edf8",
 ]
 
-test "a stored name with an invisible character is listed, looked up, repeated and corrected"
+test "a stored name with an invisible character is listed, looked up, repeated, corrected and withdrawn"
     with scenarios {
   (marked, spaced) = ("\u{feff}H7-01", "B\u{200b}2")
   (name, strength, stretch) = each((marked, "512.5", "21.3"), (spaced, "498", "19"))
@@ -255,6 +261,17 @@ test "a stored name with an invisible character is listed, looked up, repeated a
     expect run_command("lab --table-size 1 batch", input: input)
       == printed("recorded {name}\ncorrected {name}\nrecorded {name}\n")
     expect run_command("lab list") == printed(listing.replace(line, "{name}\t3\t3\n"))
+
+    expect run_command("lab withdraw {name} because double") == printed("withdrawn {name}\n")
+    expect run_command("lab list") == printed(listing.replace(line, ""))
+    succeed(["correct {name} 4 4 because single"])
+    expect run_command("lab history {name}").stdout.lines() == [
+      "1\tearlier\t{strength}\t{stretch}\t",
+      "2\tcorrected\t2\t2\t",
+      "3\tcorrected\t3\t3\t",
+      "4\twithdrawn\t\t\tdouble",
+      "5\tcorrected\t4\t4\tsingle",
+    ]
   })
 }
 
@@ -262,6 +279,7 @@ table Concurrent | arguments: Str {
   record         | "lab record B2 400 10"
   rival_record   | "lab record B2 401 11"
   correct        | "lab correct A1 503 23"
+  withdraw       | "lab withdraw A1 because bent"
   merge          | "lab --table-size 1 correct A1 502 22"
   get            | "lab get C3"
   history        | "lab history A1"
@@ -342,8 +360,10 @@ test "a batch joins a line that arrives in several pieces" with scenarios {
   })
 }
 
+fn text_of(lines: [Str]) -> Text { lines.map(line => "{line}\n").join("") }
+
 fn partly_refused(answers: [Str]) -> CommandResult {
-  CommandResult { exit_code: 1, stdout: answers.map(answer => "{answer}\n").join("") }
+  CommandResult { exit_code: 1, stdout: text_of(answers) }
 }
 
 test "a batch skips a byte-order mark before its first line" with scenarios {
@@ -384,8 +404,7 @@ table SentLine | bytes: List<u8>                      | reason: Str? {
   marked_name  | concat(["record \u{feff}A1 500 20"]) | "the name has an invisible character, U+FEFF"
 }
 
-const wrong_words =
-  "expected record SPECIMEN STRENGTH STRETCH or correct SPECIMEN STRENGTH STRETCH [because REASON]"
+const wrong_words = "expected record SPECIMEN STRENGTH STRETCH, correct SPECIMEN STRENGTH STRETCH [because REASON] or withdraw SPECIMEN because REASON"
 
 fn answers_to(lines: [SentLine], unfinished: SentLine?) -> CommandResult {
   var answers = List<Text>()
@@ -648,7 +667,103 @@ test "a command with a malformed reason changes nothing" with scenarios {
   with_machine(() => {
     succeed(["record A1 500 20"])
     expect run_command("lab correct A1 501 21 {ending}").exit_code == 2
+    expect run_command("lab withdraw A1 {ending}").exit_code == 2
     expect run_command("lab record A1 500 20 because new").exit_code == 2
     expect run_command("lab history A1") == printed("1\trecorded\t500\t20\t\n")
+  })
+}
+
+test "results are corrected, withdrawn and brought back, and the history says why" with scenarios {
+  with_machine(() => {
+    first_batch = text_of([
+      "record A1 512.5 21.3",
+      "record B2 498 19",
+      "record C3 505 20",
+      "correct A1 521.5 21.3",
+      "correct A1 521.50 21.3",
+      "correct A1 520 21.3 because  area\tmeasured again \r",
+      "record A1 520 21.3",
+      "correct A1 521.5 21.3",
+      "withdraw Z9 because mistyped",
+      "withdraw B2",
+      "correct B2 498 .5 19",
+      "correct B2 499 19 because",
+      "record D4 500 20 because new",
+      "withdraw B2 because bad\u{7}grip",
+    ])
+    expect run_command("lab batch", input: first_batch) == partly_refused([
+      "recorded A1",
+      "recorded B2",
+      "recorded C3",
+      "corrected A1",
+      "corrected A1",
+      "corrected A1",
+      "recorded A1",
+      "refused line 8: {already_had(2)}",
+      "refused line 9: Z9 has no result to withdraw",
+      "refused line 10: {wrong_words}",
+      "refused line 11: {wrong_words}",
+      "refused line 12: {wrong_words}",
+      "refused line 13: {wrong_words}",
+      "refused line 14: a reason has to be printable",
+    ])
+
+    expect run_command("lab withdraw A1 because 'broke outside' the gauge")
+      == printed("withdrawn A1\n")
+    second_batch = text_of([
+      "withdraw A1 because broke outside the gauge",
+      "record A1 520 21.3",
+      "correct A1 519 21",
+      "correct A1 521.5 21.3",
+      "correct A1 520 21.3 because area measured again",
+      "correct A1 520 21.3 because B2 was meant",
+      "withdraw A1 because broke outside the gauge",
+      "withdraw B2 because broke outside the gauge",
+      "withdraw B2 because slipped in the grips",
+      "correct A1 520 21.3 because checked at 23 °C",
+      "correct C3 505 20",
+      "record D4 500 20",
+    ])
+    expect run_command("lab --table-size 1 batch", input: second_batch) == partly_refused([
+      "withdrawn A1",
+      "refused line 2: A1 was withdrawn (use correct with a reason to bring it back)",
+      "refused line 3: A1 was withdrawn (use correct with a reason to bring it back)",
+      "refused line 4: {already_had(2)}",
+      "refused line 5: {already_had(3)}",
+      "corrected A1",
+      "refused line 7: {already_had(4)}",
+      "withdrawn B2",
+      "withdrawn B2",
+      "corrected A1",
+      "corrected C3",
+      "recorded D4",
+    ])
+
+    expect run_command("lab history A1") == printed(text_of([
+      "1\trecorded\t512.5\t21.3\t",
+      "2\tcorrected\t521.5\t21.3\t",
+      "3\tcorrected\t520\t21.3\tarea measured again",
+      "4\twithdrawn\t\t\tbroke outside the gauge",
+      "5\tcorrected\t520\t21.3\tB2 was meant",
+      "6\tcorrected\t520\t21.3\tchecked at 23 °C",
+    ]))
+    expect run_command("lab get B2") == complained(1, "B2 was withdrawn: slipped in the grips")
+    expect run_command("lab history B2") == printed(text_of([
+      "1\trecorded\t498\t19\t",
+      "2\twithdrawn\t\t\tbroke outside the gauge",
+      "3\twithdrawn\t\t\tslipped in the grips",
+    ]))
+    expect run_command("lab withdraw C3").exit_code == 2
+    expect run_command("lab list") == printed("A1\t520\t21.3\nC3\t505\t20\nD4\t500\t20\n")
+  })
+}
+
+test "whatever fails during a flush that merges, a withdrawn result stays out" with scenarios {
+  with_machine(() => {
+    succeed(["record A1 500 20", "record B2 400 10", "withdraw A1 because bent", "record C3 300 5"])
+    check_all_or_nothing(
+      "lab --table-size 2 withdraw B2 because bent",
+      reads: listing_and_histories,
+    )
   })
 }

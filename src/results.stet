@@ -74,7 +74,13 @@ pub fn Write.entry(self) -> Entry { Entry { specimen: @specimen, revisions: [@re
 
 pub fn Write.acknowledgment(self) -> Text { "{@revision.kind()} {@specimen}\n" }
 
-pub type Refusal = already_recorded | not_recorded | invisible(Char) | repeats(number: Int)
+pub type Refusal =
+  | already_recorded
+  | not_recorded
+  | invisible(Char)
+  | repeats(number: Int)
+  | nothing_to_withdraw
+  | withdrawn
 
 // Whether the history already ends as this write would leave it, so that there's nothing to add.
 pub fn Write.is_in_effect(self, history: [Revision]) -> Bool {
@@ -108,10 +114,15 @@ pub fn Write.refusal(self, history: [Revision]) -> Refusal? {
   claim (result is some(:repeats(_))) == is_old_change
   claim if result is some(:repeats(number)) { history.get(number - 1) == @revision }
 
-  // Whatever its name, a stored result can be corrected. It can also be repeated, by someone who
-  // missed the acknowledgment.
-  claim if @revision is :corrected(_, _) and not history.is_empty() and not is_old_change {
-    result is none
+  // Only a correction with a reason brings a withdrawn result back.
+  spec is_withdrawn = history.last() is some(:withdrawn(_))
+  claim if is_withdrawn and result is none { @revision is :corrected(_, some(_)) | :withdrawn(_) }
+
+  // Otherwise a stored result can be corrected or withdrawn, whatever its name. It can also be
+  // repeated, by someone who missed the acknowledgment.
+  claim if not history.is_empty() and not is_old_change {
+    (if @revision is :corrected(_, some(_)) | :withdrawn(_) { result is none })
+      and (if @revision is :corrected(_, none) and not is_withdrawn { result is none })
   }
 
   claim if @is_in_effect(history) { result is none }
@@ -119,9 +130,12 @@ pub fn Write.refusal(self, history: [Revision]) -> Refusal? {
   if @is_in_effect(history) { return none }
   match (@revision, history.last()) {
     (:recorded(_), none) => first_invisible(@specimen).map(c => Refusal.invisible(c))
-    (:recorded(_), some(_)) => :already_recorded
+    (:withdrawn(_), none) => :nothing_to_withdraw
     (_, none) => :not_recorded
+    (:recorded(_), some(:withdrawn(_))) => :withdrawn
+    (:recorded(_), _) => :already_recorded
     _ if history.find(@revision) is some(i) => :repeats(i + 1)
+    (:corrected(_, none), some(:withdrawn(_))) => :withdrawn
     else => none
   }
 }
@@ -132,6 +146,8 @@ pub fn Refusal.message(self, specimen: Str) -> Text {
     :not_recorded => "{specimen} has no result to correct (use record to add one)"
     :invisible(c) => "the name has an invisible character, U+{Int(c).hex(4).upper_ascii()}"
     :repeats(number) => "{specimen} already had that change, as revision {number} (give a new reason to make it again)"
+    :nothing_to_withdraw => "{specimen} has no result to withdraw"
+    :withdrawn => "{specimen} was withdrawn (use correct with a reason to bring it back)"
   }
 }
 

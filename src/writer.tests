@@ -19,14 +19,16 @@ table Label | text: Str         | invisible: Char? {
   marked_a  | "\u{feff}a\u{ad}" | '\u{feff}'
 }
 
-type Action = record | correct
+type Action = record | correct(Why?) | withdraw(Why)
+type Why = bent | slipped
 data Change { action: Action, label: Label, strength: Strength }
 type Step = apply(List<Change>) | reopen(SmallTable) | cut_power(seed: u8)
 
 fn Change.write(self) -> Write {
   Write(@label.text, match @action {
     :record => :recorded(measured(@strength))
-    :correct => correction(@strength)
+    :correct(why) => :corrected(measured(@strength), copy why?.name)
+    :withdraw(why) => :withdrawn(why.name)
   })
 }
 
@@ -44,7 +46,8 @@ type Model = Map<Label, List<Revision>>
 fn change_model(edit model: Model, change: Change) -> Refusal? {
   revision = change.write().revision
   edit history = model.get(change.label) else {
-    if change.action is :correct { return :not_recorded }
+    if change.action is :correct(_) { return :not_recorded }
+    if change.action is :withdraw(_) { return :nothing_to_withdraw }
     if change.label.invisible is some(c) { return :invisible(c) }
     model[change.label] = [revision]
     return none
@@ -52,6 +55,7 @@ fn change_model(edit model: Model, change: Change) -> Refusal? {
 
   newest = history[history.size - 1]
   if change.action is :record {
+    if newest is :withdrawn(_) { return :withdrawn }
     return if newest.measurement() == measured(change.strength) { none } else { :already_recorded }
   }
 
@@ -59,6 +63,7 @@ fn change_model(edit model: Model, change: Change) -> Refusal? {
     if history[number - 1] == revision { return :repeats(number) }
   }
 
+  if newest is :withdrawn(_) and change.action is :correct(none) { return :withdrawn }
   if newest != revision { history.push(revision) }
   none
 }
@@ -108,6 +113,24 @@ test "the store agrees with a plain map" (
     }
 
     if not model.is_empty() { expect_store_matches("lab", model) }
+  }
+}
+
+// With one specimen, histories get long enough to be spread over several runs.
+test "no acknowledged write changes a history when it's sent again, at any later time" (
+  table_size: SmallTable,
+  changes: List<(Action, Strength)>,
+) {
+  var model = Model(), acknowledged = List<Write>()
+  for (action, strength) in changes {
+    var writer = Writer.open("lab", table_size, may_create: true)
+    change = Change { action, label: :a, strength }
+    refusal = change_model(edit model, change)
+    expect writer.apply([change.write()]) == [refusal]
+    if refusal is none { acknowledged.push(change.write()) }
+
+    _ = writer.apply(acknowledged)
+    expect_store_matches("lab", model)
   }
 }
 
