@@ -21,8 +21,10 @@ pub const entries_per_block = 128
 
 pub data Extent { at: Size, size: Size, checksum: u32 }
 
-// What the log says about a run.
-pub data RunInfo { number: Size, entry_count: Size, index: Extent }
+// What the log says about a run. `extra_revisions` counts those beyond one for each entry.
+pub data RunInfo { number: Size, entry_count: Size, index: Extent, extra_revisions: Size = 0 }
+
+pub fn RunInfo.revision_count(self) -> Size { @entry_count + @extra_revisions }
 
 data Block { last_specimen: Text, extent: Extent }
 data Index { blocks: List<Block>, filter: Filter }
@@ -82,6 +84,7 @@ pub fn remove(folder: io.Folder, number: Size) {
 type Builder {
   size: Size = 0,
   entry_count: Size = 0,
+  extra_revisions: Size = 0,
   pending: List<Entry> = [],
   index: Index,
   pushed: ProofOnly<List<Entry>> = proof_only([]),
@@ -135,6 +138,7 @@ fn Builder.push<E>(edit self, entry: Entry, add: fn([u8]) fails E) {
   @pending.push(entry)
   @index.filter.add(entry.specimen)
   @entry_count += 1
+  @extra_revisions += entry.revisions.size - 1
   @pushed = proof_only(@pushed + [entry])
 }
 
@@ -198,6 +202,7 @@ pub fn write(
   info = RunInfo {
     number,
     entry_count: builder.entry_count,
+    extra_revisions: builder.extra_revisions,
     index: index else panic("the run was saved"),
   }
 

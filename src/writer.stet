@@ -251,19 +251,20 @@ fn Writer.commit(edit self, entries: List<Entry>) {
 }
 
 // Returns how many of the newest runs to merge with a table that's being flushed. That leaves each
-// run at least twice the size of the next newer one, so n entries take about log2(n) runs at most.
-fn runs_to_merge(table_entries: Size, run_entries: [Size]) -> Size {
-  claim result <= run_entries.size
-  claim result == run_entries.size
-    or run_entries[result] >= 2 * (table_entries + run_entries[..result].sum())
+// run at least twice the size of the next newer one, so n revisions take about log2(n) runs at
+// most.
+fn runs_to_merge(table_revisions: Size, run_revisions: [Size]) -> Size {
+  claim result <= run_revisions.size
+  claim result == run_revisions.size
+    or run_revisions[result] >= 2 * (table_revisions + run_revisions[..result].sum())
 
-  var merged_entries: Int = table_entries
-  for i, entries in run_entries {
-    if entries >= 2 * merged_entries { return i }
-    merged_entries += entries
+  var merged_revisions: Int = table_revisions
+  for i, revisions in run_revisions {
+    if revisions >= 2 * merged_revisions { return i }
+    merged_revisions += revisions
   }
 
-  run_entries.size
+  run_revisions.size
 }
 
 // Writes the table and the newest runs out as one new run. Until the log is replaced, that's only a
@@ -316,7 +317,7 @@ fn Writer.flush(edit self) {
 
   infos = @store.runs.map(run => run.info)
   table_entries = @store.memtable.by_specimen.size
-  merged = runs_to_merge(table_entries, infos.map(info => info.entry_count))
+  merged = runs_to_merge(@logged, infos.map(info => info.revision_count()))
   number = run.next_number(infos)
   most_entries = table_entries + infos[..merged].sum(info => info.entry_count)
   written = run.write(@folder, number, most_entries, @store.memtable, @store.runs[..merged])

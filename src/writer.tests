@@ -178,6 +178,16 @@ test "merging keeps the runs few, and removes those that it replaced" {
   expect io.list_names("lab") == ["00000008.run", "00000010.run", "00000011.run", "results.log"]
 }
 
+test "a long history isn't written again by every flush" {
+  var writer = Writer.open("lab", 2, may_create: true)
+  record(edit writer, "a")
+  for strength in 0..22 {
+    expect writer.apply([Write("a", correction(strength))]) == [none]
+  }
+
+  expect Store.open("lab").runs.map(run => run.info.revision_count()) == [2, 4, 16]
+}
+
 test "a reader goes on after its runs have been merged away" {
   var writer = Writer.open("lab", 1, may_create: true)
   for specimen in ["a", "b"] { record(edit writer, specimen) }
