@@ -126,7 +126,7 @@ fn Builder.end_block<E>(edit self, add: fn([u8]) fails E) {
   @pending.clear()
 }
 
-fn Builder.push<E>(edit self, entry: Entry, add: fn([u8]) fails E) {
+fn Builder.push<E>(edit self, take entry: Entry, add: fn([u8]) fails E) {
   claim if succeeds { @pushed == old @pushed + [entry] }
   claim if succeeds and (old self).is_open() { @is_open() }
 
@@ -135,18 +135,18 @@ fn Builder.push<E>(edit self, entry: Entry, add: fn([u8]) fails E) {
   }
 
   if @pending.size == entries_per_block { @end_block(add) }
-  @pending.push(entry)
   @index.filter.add(entry.specimen)
   @entry_count += 1
   @extra_revisions += entry.revisions.size - 1
   @pushed = proof_only(@pushed + [entry])
+  @pending.push(entry)
 }
 
-fn Builder.push_all<E>(edit self, entries: [Entry], add: fn([u8]) fails E) {
+fn Builder.push_all<E>(edit self, take entries: List<Entry>, add: fn([u8]) fails E) {
   claim if succeeds { @pushed == old @pushed + entries }
   claim if succeeds and (old self).is_open() { @is_open() }
 
-  for entry in entries { @push(entry, add) }
+  for entry in take entries { @push(entry, add) }
 }
 
 // Lays out all of a run, and returns where its index is.

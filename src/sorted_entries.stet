@@ -60,46 +60,42 @@ pub fn find(entries: [Entry], specimen: Str) -> Revisions? {
 }
 
 // Joins two ascending lists. Where both have a specimen, its revisions are joined too.
-pub fn merge(newer: [Entry], older: [Entry]) -> List<Entry> {
-  spec are_ascending = is_ascending(newer) and is_ascending(older)
+pub fn merge(take newer: List<Entry>, older: [Entry]) -> List<Entry> {
+  spec are_ascending = is_ascending(old newer) and is_ascending(older)
 
   // No specimen shows up twice.
   claim if are_ascending { is_ascending(result) }
 
   // No specimen is lost or made up, and nor is any of its revisions.
   claim every specimen: Text {
-    mentions(result, specimen) == (mentions(newer, specimen) or mentions(older, specimen))
+    mentions(result, specimen) == (mentions(old newer, specimen) or mentions(older, specimen))
   }
 
   claim if are_ascending {
     every specimen: Text {
       revisions_in(result, specimen)
-        == joined(revisions_in(older, specimen), revisions_in(newer, specimen))
+        == joined(revisions_in(older, specimen), revisions_in(old newer, specimen))
     }
   }
 
-  var merged = List<Entry>(), n = 0, o = 0
-  while n < newer.size or o < older.size {
-    invariant if are_ascending {
-      is_ascending(merged)
-        and (n == newer.size or every entry in merged { entry.specimen < newer[n].specimen })
-        and (o == older.size or every entry in merged { entry.specimen < older[o].specimen })
-    }
-
-    if o == older.size or (n < newer.size and newer[n].specimen < older[o].specimen) {
-      merged.push(newer[n])
-      n += 1
-    } else {
-      var entry = older[o]
-      if n < newer.size and newer[n].specimen == entry.specimen {
-        join(edit entry.revisions, newer[n].revisions)
-        n += 1
-      }
-
-      merged.push(entry)
+  var merged = List<Entry>(), o = 0
+  merged.reserve(newer.size + older.size)
+  for entry in take newer {
+    while o < older.size and older[o].specimen < entry.specimen {
+      merged.push(older[o])
       o += 1
     }
+
+    if o < older.size and older[o].specimen == entry.specimen {
+      var both = older[o]
+      join(edit both.revisions, entry.revisions)
+      merged.push(both)
+      o += 1
+    } else {
+      merged.push(entry)
+    }
   }
 
+  merged.extend(older[o..])
   merged
 }
