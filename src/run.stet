@@ -17,7 +17,10 @@ import ./sorted_entries { is_ascending, revisions_in }
 import ./stored { Stored }
 
 const magic = "specimen run 2\n"
-pub const entries_per_block = 128
+
+// A lookup decodes a whole block. An entry with more revisions than this has a block to itself, so
+// a long history doesn't slow its neighbors down.
+const revisions_per_block = 64
 
 pub data Extent { at: Size, size: Size, checksum: u32 }
 
@@ -30,32 +33,35 @@ data Block { last_specimen: Text, extent: Extent }
 data Index { blocks: List<Block>, filter: Filter }
 Index is Bytes { is_saved = true }
 
-// Where a block ends among a run's entries. Only the last block can be short.
-pub spec fn block_end(entries: [Entry], position: Int) -> Int {
-  min((position + 1) * entries_per_block, entries.size)
-}
-
-// `block` is the one at this position in a run of these entries, or none if that's past the end.
-pub spec fn is_block(block: List<Entry>?, entries: [Entry], position: Int) -> Bool {
-  start = position * entries_per_block
-  if 0 <= start < entries.size {
-    block is some(found) and found == entries[start..block_end(entries, position)]
-  } else {
-    block is none
+// `cuts` has the place among a run's entries where each block begins, and then where the last ends.
+pub spec fn are_cuts(cuts: [Int], entry_count: Int) -> Bool {
+  cuts.first() == 0 and cuts.last() == entry_count and every i in 0..cuts.size {
+    0 <= cuts[i] <= entry_count and every j in i + 1..cuts.size { cuts[i] < cuts[j] }
   }
 }
 
-spec fn are_blocks_of(blocks: [Block], entries: [Entry]) -> Bool {
-  (blocks.size - 1) * entries_per_block < entries.size <= blocks.size * entries_per_block
+// `block` is the one at this position in a run of these entries, or none if that's past the end.
+pub spec fn is_block(block: List<Entry>?, entries: [Entry], cuts: [Int], position: Int) -> Bool {
+  are_cuts(cuts, entries.size)
+    and if 0 <= position < cuts.size - 1 {
+      block is some(found) and found == entries[cuts[position]..cuts[position + 1]]
+    } else {
+      block is none
+    }
+}
+
+spec fn are_blocks_of(blocks: [Block], entries: [Entry], cuts: [Int]) -> Bool {
+  are_cuts(cuts, entries.size)
+    and cuts.size == blocks.size + 1
     and every position, block in blocks {
-      block.last_specimen == entries[block_end(entries, position) - 1].specimen
+      block.last_specimen == entries[cuts[position + 1] - 1].specimen
     }
 }
 
 // The entries are in order, and the index leads to each of them.
-spec fn Index.describes(self, entries: [Entry]) -> Bool {
+spec fn Index.describes(self, entries: [Entry], cuts: [Int]) -> Bool {
   is_ascending(entries)
-    and are_blocks_of(@blocks, entries)
+    and are_blocks_of(@blocks, entries, cuts)
     and every entry in entries { @filter.may_have(entry.specimen) }
 }
 
@@ -86,8 +92,10 @@ type Builder {
   entry_count: Size = 0,
   extra_revisions: Size = 0,
   pending: List<Entry> = [],
+  pending_revisions: Size = 0,
   index: Index,
   pushed: ProofOnly<List<Entry>> = proof_only([]),
+  cuts: ProofOnly<List<Int>> = proof_only([0]),
 }
 
 // Each entry that was pushed is in a block that the index has, or is still pending.
@@ -97,17 +105,12 @@ spec fn Builder.is_sound(self) -> Bool {
     and @entry_count == @pushed.size
     and is_ascending(@pushed)
     and @pending == @pushed[done..]
-    and @pending.size <= entries_per_block
-    and are_blocks_of(@index.blocks, @pushed[..done])
+    and are_blocks_of(@index.blocks, @pushed[..done], @cuts)
     and every entry in @pushed { @index.filter.may_have(entry.specimen) }
 }
 
-// No short block has been ended, and the last entry is at hand to compare the next one with.
-spec fn Builder.is_open(self) -> Bool {
-  @is_sound()
-    and @pushed.size == @index.blocks.size * entries_per_block + @pending.size
-    and @pending.is_empty() == @pushed.is_empty()
-}
+// The last entry is at hand to compare the next one with.
+spec fn Builder.is_open(self) -> Bool { @is_sound() and @pending.is_empty() == @pushed.is_empty() }
 
 fn Builder.put<E>(edit self, part: [u8], add: fn([u8]) fails E) -> Extent {
   add(part)
@@ -123,27 +126,30 @@ fn Builder.end_block<E>(edit self, add: fn([u8]) fails E) {
   last_specimen = copy (@pending.last() else return).specimen
   extent = @put(bytes.encode(@pending), add)
   @index.blocks.push(Block { last_specimen, extent })
+  @cuts = proof_only(@cuts + [@entry_count])
   @pending.clear()
+  @pending_revisions = 0
 }
 
 fn Builder.push<E>(edit self, take entry: Entry, add: fn([u8]) fails E) {
-  claim if succeeds { @pushed == old @pushed + [entry] }
+  claim if succeeds { @pushed == old @pushed + [old entry] }
   claim if succeeds and (old self).is_open() { @is_open() }
 
   if @pending.last() is some(last) and last.specimen >= entry.specimen {
     panic("a run's entries are in ascending order")
   }
 
-  if @pending.size == entries_per_block { @end_block(add) }
+  if @pending_revisions + entry.revisions.size > revisions_per_block { @end_block(add) }
   @index.filter.add(entry.specimen)
   @entry_count += 1
   @extra_revisions += entry.revisions.size - 1
   @pushed = proof_only(@pushed + [entry])
+  @pending_revisions += entry.revisions.size
   @pending.push(entry)
 }
 
 fn Builder.push_all<E>(edit self, take entries: List<Entry>, add: fn([u8]) fails E) {
-  claim if succeeds { @pushed == old @pushed + entries }
+  claim if succeeds { @pushed == old @pushed + old entries }
   claim if succeeds and (old self).is_open() { @is_open() }
 
   for entry in take entries { @push(entry, add) }
@@ -157,7 +163,10 @@ fn Builder.fill(
   add: fn([u8]) fails io.Error,
 ) -> Extent {
   proved require @is_open() and @pushed.is_empty()
-  claim if succeeds { @index.describes(@pushed) and @entry_count == @pushed.size }
+  claim if succeeds {
+    @index.describes(@pushed, @cuts) and @entry_count == @pushed.size
+  }
+
   claim every stored: Stored {
     if succeeds and stored.is_source_of(runs) { stored.is_listing(@pushed, memtable, runs) }
   }
@@ -212,7 +221,9 @@ pub fn write(
 // An open run, which stays readable even if its file is removed.
 pub type Run { pub readonly info: RunInfo, file: io.File, index: Index }
 
-pub spec fn Run.is_index_of(self, entries: [Entry]) -> Bool { @index.describes(entries) }
+pub spec fn Run.is_index_of(self, entries: [Entry], cuts: [Int]) -> Bool {
+  @index.describes(entries, cuts)
+}
 
 fn read_part(file: io.File, extent: Extent) -> List<u8> {
   claim if succeeds { crc.crc32c(0, result) == extent.checksum }
@@ -247,7 +258,7 @@ pub fn Run.read_block(self, position: Int) -> List<Entry>? {
 pub fn Run.get(self, specimen: Str) -> Revisions? {
   // Neither the filter nor the index hides an entry.
   claim every stored: Stored {
-    if succeeds and stored.agrees_with_reads() and @is_index_of(stored.entries(self)) {
+    if succeeds and stored.agrees_with_reads() and stored.has_run(self) {
       (result else []) == revisions_in(stored.entries(self), specimen)
     }
   }

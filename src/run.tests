@@ -1,6 +1,6 @@
 import random
 import system { FakeDisk }
-import ./samples { entry_of, here, table_of }
+import ./samples { correction, entry_of, here, table_of }
 
 with Fs, Disk, FileInfo, FileControl = FakeDisk.new()
 
@@ -25,7 +25,7 @@ fn read_all(info: RunInfo) -> List<Entry> {
 }
 
 test "a run reads back, and finds just the specimens that it has" {
-  entries = odd_entries(each(0, 1, 127, 128, 129, 256, 300))
+  entries = odd_entries(each(0, 1, 63, 64, 65, 127, 128, 129, 256, 300))
 
   // A filter that's far too small lets absent specimens through to the search.
   info = write(here(), 1, each(0, entries.size), table_of(entries)).info
@@ -42,18 +42,26 @@ test "a run reads back, and finds just the specimens that it has" {
 // The proofs about lookups, scans and flushes suppose this (src/stored.stet).
 test "a run's blocks and index read back as they were written" (count: Count, seed: u8) {
   var rng = random.new(seed)
-  entries =
-    List.filled_by(count, i => entry_of(name_of(i) + "x".repeat(rng.below(9)), rng.below(9999)))
+  entries = List.filled_by(count, i => {
+    most = if rng.below(20) == 0 { 2 * revisions_per_block } else { 2 }
+    Entry {
+      specimen: name_of(i) + "x".repeat(rng.below(9)),
+      revisions: List.filled_by(1 + rng.below(most), _ => correction(rng.below(9999))),
+    }
+  })
+
   run = Run.open(here(), write(here(), 1, count, table_of(entries)).info)
 
-  var position = 0
-  for block in entries.chunks(entries_per_block) {
-    expect run.read_block(position) == copy block
-    expect run.index.blocks[position].last_specimen == block[block.size - 1].specimen
-    position += 1
+  var read_back = List<Entry>()
+  for position, indexed in run.index.blocks {
+    block = run.read_block(position) else panic("the index has the block")
+    expect block.last()?.specimen == indexed.last_specimen
+    expect block.size == 1 or block.sum(entry => entry.revisions.size) <= revisions_per_block
+    read_back.extend(block)
   }
 
-  expect run.read_block(position) is none and run.index.blocks.size == position
+  expect read_back == entries and run.read_block(run.index.blocks.size) is none
+  expect run.info.revision_count() == entries.sum(entry => entry.revisions.size)
   expect entries.all(entry => run.index.filter.may_have(entry.specimen))
 }
 

@@ -3,14 +3,19 @@ import io
 import ./damage { Damage }
 import ./memtable { Memtable }
 import ./results { Entry }
-import ./run { Run, entries_per_block }
+import ./run { Run }
 import ./sorted_entries { is_ascending, mentions, joined_in, revisions_in }
 import ./stored { Stored }
 
 part proofs/scan
 
 // The entries that have been loaded from one source, of which the first `taken` were passed on.
-type Cursor { entries: List<Entry> = [], taken: Size = 0, next_block: Size = 0 }
+type Cursor {
+  entries: List<Entry> = [],
+  taken: Size = 0,
+  next_block: Size = 0,
+  dropped: ProofOnly<List<Entry>> = proof_only([]),
+}
   claim @taken <= @entries.size
 
 fn Cursor.waiting(self) -> [Entry] { @entries[@taken..] }
@@ -18,13 +23,13 @@ fn Cursor.waiting(self) -> [Entry] { @entries[@taken..] }
 fn Cursor.refill(edit self, run: Run) {
   claim every stored: Stored {
     source = stored.entries(run)
-    if succeeds and stored.agrees_with_reads() and (old self).is_in_run(source) {
-      @is_in_run(source) and @is_ready(source) and @position() == (old self).position()
+    if succeeds and stored.agrees_with_reads() and (old self).is_in_run(run, stored) {
+      @is_in_run(run, stored) and @is_ready(source) and @position() == (old self).position()
     }
   }
 
   if @waiting().is_empty() and run.read_block(@next_block) is some(entries) {
-    self = Cursor { entries, next_block: @next_block + 1 }
+    self = Cursor { entries, next_block: @next_block + 1, dropped: proof_only(@dropped + @entries) }
   }
 }
 

@@ -7,28 +7,37 @@ import ./revision { Revision, joined }
 import ./run { Run, RunInfo, is_block }
 import ./sorted_entries { is_ascending, joined_in, revisions_in }
 
-// The entries in each run's file, by its number. A proof can't see the disk, so each claim is made
-// for every `Stored` that the calls so far agree with.
-pub spec data Stored { by_number: SpecMap<Int, List<Entry>> }
+// The entries in each run's file and where its blocks are cut, by its number. A proof can't see the
+// disk, so each claim is made for every `Stored` that the calls so far agree with.
+pub spec data Stored {
+  by_number: SpecMap<Int, List<Entry>>,
+  cuts_by_number: SpecMap<Int, List<Int>>,
+}
 
 spec fn Stored.in_file(self, info: RunInfo) -> [Entry] { @by_number.get(info.number) else [] }
 
 pub spec fn Stored.entries(self, run: Run) -> [Entry] { @in_file(run.info) }
 
-// Each of these open runs has its own file's index.
+pub spec fn Stored.cuts(self, run: Run) -> [Int] { @cuts_by_number.get(run.info.number) else [] }
+
+// This open run has its own file's index.
+pub spec fn Stored.has_run(self, run: Run) -> Bool { run.is_index_of(@entries(run), @cuts(run)) }
+
 pub spec fn Stored.has_runs(self, runs: [Run]) -> Bool {
-  every run in runs { run.is_index_of(@entries(run)) }
+  every run in runs { @has_run(run) }
 }
 
 // Each block that was read without a failure is the one in the file.
 pub spec fn Stored.agrees_with_reads(self) -> Bool {
-  every Run.read_block(run, position) returned block { is_block(block, @entries(run), position) }
+  every Run.read_block(run, position) returned block {
+    is_block(block, @entries(run), @cuts(run), position)
+  }
 }
 
 // Each run that was written is in its file, and each that was opened got its file's index.
 pub spec fn Stored.agrees_with_new_runs(self) -> Bool {
   (every run.write returned written { @in_file(written.info) == written.entries })
-    and every Run.open returned opened { opened.is_index_of(@entries(opened)) }
+    and every Run.open returned opened { @has_run(opened) }
 }
 
 pub spec fn Stored.is_source_of(self, runs: [Run]) -> Bool {

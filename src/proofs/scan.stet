@@ -2,7 +2,7 @@
 part of scan
 
 // Where the cursor's loaded entries begin in its source, and where its waiting ones do.
-spec fn Cursor.start(self) -> Int { max(@next_block - 1, 0) * entries_per_block }
+spec fn Cursor.start(self) -> Int { @dropped.size }
 spec fn Cursor.position(self) -> Int { @start() + @taken }
 spec fn Cursor.end(self) -> Int { @start() + @entries.size }
 
@@ -11,8 +11,8 @@ spec fn Cursor.is_in(self, source: [Entry]) -> Bool {
 }
 
 // It has the block before `next_block`, if there is one.
-spec fn Cursor.is_in_run(self, source: [Entry]) -> Bool {
-  @is_in(source) and @end() == min(@next_block * entries_per_block, source.size)
+spec fn Cursor.is_in_run(self, run: Run, stored: Stored) -> Bool {
+  @is_in(stored.entries(run)) and stored.cuts(run).get(@next_block) == @end()
 }
 
 // It has an entry waiting, unless its source has ended.
@@ -52,10 +52,10 @@ spec fn is_sorted_table(table: [Entry], memtable: Memtable) -> Bool {
 spec fn Scan.has_refilled(self, count: Int, stored: Stored) -> Bool {
   @cursors.size == 1 + @runs.size
     and is_sorted_table(@cursors[0].entries, @memtable)
-    and @cursors[0].next_block == 0
+    and @cursors[0].start() == 0
     and has_passed(@passed, @cursors, @sources(stored))
     and every i, run in @runs {
-      @cursors[1 + i].is_in_run(stored.entries(run))
+      @cursors[1 + i].is_in_run(run, stored)
         and (i >= count or @cursors[1 + i].is_ready(stored.entries(run)))
     }
 }
