@@ -82,8 +82,47 @@ pub type Refusal =
   | nothing_to_withdraw
   | withdrawn
 
-// Whether the history already ends as this write would leave it, so that there's nothing to add.
+// The history already ends as this write would leave it.
+pub spec fn Write.matches_end_of(self, history: [Revision]) -> Bool {
+  history.last() is some(newest)
+    and (newest == @revision or (@revision is :recorded(values) and newest.measurement() == values))
+}
+
+// The rule that `refusal` follows, for claims about histories of any length.
+pub spec fn Write.is_answered_by(self, refusal: Refusal?, history: [Revision]) -> Bool {
+  is_record = @revision is :recorded(_)
+  newest = history.last() else {
+    if is_record {
+      return refusal == first_invisible(@specimen).map(c => Refusal.invisible(c))
+    }
+
+    return refusal == if @revision is :withdrawn(_) { :nothing_to_withdraw } else { :not_recorded }
+  }
+
+  if @matches_end_of(history) {
+    refusal is none
+  } else if not is_record and history.has(@revision) {
+    refusal is some(:repeats(number)) and history.get(number - 1) == @revision
+  } else if newest is :withdrawn(_) and (is_record or @revision is :corrected(_, none)) {
+    refusal is some(:withdrawn)
+  } else if is_record {
+    refusal is some(:already_recorded)
+  } else {
+    refusal is none
+  }
+}
+
+pub spec fn Write.adds_to(self, history: [Revision]) -> Bool {
+  if @revision is :recorded(_) { return history.is_empty() and is_visible(@specimen) }
+  history.last() is some(newest)
+    and not history.has(@revision)
+    and not (newest is :withdrawn(_) and @revision is :corrected(_, none))
+}
+
+// Such a write is acknowledged, and adds nothing.
 pub fn Write.is_in_effect(self, history: [Revision]) -> Bool {
+  claim result == @matches_end_of(history)
+
   newest = history.last() else return false
   if @revision is :recorded(measurement) {
     newest.measurement() == measurement
@@ -94,6 +133,9 @@ pub fn Write.is_in_effect(self, history: [Revision]) -> Bool {
 
 // Returns why a write can't be made, given its specimen's history.
 pub fn Write.refusal(self, history: [Revision]) -> Refusal? {
+  claim @is_answered_by(result, history)
+  claim @adds_to(history) == (result is none and not @matches_end_of(history))
+
   // A record never changes a result, and nothing else makes up a specimen.
   claim if result is none
       and @revision is :recorded(measurement)
@@ -149,10 +191,6 @@ pub fn Refusal.message(self, specimen: Str) -> Text {
     :nothing_to_withdraw => "{specimen} has no result to withdraw"
     :withdrawn => "{specimen} was withdrawn (use correct with a reason to bring it back)"
   }
-}
-
-pub spec fn Write.adds_to(self, history: [Revision]) -> Bool {
-  @refusal(history) is none and not @is_in_effect(history)
 }
 
 // A specimen's history once these writes have been tried in order, if it began as `first`.

@@ -37,6 +37,7 @@ fn Cursor.refill(edit self, run: Run) {
 spec fn has_taken(before: Cursor, after: Cursor, bound: Str) -> Bool {
   after.entries == before.entries
     and after.next_block == before.next_block
+    and after.start() == before.start()
     and before.taken <= after.taken
     and every i in before.taken..before.entries.size {
       (i < after.taken) == (before.entries[i].specimen <= bound)
@@ -110,7 +111,9 @@ pub fn Scan.new(memtable: Memtable, runs: [Run]) -> Scan {
   claim identical(result.memtable, memtable)
     and identical(result.runs, runs)
     and result.passed.is_empty()
-  claim every stored: Stored { result.is_right_so_far(stored) }
+  claim every stored: Stored {
+    if stored.has_runs(runs) { result.is_right_so_far(stored) }
+  }
 
   var cursors = List.filled(1 + runs.size, Cursor {})
   cursors[0].entries = memtable.sorted_entries()

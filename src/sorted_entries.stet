@@ -59,6 +59,21 @@ pub fn find(entries: [Entry], specimen: Str) -> Revisions? {
   if found.specimen == specimen { found.revisions } else { none }
 }
 
+// `merged` is right for the first `n` newer entries and `o` older ones, and the rest come after it.
+spec fn has_merged(merged: [Entry], newer: [Entry], n: Int, older: [Entry], o: Int) -> Bool {
+  0 <= n <= newer.size
+    and 0 <= o <= older.size
+    and is_ascending(merged)
+    and (n == newer.size or every entry in merged { entry.specimen < newer[n].specimen })
+    and (o == older.size or every entry in merged { entry.specimen < older[o].specimen })
+    and (every i in 0..n { mentions(merged, newer[i].specimen) })
+    and (every i in 0..o { mentions(merged, older[i].specimen) })
+    and every entry in merged {
+      entry.revisions
+        == joined(revisions_in(older, entry.specimen), revisions_in(newer, entry.specimen))
+    }
+}
+
 // Joins two ascending lists. Where both have a specimen, its revisions are joined too.
 pub fn merge(take newer: List<Entry>, older: [Entry]) -> List<Entry> {
   spec are_ascending = is_ascending(old newer) and is_ascending(older)
@@ -66,11 +81,7 @@ pub fn merge(take newer: List<Entry>, older: [Entry]) -> List<Entry> {
   // No specimen shows up twice.
   claim if are_ascending { is_ascending(result) }
 
-  // No specimen is lost or made up, and nor is any of its revisions.
-  claim every specimen: Text {
-    mentions(result, specimen) == (mentions(old newer, specimen) or mentions(older, specimen))
-  }
-
+  // No revision is lost, made up or moved.
   claim if are_ascending {
     every specimen: Text {
       revisions_in(result, specimen)
@@ -80,8 +91,14 @@ pub fn merge(take newer: List<Entry>, older: [Entry]) -> List<Entry> {
 
   var merged = List<Entry>(), o = 0
   merged.reserve(newer.size + older.size)
-  for entry in take newer {
+  for n, entry in take newer {
+    invariant o <= older.size
+    invariant if are_ascending { has_merged(merged, old newer, n, older, o) }
+
     while o < older.size and older[o].specimen < entry.specimen {
+      invariant o <= older.size
+      invariant if are_ascending { has_merged(merged, old newer, n, older, o) }
+
       merged.push(older[o])
       o += 1
     }

@@ -4,12 +4,14 @@ import ./damage { Damage }
 import ./log_format { Contents }
 import ./memtable { Memtable }
 import ./results { Entry }
-import ./revision { Revision, Revisions, join }
+import ./revision { Revision, joined }
 import ./run { Run }
 import ./scan
-import ./sorted_entries { mentions }
+import ./sorted_entries { joined_in, revisions_in, sources_join }
 import ./stored { Stored }
 import ./write_log
+
+part proofs/store
 
 pub data NoStore { folder: Text }
 
@@ -109,11 +111,10 @@ pub fn Store.get(self, specimen: Str) -> Revision? {
   if @memtable.get(specimen).last() is some(newest) { return newest }
   for age, run in @runs {
     invariant every stored: Stored {
-      if stored.is_source_of(@runs) {
-        every newer in @runs[..age] { not mentions(stored.entries(newer), specimen) }
-      }
+      if stored.is_source_of(@runs) { @newest_part(stored, age, specimen).is_empty() }
     }
 
+    proof history_splits(self, age, specimen)
     if run.get(specimen) is some(revisions) { return revisions[revisions.size - 1] }
   }
 
@@ -130,7 +131,12 @@ pub fn Store.history(self, specimen: Str) -> List<Revision> {
   claim if succeeds { Run.read_block never failed }
 
   var history = copy @memtable.get(specimen)
-  for run in @runs {
+  for age, run in @runs {
+    invariant every stored: Stored {
+      if stored.is_source_of(@runs) { history == @newest_part(stored, age, specimen) }
+    }
+
+    proof history_splits(self, age, specimen)
     if history.size > 0 and history[0].is_first() { break }
     if run.get(specimen) is some(older) { history = older + history }
   }

@@ -3,7 +3,7 @@ import io
 import ./log_format { Base }
 import ./memtable { Memtable }
 import ./results { Entry, Refusal, Write, after_writes, is_visible }
-import ./revision { Revision }
+import ./revision { Revision, joined }
 import ./run { Run, RunInfo }
 import ./sorted_entries
 import ./store { NoStore, Store }
@@ -114,8 +114,8 @@ fn remove_leftovers(folder: io.Folder, needed: [RunInfo]) {
 spec fn are_answers(refusals: [Refusal?], writes: [Write], start: Store, stored: Stored) -> Bool {
   refusals.size == writes.size and every i, write in writes {
     specimen = write.specimen
-    refusals[i]
-      == write.refusal(after_writes(writes[..i], specimen, start.history_of(stored, specimen)))
+    history = after_writes(writes[..i], specimen, start.history_of(stored, specimen))
+    write.is_answered_by(refusals[i], history)
   }
 }
 
@@ -179,14 +179,7 @@ pub fn Writer.apply(edit self, writes: [Write]) -> List<Refusal?> {
 
   @is_usable = false
   Verdicts { refusals, added } = judge(writes, @store)
-  var done = 0
-  while done < added.size {
-    if @logged >= @table_size { @flush() }
-    group = copy added[done..].first_items(@table_size - @logged)
-    @commit(group)
-    done += group.size
-  }
-
+  @commit_all(added)
   @is_usable = true
   refusals
 }
@@ -204,9 +197,27 @@ pub spec fn are_logged(writes: [Write], refusals: [Refusal?]) -> Bool {
 // Why each of some writes is refused, if it is, and an entry for each that adds a revision.
 data Verdicts { refusals: List<Refusal?>, added: List<Entry> }
 
+// `added` has the entries of the accepted writes that weren't in effect already, and no refused
+// one's.
+spec fn are_additions(added: [Entry], writes: [Write], refusals: [Refusal?]) -> Bool {
+  refusals.size <= writes.size
+    and (every i, refusal in refusals {
+      if refusal is none {
+        added.has(writes[i].entry())
+          or any Write.is_in_effect(asked) returned true { asked == writes[i] }
+      }
+    })
+    and every entry in added {
+      (any i in 0..refusals.size { refusals[i] is none and writes[i].entry() == entry })
+        and any Write.refusal(asked) returned none { asked.entry() == entry }
+    }
+}
+
 // Each history is read only once, however many of the writes are for its specimen.
 fn judge(writes: [Write], start: Store) -> Verdicts {
+  claim never uses files except [files.read]
   claim if succeeds { result.refusals.size == writes.size }
+  claim if succeeds { are_additions(result.added, writes, result.refusals) }
   claim every stored: Stored {
     if succeeds and stored.is_source_of(start.runs) {
       are_answers(result.refusals, writes, start, stored) and every specimen: Text {
@@ -217,7 +228,19 @@ fn judge(writes: [Write], start: Store) -> Verdicts {
   }
 
   var histories = Map<Text, List<Revision>>(), refusals = List<Refusal?>(), added = List<Entry>()
-  for write in writes {
+  for done, write in writes {
+    invariant refusals.size == done and are_additions(added, writes, refusals)
+    invariant every stored: Stored {
+      if stored.is_source_of(start.runs) {
+        are_answers(refusals, writes[..done], start, stored) and every specimen: Text {
+          first = start.history_of(stored, specimen)
+          now = after_writes(writes[..done], specimen, first)
+          replayed(added, specimen, first) == now
+            and if histories.get(specimen) is some(known) { known == now } else { first == now }
+        }
+      }
+    }
+
     edit history = histories.get_or_insert_by(write.specimen, () => start.history(write.specimen))
     refusal = write.refusal(history)
     if refusal is none and not write.is_in_effect(history) {
@@ -229,6 +252,61 @@ fn judge(writes: [Write], start: Store) -> Verdicts {
   }
 
   Verdicts { refusals, added }
+}
+
+// `now` is `start` with these entries, and no other change.
+spec fn has_added(now: Store, entries: [Entry], start: Store, stored: Stored) -> Bool {
+  every specimen: Text {
+    now.history_of(stored, specimen)
+      == replayed(entries, specimen, start.history_of(stored, specimen))
+  }
+}
+
+// Stores entries of one revision each, and flushes the table whenever it's full.
+fn Writer.commit_all(edit self, entries: [Entry]) {
+  claim before WriteLog.append(_, group) {
+    every entry in group { entries.has(entry) }
+  }
+
+  claim every WriteLog.append(_, group) returned _ {
+    every entry in group { entries.has(entry) }
+  }
+
+  claim if succeeds {
+    every entry in entries {
+      any WriteLog.append(_, group) returned _ { group.has(entry) }
+    }
+  }
+
+  claim if succeeds { WriteLog.append never failed and WriteLog.start never failed }
+
+  spec start = old @store
+  claim every stored: Stored {
+    if succeeds and stored.is_behind(start.runs) {
+      stored.has_runs(@store.runs) and has_added(@store, entries, start, stored)
+    }
+  }
+
+  var done = 0
+  while done < entries.size {
+    invariant 0 <= done <= entries.size
+    invariant every i in 0..done {
+      any WriteLog.append(_, appended) returned _ { appended.has(entries[i]) }
+    }
+
+    invariant every stored: Stored {
+      if stored.is_behind(start.runs) {
+        stored.has_runs(@store.runs) and has_added(@store, entries[..done], start, stored)
+      }
+    }
+
+    if @logged >= @table_size { @flush() }
+    group = copy entries[done..].first_items(@table_size - @logged)
+    spec middle = @store
+    @commit(group)
+    proof groups_join(start, middle, @store, entries[..done + group.size], entries[..done], group)
+    done += group.size
+  }
 }
 
 // Stores a group of entries with one sync.

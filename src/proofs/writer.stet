@@ -27,3 +27,42 @@ proof fn flush_keeps_histories(start: Store, merged: Int, flushed: Run, base: Ba
     }
   }
 }
+
+proof fn replays_join(earlier: [Entry], later: [Entry], specimen: Str, first: [Revision]) {
+  claim replayed(earlier + later, specimen, first)
+    == replayed(later, specimen, replayed(earlier, specimen, first))
+}
+
+// Replaying entries into the table is replaying them onto the whole history.
+proof fn replay_keeps_older(entries: [Entry], specimen: Str, older: [Revision], newer: [Revision]) {
+  claim replayed(entries, specimen, joined(older, newer))
+    == joined(older, replayed(entries, specimen, newer))
+}
+
+// A group that's put in the table after the earlier entries carries on from them.
+proof fn groups_join(
+  start: Store,
+  middle: Store,
+  end: Store,
+  all: [Entry],
+  earlier: [Entry],
+  group: [Entry],
+) {
+  require all == earlier + group, identical(end.runs, middle.runs)
+  require every specimen: Text {
+    end.memtable.get(specimen) == replayed(group, specimen, middle.memtable.get(specimen))
+  }
+
+  claim every stored: Stored {
+    if has_added(middle, earlier, start, stored) { has_added(end, all, start, stored) }
+  } by {
+    prove every specimen: Text {
+      end.history_of(stored, specimen)
+        == replayed(all, specimen, start.history_of(stored, specimen))
+    } by {
+      in_runs = sorted_entries.joined_in(stored.lists(middle.runs), specimen)
+      replay_keeps_older(group, specimen, in_runs, middle.memtable.get(specimen))
+      replays_join(earlier, group, specimen, start.history_of(stored, specimen))
+    }
+  }
+}
