@@ -4,6 +4,7 @@ import io
 import system
 import ./batch
 import ./results { Measurement, Reading, Specimen, Write, reason_of }
+import ./revision { Revision }
 import ./run as run_file
 import ./store { Store }
 import ./stored { Stored }
@@ -133,12 +134,36 @@ fn get(folder: Path, specimen: Str) -> u8 {
   }
 }
 
+spec fn numbered_lines(revisions: [Revision]) -> [u8] {
+  range_list(0, revisions.size).flat_map(i => revisions[i].line(i + 1).bytes)
+}
+
+fn print_revisions(revisions: [Revision]) {
+  claim if succeeds { io.printed() == numbered_lines(revisions) }
+
+  io.with_stdout(add => for i, revision in revisions { add(revision.line(i + 1)) })
+}
+
 fn print_history(folder: Path, specimen: Str) -> u8 {
   claim never uses files except [files.read]
 
+  // It prints the whole history, and refuses only if there's none.
+  claim every stored: Stored {
+    every Store.open returned store {
+      if succeeds and stored.is_source_of(store.runs) {
+        whole = store.history_of(stored, specimen)
+        if whole.is_empty() {
+          result == exit_refused and io.with_stdout never called
+        } else {
+          result == 0 and io.printed() == numbered_lines(whole)
+        }
+      }
+    }
+  }
+
   revisions = Store.open(folder).history(specimen)
   if revisions.is_empty() { return report_unknown(specimen) }
-  io.with_stdout(add => for i, revision in revisions { add(revision.line(i + 1)) })
+  print_revisions(revisions)
   0
 }
 

@@ -201,6 +201,16 @@ pub spec fn after_writes(writes: [Write], specimen: Str, first: [Revision]) -> [
     any write in writes { write.specimen == specimen and write.revision == result[i] }
   }
 
+  // No change is in it twice.
+  claim every i in first.size..result.size {
+    every before in 0..i { result[before] != result[i] }
+  }
+
+  // A withdrawn result only comes back by a correction with a reason.
+  claim every i in max(first.size, 1)..result.size {
+    if result[i - 1] is :withdrawn(_) { result[i] is :withdrawn(_) | :corrected(_, some(_)) }
+  }
+
   // Only its first revision is a record, so a record never changes a result.
   claim every i in first.size..result.size { (result[i] is :recorded(_)) == (i == 0) }
 
@@ -214,4 +224,13 @@ pub spec fn after_writes(writes: [Write], specimen: Str, first: [Revision]) -> [
   } else {
     history
   }
+}
+
+// Once a write has been accepted, sending it again changes nothing, whatever has come between.
+pub proof fn resending_changes_nothing(write: Write, history: List<Revision>, between: [Write]) {
+  require write.refusal(history) is none
+
+  spec accepted = after_writes([write], write.specimen, history)
+  spec later = after_writes(between, write.specimen, accepted)
+  claim after_writes([write], write.specimen, later) == later
 }

@@ -127,6 +127,15 @@ spec fn is_outcome(now: Store, writes: [Write], start: Store, stored: Stored) ->
   }
 }
 
+// Each correction or withdrawal that wasn't refused is in its specimen's history.
+spec fn has_accepted(now: Store, writes: [Write], refusals: [Refusal?], stored: Stored) -> Bool {
+  every i, write in writes {
+    if refusals.get(i) is some(none) and write.revision is not :recorded(_) {
+      now.history_of(stored, write.specimen).has(write.revision)
+    }
+  }
+}
+
 // Makes the writes in order, and returns for each one why it was refused, or none if it's now
 // durable. After a failure, each may or may not have been made, and the writer has to be reopened.
 pub fn Writer.apply(edit self, writes: [Write]) -> List<Refusal?> {
@@ -164,6 +173,22 @@ pub fn Writer.apply(edit self, writes: [Write]) -> List<Refusal?> {
         and are_answers(result, writes, start, stored)
         and is_outcome(@store, writes, start, stored)
     }
+  }
+
+  // Every revision keeps its place, and each accepted correction or withdrawal has one.
+  claim every stored: Stored {
+    if succeeds and stored.is_behind(start.runs) {
+      every specimen: Text {
+        earlier = start.history_of(stored, specimen)
+        @store.history_of(stored, specimen).slice(0, earlier.size) == earlier
+      }
+    }
+  }
+
+  claim every stored: Stored {
+    if succeeds and stored.is_behind(start.runs) { has_accepted(@store, writes, result, stored) }
+  } by {
+    accepted_are_kept(@store, writes, result, start, stored)
   }
 
   // No specimen joins the store with an invisible character in its name.
