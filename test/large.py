@@ -1,6 +1,10 @@
 #!/usr/bin/env python3
-"""Stores a million specimens out of order, corrects a third, and checks the whole listing."""
+"""Stores a million specimens out of order, corrects a third, and checks the whole listing.
+
+Then it gives one of them a long history.
+"""
 import os
+import resource
 import subprocess
 
 PROGRAM = os.environ["PROGRAM"]
@@ -25,3 +29,12 @@ assert run("list") == "".join(row(number) for number in range(COUNT))
 for number in [0, 1, COUNT // 2, COUNT - 1]:
     assert run("get", f"S{number:07}") == row(number)
 assert len(os.listdir("lab")) <= 9, "the runs weren't merged"
+
+# This is processor time, so that a slow disk doesn't count.
+started = resource.getrusage(resource.RUSAGE_CHILDREN).ru_utime
+reasons = [f"the area was measured again, time {i:05}" for i in range(10_000)]
+run("batch", lines=(f"correct S0000001 5 21 because {reason}\n" for reason in reasons))
+assert run("history", "S0000001") == "1\trecorded\t1\t20\t\n" + "".join(
+    f"{number}\tcorrected\t5\t21\t{reason}\n" for number, reason in enumerate(reasons, 2)
+)
+assert resource.getrusage(resource.RUSAGE_CHILDREN).ru_utime - started < 10, "a long history is slow"

@@ -25,3 +25,6 @@ check 0 'B2\t489.25\t19' lab get B2
 check 0 'A1\t512.5\t21.3\nB2\t489.25\t19' lab list
 printf 'record C3 505 20\ncorrect C3 505 20.5\n' | check 0 'recorded C3\ncorrected C3' lab batch
 check 0 'C3\t505\t20.5' lab get C3
+check 0 'withdrawn B2' lab withdraw B2 because slipped 'in the' grips
+check 1 '' lab get B2
+check 0 '1\trecorded\t498.25\t19\t\n2\tcorrected\t489.25\t19\t\n3\twithdrawn\t\t\tslipped in the grips' lab history B2
