@@ -87,6 +87,15 @@ fn next_piece(edit newest_first: [Cursor]) -> List<Entry>? {
     invariant if are_ascending { is_piece(piece, before[..done], bound) }
 
     count = cursor.waiting().partition_point(entry => entry.specimen <= bound)
+
+    // This makes the proof quick.
+    prove if are_ascending {
+      every specimen: Text {
+        revisions_in(cursor.waiting()[..count], specimen)
+          == if specimen <= bound { revisions_in(cursor.waiting(), specimen) } else { [] }
+      }
+    }
+
     if count > 0 {
       piece = sorted_entries.merge(newer: piece, older: cursor.waiting()[..count])
     }

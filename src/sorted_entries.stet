@@ -92,11 +92,9 @@ pub fn merge(take newer: List<Entry>, older: [Entry]) -> List<Entry> {
   var merged = List<Entry>(), o = 0
   merged.reserve(newer.size + older.size)
   for n, entry in take newer {
-    invariant o <= older.size
     invariant if are_ascending { has_merged(merged, old newer, n, older, o) }
 
     while o < older.size and older[o].specimen < entry.specimen {
-      invariant o <= older.size
       invariant if are_ascending { has_merged(merged, old newer, n, older, o) }
 
       merged.push(older[o])

@@ -100,7 +100,6 @@ proof fn accepted_are_kept(
     }
   } by {
     first = start.history_of(stored, write.specimen)
-    prove after_writes(writes[..i + 1], write.specimen, first).has(write.revision)
     revision_stays(writes, i + 1, write.specimen, first, write.revision)
   }
 }
