@@ -2,7 +2,8 @@
 
 A storage engine for tensile test results, and a command that drives it. Each write is synced to a
 log before it's acknowledged. A full memory table is flushed to a run, a sorted file that never
-changes. The newest correction always wins, and the program can be killed at any moment.
+changes. The newest correction always wins, every revision is kept, and the program can be killed at
+any moment.
 
 ## Using it
 
@@ -12,27 +13,57 @@ changes. The newest correction always wins, and the program can be killed at any
     tmp/specimens tmp/lab correct B2 489.25 19    # corrected B2
     tmp/specimens tmp/lab get B2                  # B2  489.25  19
     tmp/specimens tmp/lab list                    # A1, and then B2
+    tmp/specimens tmp/lab withdraw B2 because it slipped    # withdrawn B2
+    tmp/specimens tmp/lab history B2              # its three revisions
     printf 'record C3 505 20\ncorrect C3 505 20.5\n' | tmp/specimens tmp/lab batch
 
 The first operand is the store's folder, which `record` and `batch` create. A result is a specimen's
 name (one word), its strength in MPa and its stretch in percent, printed with tabs between them.
 `batch` takes a write on each line and answers each line as it goes. Its input is UTF-8, with or
-without a byte-order mark. `--table-size N` sets how many writes fill the memory table (10,000 by
+without a byte-order mark. `--table-size N` sets how many revisions fill the memory table (10,000 by
 default).
 
 | Exit code | Meaning |
 |-|-|
 | 0 | It's done. |
-| 1 | A write was refused, or `get` found no result. |
+| 1 | A write was refused, `get` found no result or a withdrawn one, or `history` found none. |
 | 2 | The command line is wrong. |
 | 3 | The store is missing or damaged, or reading or writing failed. A listing may be incomplete. |
-| 141 | Whatever was reading `list`'s output stopped, as `head` does. |
+| 141 | Whatever was reading the output of `list` or `history` stopped, as `head` does. |
 
 A write that wasn't acknowledged may or may not have been stored. It's safe to send it again as the
 next write for that specimen. The next writer recovers the store by itself.
 
-On the machine that it was built on, ten million specimens took 16 s and 50 MB of memory to record,
-230 MB of disk, 2 s to list and about 25 ms to look up.
+On the machine that it was built on, ten million specimens took 27 s and 60 MB of memory to record,
+280 MB of disk, 3 s to list and about 35 ms to look up. A write is compared with its specimen's whole
+history, so 10,000 corrections of one specimen took 0.4 s, and 100,000 took 10 s.
+
+## The audit trail
+
+    correct SPECIMEN STRENGTH STRETCH [because REASON]
+    withdraw SPECIMEN because REASON
+
+These work as commands and as batch lines. A reason is one or more printable words, and is kept with
+single spaces between them. A specimen's first record is its revision 1, and each correction or
+withdrawal that isn't a repeat adds the next. `history SPECIMEN` prints them oldest first, with tabs
+between the number, kind, strength, stretch and reason:
+
+    1   recorded    498.25  19
+    2   corrected   489.25  19
+    3   withdrawn               it slipped
+
+`list` leaves a withdrawn specimen out, and `get` fails with the newest reason. Only a `correct` with
+a reason brings it back.
+
+A correction or a withdrawal is a repeat if one of the specimen's revisions has the same kind, values
+and reason. A repeat of the newest is acknowledged and adds nothing. A repeat of an older one is
+refused, so give a new reason to make that change again. Sending an acknowledged write again
+therefore changes nothing. A line that was refused the first time is judged afresh, and may be made.
+
+An earlier build's store opens as it is. Each specimen's newest result is its revision 1, of the kind
+`earlier`. **An earlier build's corrections aren't recognized when they're sent again.** They're made
+as new revisions, so a batch file from that time can still undo a later correction, once. As soon as
+this build opens a store to write, earlier builds refuse it as damaged.
 
 ## Names
 
@@ -48,11 +79,13 @@ specimens that look the same in a listing.
 
 ## How it works
 
-- `results.log` names the store's runs, and then has the writes since the last flush
+- `results.log` names the store's runs, and then has the revisions since the last flush
   (src/log_format.stet). Opening the store replays those into the memory table.
 - A flush merges the table and the newest runs into a new run, such as `00000007.run`
   (src/run.stet), and then atomically replaces the log. A run that the log doesn't name is never
   read, and a later writer removes it (src/writer.stet).
+- The table and each run hold a part of a specimen's history, and a merge joins those parts
+  (src/revision.stet). `get` reads only the newest part.
 - A log that a crash has left unfinished is atomically replaced by a clean copy.
 - Writers take turns under a lock. Readers take no lock and write nothing.
 
@@ -82,34 +115,42 @@ A proof can't see the disk. So those marked † suppose that each run's blocks a
 they were written (src/stored.stet). That part is tested, and guarded by checksums.
 
 **Reading**
-- † However many runs there are, a lookup gives the table's result, or else that of the newest run
-  that has one. `get` prints that result, and says that there's none only if that's so. How a line
-  is formatted is only tested.
-- † A scan gives every specimen once, in order, with its newest result. One that fails partway has
-  given no older value. That `list` prints each entry of the scan is only tested.
-- Opening a store opens just the runs that the log names, in its order, and replays the log so that
-  each specimen's last entry wins. `get` and `list` change no file.
+- † However many runs there are, a history is the specimen's revisions in the runs, oldest first, and
+  then in the table, from the last one that's `recorded` or `earlier`. `history` prints them all,
+  numbered from 1, and `get` prints the last one's result. Each refuses only if there's nothing to
+  print. How a line or an error is worded is only tested.
+- † A scan gives every specimen once, in order, with its whole history. One that fails partway has
+  given only whole histories. That `list` prints the last result of each, and leaves out the
+  withdrawn, is only tested.
+- Opening a store opens just the runs that the log names, in its order, and replays each of the log's
+  entries once, in order. `get`, `history` and `list` change no file.
 - A log that can't be read isn't taken for a missing one, nor a block for the end of its run. A
   folder that has runs isn't taken for a new store.
 - A log is refused if the folder has a run numbered above the one that its next flush would write.
   That a good log isn't refused is only tested.
 
 **Writing**
-- The rule for a write lets only a correction change a result. It accepts a first result just if the
-  name has no invisible character, and a correction or a repeat of a stored one whatever its name.
-  Which character a refusal names is only tested.
+- The rule for a write never lets a record change a result. It accepts a first result just if the name
+  has no invisible character. Whatever a stored specimen's name, it refuses a correction or a
+  withdrawal just if that repeats an older revision, whose number it gives, or would end a withdrawal
+  without a reason. Which character a refusal names is only tested.
+- Under that rule, no change is added to a history twice, and only a correction with a reason brings
+  a withdrawn result back. An accepted write changes nothing when it's sent again, whatever writes
+  have come between.
+- † Writes that finish leave every revision unchanged and under its number, and each accepted
+  correction or withdrawal is then in its specimen's history.
 - † Writes that finish add no specimen with an invisible character in its name.
-- † Each write is judged by its specimen's newest result, counting earlier writes of the same batch,
+- † Each write is judged by its specimen's whole history, counting earlier writes of the same batch,
   and changes no other specimen's, however many flushes come between.
-- `record`, `correct` and `batch` make an acknowledgment only for a write that was accepted, and only
-  after it, or a later one that replaced it, was written to the log and synced. Reading a batch's
-  lines, and putting each answer in its line's place, is only tested.
+- A command makes an acknowledgment only for a write that was accepted, and only after it was written
+  to the log and synced, or was found to be in effect already. Reading a reason or a batch's lines,
+  and putting each answer in its line's place, is only tested.
 - A refused write stays out of the log, and the memory table changes by just what was logged.
 - A failed append or replacement of the log is never passed over, and a writer that has failed makes
   no more writes.
 
 **Flushing and recovering**
-- † A flush keeps every specimen's result, both in memory and in the new log with the runs that it
+- † A flush keeps every specimen's history, both in memory and in the new log with the runs that it
   names. The new run is in order, and its index and filter hide none of its entries.
 - A flush gives its run a number that none of the store's runs has, and saves it durably before the
   log names it.
@@ -131,11 +172,13 @@ and not proved. Simulations try a kill, a power cut and a failing disk at the fi
 write, a batch, a flush, a merge and a recovery, and pause one command while another runs. One test
 cuts the power while a writer recovers from a failed flush. Generated writes, restarts and power cuts
 are compared with a plain map, and so are two stores whose folders swap names as they're written.
-test/kill.py kills the real program 150 times, and test/large.py stores a million specimens.
+test/kill.py kills the real program 150 times, and then checks every history. test/large.py stores a
+million specimens, and corrects one 10,000 times.
 
 That a batch's answers are the same with or without a byte-order mark is only tested, on generated
-lines that arrive in generated pieces. Stored names with invisible characters are tested on files
-that an earlier build wrote.
+lines that arrive in generated pieces. Stored names with invisible characters, and that an earlier
+build's newest result becomes revision 1, are tested on files that earlier builds wrote. That the
+previous build refuses a store that this one has written to was tried by hand.
 
 Checksums are checked on every read of the log, an index or a block, and a run's order is checked as
 it's written.
