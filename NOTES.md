@@ -1,8 +1,11 @@
 # Notes
 
 ## Open questions about the spec
-- What's a "printable word" in a reason? It's taken to mean what it does for a name. So a reason with
-  a no-break space is refused, and one with an invisible character, such as U+200B, is accepted.
+- Should a rename that was made before be made again, if OLD has a result once more and NEW has none?
+  The ticket's rules would make it, but then sending a swap again would undo it, against rule 12. So
+  it's refused as a repeat, and needs a new reason.
+- Should a rename start a specimen whose name has an invisible character? The ticket doesn't refuse
+  that, but rule 7 does. So it's refused as a `record` would be.
 
 ## Rules that must always hold
 1. Once I'm told that a result is stored, it's never lost, whenever the program is killed.
@@ -10,10 +13,10 @@
 3. A listing shows each specimen exactly once, in order.
 4. A half-written or damaged file is never shown to me as results.
 5. A run is never changed after it's written, and isn't removed while the store needs it.
-6. Only a correction or a withdrawal changes a result that I've recorded.
+6. Only a correction, a withdrawal or a rename changes a result that I've recorded.
 7. No new specimen ever gets a name with an invisible character.
-8. Every result that's already stored can be listed, looked up, corrected and withdrawn, and has a
-   history, whatever its name.
+8. Every result that's already stored can be listed, looked up, corrected, withdrawn and renamed, and
+   has a history, whatever its name.
 9. A batch gets the same answers whether its file was saved with a byte-order mark or without one.
 10. A history only grows. Each acknowledged revision stays in it exactly once, unchanged and under
     its number, through every flush, merge, kill and recovery.
@@ -22,6 +25,10 @@
 12. Sending a write again, once this build has acknowledged it, changes no result and no history,
     however much later it comes.
 13. An earlier build never misreads a store that this one has written to.
+14. A rename gives NEW exactly the values that OLD had, and changes no other specimen.
+15. A refused rename changes nothing.
+16. A rename is made whole or not at all. No kill leaves its result under both names or neither, and
+    no reader sees it so.
 
 ## Other rules that a user would notice
 - Numbers are exact to three decimal places and never negative. A finer one is refused, not rounded.
@@ -30,6 +37,13 @@
   if they were its first, and so is a `correct` of a specimen that was never recorded.
 - A reason's words are split at ASCII white space, even a line break inside an argument. Reasons are
   compared byte by byte, so `Slipped` is a new reason after `slipped`.
+- A reason's words are printable as a name is, so a no-break space is refused. It may have invisible
+  characters, but one that's given with nothing else is malformed. Stored reasons stay as they are.
+- Both histories end with a rename if their last revisions are just what it would have added to the
+  ones before, values included. It was made before if OLD has its withdrawal anywhere, and NEW has a
+  result with its reason. The refusal then gives OLD's revision, and comes after the ticket's two.
+  Revisions that were typed by hand count the same, but one half alone doesn't stop a rename.
+- A rename may bring back a withdrawn specimen whose stored name has an invisible character.
 - A word of a reason may start with a dash. But an argument that's one of the command's own options,
   such as `-h`, is taken as that option unless it comes after `--`.
 - A batch line that isn't UTF-8 is refused as that, even if the bad bytes are in its reason.
@@ -37,7 +51,8 @@
   direction mark is malformed, and a `correct` of an unknown name is told that it has no result.
 - A `record` that's refused for an invisible character still creates a missing store, empty.
 - Each revision counts toward filling the table, and a full table is flushed by the next write that
-  adds one. Repeats aren't logged, so they don't count.
+  adds one. Repeats aren't logged, so they don't count. A rename's two revisions go into the same
+  table, even if it has room for only one.
 - A batch isn't all or nothing. It skips blank lines, and goes on after a refused line, whose answer
   is `refused line N: …` on standard output. It then exits with 1.
 - A batch refuses a last line that has no line ending, since its number may have been cut short.
