@@ -13,3 +13,11 @@ test "a reason's characters are only blamed if nothing else is wrong" {
   expect parse("correct A\u{7}1 -5 20 because") fails BadLine.wrong_words
   expect parse("record A1 500 20 because bad\u{7}grip") fails BadLine.wrong_words
 }
+
+test "a reason needs one character that can be seen" {
+  start = each("correct A1 500 20 because", "withdraw A1 because")
+  unseen = each("\u{200b}", "\u{200b} \u{ad}", "\u{3164}\u{fe0f}\u{e0001}")
+  expect parse("{start} {unseen}") fails BadLine.bad_reason
+  _ = parse("{start} {unseen} x")
+  _ = parse("{start} {unseen}x")
+}

@@ -663,6 +663,7 @@ test "a command with a malformed reason changes nothing" with scenarios {
     "'because it slipped'",
     "because a\u{7}b",
     "because a\u{a0}b",
+    "because \u{200b} \u{ad}",
   )
   with_machine(() => {
     succeed(["record A1 500 20"])
@@ -765,5 +766,31 @@ test "whatever fails during a flush that merges, a withdrawn result stays out" w
       "lab --table-size 2 withdraw B2 because bent",
       reads: listing_and_histories,
     )
+  })
+}
+
+// A store from a build that had no renames, and accepted invisible reasons. Its run has Al, with a
+// correction, and B2. Its log has B2's withdrawal.
+const invisible_reasons_run: List<Text> = [
+  "73706563696d656e2072756e20320aa203000049dec9e60262c1da4e82000dcaf819204e1a20a107c2646a82000d",
+  "caf81908521a08a50742c2ad42416c0261c1da4e82000dcaf81910271a801a064242328296afceb7813df6eb0100",
+  "01004000229040a1026e0d64fa42423283ad4287abfcfa0f1b07ec77b61842",
+]
+
+const invisible_reasons_log: List<Text> = [
+  "7265766973696f6e206c6f6720330ae81e5945574ad9454d3137e156f395ff2300000000000000c3573b910dd406",
+  "de82abed09f760a1040a3f766ba1a080f9010183ad4287abfcfa18511b9e141783182a02e81e5945574ad9454d31",
+  "37e156f395ff14000000000000007b48d3b8b4f1cb7ba103000049dec9e60261c1966143e2808b424232e81e5945",
+  "574ad9454d3137e156f395ff",
+]
+
+test "a stored reason with nothing but invisible characters stays as it is" with scenarios {
+  with_machine(() => {
+    write_hex("lab/00000001.run", invisible_reasons_run)
+    write_hex("lab/results.log", invisible_reasons_log)
+    for number in 0..each(0, 4) { succeed(["record S{number} 1 1"]) }
+    expect run_command("lab get B2") == complained(1, "B2 was withdrawn: \u{200b}")
+    expect run_command("lab history Al")
+      == printed("1\trecorded\t500\t20\t\n2\tcorrected\t501\t21\t\u{ad}\n")
   })
 }

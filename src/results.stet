@@ -11,9 +11,10 @@ fn is_word(text: Str) -> Bool {
 }
 
 // Returns the words with single spaces between them, or none unless they're one or more printable
-// words.
+// words with something to see in them.
 pub fn reason_of(words: [Str]) -> Text? {
-  if words.is_empty() or not words.all(is_word) { return none }
+  if not words.all(is_word) { return none }
+  if words.all(word => word.chars.all(c => unicode.is_default_ignorable(c))) { return none }
   words.join(" ")
 }
 
