@@ -3,9 +3,10 @@ import cli
 import io
 import system
 import ./batch
-import ./results { Measurement, Reading, Specimen, Write, reason_of }
+import ./results { Entry, Measurement, Reading, Specimen, Write, reason_of }
 import ./revision { Revision }
 import ./run as run_file
+import ./scan
 import ./store { Store }
 import ./stored { Stored }
 import ./write_log { WriteLog }
@@ -167,20 +168,44 @@ fn print_history(folder: Path, specimen: Str) -> u8 {
   0
 }
 
+// A line for each history that ends with a result, and nothing for one that ends with a withdrawal.
+spec fn newest_lines(entries: [Entry]) -> [u8] {
+  entries.flat_map(entry => {
+    if entry.revisions.last()?.measurement() is some(newest) {
+      newest.line(entry.specimen).bytes
+    } else {
+      []
+    }
+  })
+}
+
+fn print_newest(entries: [Entry]) {
+  claim if succeeds { io.printed() == newest_lines(entries) }
+
+  io.with_stdout(
+    add => for entry in entries {
+      if entry.revisions.last()?.measurement() is some(current) {
+        add(current.line(entry.specimen))
+      }
+    }
+  )
+}
+
 fn list(folder: Path) -> u8 {
   claim never uses files except [files.read]
-  claim if succeeds { Store.scan returned _ }
+  claim if succeeds { Store.open returned _ and Store.scan returned _ }
 
-  store = Store.open(folder)
-  io.with_stdout(
-    add => store.scan(
-      entries => for entry in entries {
-        if entry.revisions.last()?.measurement() is some(current) {
-          add(current.line(entry.specimen))
-        }
+  // It prints the result that each specimen's whole history ends with, and nothing else.
+  claim if succeeds { io.printed() == newest_lines(scan.passed_on()) }
+  claim every stored: Stored {
+    every Store.open returned store {
+      if succeeds and stored.is_source_of(store.runs) {
+        stored.is_listing(scan.passed_on(), store.memtable, store.runs)
       }
-    )
-  )
+    }
+  }
+
+  Store.open(folder).scan(entries => print_newest(entries))
   0
 }
 
