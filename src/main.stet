@@ -128,7 +128,9 @@ fn get(folder: Path, specimen: Str) -> u8 {
   match Store.open(folder).get(specimen) {
     none => report_unknown(specimen)
     some(:withdrawn(reason)) => report(exit_refused, "{specimen} was withdrawn: {reason}")
-    some(:earlier(current) | :recorded(current) | :corrected(current, _)) => {
+    some(
+      :earlier(current) | :recorded(current) | :corrected(current, _) | :renamed(current, _)
+    ) => {
       io.write_stdout(current.line(specimen))
       0
     }

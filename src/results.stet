@@ -29,7 +29,7 @@ pub spec fn is_visible(name: Str) -> Bool {
   every c in name.char_list() { not is_invisible(c) }
 }
 
-fn first_invisible(name: Str) -> Char? {
+pub fn first_invisible(name: Str) -> Char? {
   claim (result is none) == is_visible(name)
 
   name.chars.first_where(c => unicode.is_default_ignorable(c))
@@ -63,10 +63,11 @@ pub fn Measurement.columns(self) -> Text {
 pub fn Measurement.line(self, specimen: Str) -> Text { "{specimen}\t{@columns()}\n" }
 
 // A request to add a revision to a specimen's history.
-pub data Write { specimen: Text, revision: Revision } where revision is not :earlier(_)
+pub data Write { specimen: Text, revision: Revision }
+  where revision is not :earlier(_) | :renamed(_, _)
 
 pub fn Write.new(specimen: Specimen, revision: Revision) -> Write {
-  require revision is not :earlier(_)
+  require revision is not :earlier(_) | :renamed(_, _)
 
   Write { specimen, revision }
 }
@@ -82,6 +83,8 @@ pub type Refusal =
   | repeats(number: Int)
   | nothing_to_withdraw
   | withdrawn
+  | nothing_to_rename
+  | name_taken
 
 // The history already ends as this write would leave it.
 pub spec fn Write.matches_end_of(self, history: [Revision]) -> Bool {
@@ -191,6 +194,8 @@ pub fn Refusal.message(self, specimen: Str) -> Text {
     :repeats(number) => "{specimen} already had that change, as revision {number} (give a new reason to make it again)"
     :nothing_to_withdraw => "{specimen} has no result to withdraw"
     :withdrawn => "{specimen} was withdrawn (use correct with a reason to bring it back)"
+    :nothing_to_rename => "{specimen} has no result to rename"
+    :name_taken => "{specimen} already has a result"
   }
 }
 

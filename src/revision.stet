@@ -7,6 +7,7 @@ pub type Revision =
   | recorded(Measurement)
   | corrected(Measurement, reason: Text?)
   | withdrawn(reason: Text)
+  | renamed(Measurement, reason: Text)  // A first result that came from another name.
 
 // Some consecutive revisions of one specimen.
 pub type Revisions = List<Revision> where it.size > 0
@@ -14,7 +15,7 @@ pub type Revisions = List<Revision> where it.size > 0
 pub fn Revision.kind(self) -> Str {
   match self {
     :earlier(_) => "earlier"
-    :recorded(_) => "recorded"
+    :recorded(_) | :renamed(_, _) => "recorded"
     :corrected(_, _) => "corrected"
     :withdrawn(_) => "withdrawn"
   }
@@ -22,7 +23,8 @@ pub fn Revision.kind(self) -> Str {
 
 pub fn Revision.measurement(self) -> Measurement? {
   match self {
-    :earlier(measurement) | :recorded(measurement) | :corrected(measurement, _) => measurement
+    :earlier(measurement) | :recorded(measurement) => measurement
+    :corrected(measurement, _) | :renamed(measurement, _) => measurement
     :withdrawn(_) => none
   }
 }
@@ -31,7 +33,7 @@ fn Revision.reason(self) -> Text? {
   match self {
     :earlier(_) | :recorded(_) => none
     :corrected(_, reason) => reason
-    :withdrawn(reason) => reason
+    :withdrawn(reason) | :renamed(_, reason) => reason
   }
 }
 
@@ -40,7 +42,7 @@ pub fn Revision.line(self, number: Int) -> Text {
   "{number}\t{@kind()}\t{numbers}\t{@reason() else ""}\n"
 }
 
-pub fn Revision.is_first(self) -> Bool { self is :earlier(_) | :recorded(_) }
+pub fn Revision.is_first(self) -> Bool { self is :earlier(_) | :recorded(_) | :renamed(_, _) }
 
 // Two parts of a history as one. Nothing comes before a first revision, which is how an earlier
 // build's newest result hides its older ones.
