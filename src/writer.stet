@@ -219,20 +219,20 @@ pub spec fn are_logged(writes: [Write], refusals: [Refusal?]) -> Bool {
   }
 }
 
-// Why each of some writes is refused, if it is, and an entry for each that adds a revision.
-data Verdicts { refusals: List<Refusal?>, added: List<Entry> }
+// Why each of some writes is refused, if it is, and the entries of each that adds any.
+data Verdicts { refusals: List<Refusal?>, added: List<List<Entry>> }
 
 // `added` has the entries of the accepted writes that weren't in effect already, and no refused
 // one's.
-spec fn are_additions(added: [Entry], writes: [Write], refusals: [Refusal?]) -> Bool {
+spec fn are_additions(added: [List<Entry>], writes: [Write], refusals: [Refusal?]) -> Bool {
   refusals.size <= writes.size
     and (every i, refusal in refusals {
       if refusal is none {
-        added.has(writes[i].entry())
+        added.has([writes[i].entry()])
           or any Write.is_in_effect(asked) returned true { asked == writes[i] }
       }
     })
-    and every entry in added {
+    and every entry in all_of(added) {
       (any i in 0..refusals.size { refusals[i] is none and writes[i].entry() == entry })
         and any Write.refusal(asked) returned none { asked.entry() == entry }
     }
@@ -247,12 +247,14 @@ fn judge(writes: [Write], start: Store) -> Verdicts {
     if succeeds and stored.is_source_of(start.runs) {
       are_answers(result.refusals, writes, start, stored) and every specimen: Text {
         first = start.history_of(stored, specimen)
-        replayed(result.added, specimen, first) == after_writes(writes, specimen, first)
+        replayed(all_of(result.added), specimen, first) == after_writes(writes, specimen, first)
       }
     }
   }
 
-  var histories = Map<Text, List<Revision>>(), refusals = List<Refusal?>(), added = List<Entry>()
+  var histories = Map<Text, List<Revision>>()
+  var refusals = List<Refusal?>()
+  var added = List<List<Entry>>()
   for done, write in writes {
     invariant refusals.size == done and are_additions(added, writes, refusals)
     invariant every stored: Stored {
@@ -260,7 +262,7 @@ fn judge(writes: [Write], start: Store) -> Verdicts {
         are_answers(refusals, writes[..done], start, stored) and every specimen: Text {
           first = start.history_of(stored, specimen)
           now = after_writes(writes[..done], specimen, first)
-          replayed(added, specimen, first) == now
+          replayed(all_of(added), specimen, first) == now
             and if histories.get(specimen) is some(known) { known == now } else { first == now }
         }
       }
@@ -270,7 +272,7 @@ fn judge(writes: [Write], start: Store) -> Verdicts {
     refusal = write.refusal(history)
     if refusal is none and not write.is_in_effect(history) {
       history.push(write.revision)
-      added.push(write.entry())
+      added.push([write.entry()])
     }
 
     refusals.push(refusal)
@@ -287,19 +289,41 @@ spec fn has_added(now: Store, entries: [Entry], start: Store, stored: Stored) ->
   }
 }
 
-// Stores entries of one revision each, and flushes the table whenever it's full.
-fn Writer.commit_all(edit self, entries: [Entry]) {
-  claim before WriteLog.append(_, group) {
-    every entry in group { entries.has(entry) }
+spec fn all_of(additions: [List<Entry>]) -> [Entry] { additions.flat_map(entries => entries) }
+
+spec fn has_all(group: [Entry], entries: [Entry]) -> Bool {
+  every entry in entries { group.has(entry) }
+}
+
+// `group` has some of the additions, each of them whole, and nothing else.
+spec fn is_made_of(group: [Entry], additions: [List<Entry>]) -> Bool {
+  every entry in group {
+    any entries in additions { entries.has(entry) and has_all(group, entries) }
+  }
+}
+
+// Returns how many of the additions start while the table still has room.
+fn count_to_fill(additions: [List<Entry>], room: Int) -> Size {
+  claim result <= additions.size
+
+  var revisions = 0
+  for count, entries in additions {
+    if revisions >= room { return count }
+    revisions += entries.size
   }
 
-  claim every WriteLog.append(_, group) returned _ {
-    every entry in group { entries.has(entry) }
-  }
+  additions.size
+}
+
+// Stores each write's entries, of one revision each, and flushes the table whenever it's full. A
+// write's entries share an append, so that no crash or reader can come between a rename's two.
+fn Writer.commit_all(edit self, additions: [List<Entry>]) {
+  claim before WriteLog.append(_, group) { is_made_of(group, additions) }
+  claim every WriteLog.append(_, group) returned _ { is_made_of(group, additions) }
 
   claim if succeeds {
-    every entry in entries {
-      any WriteLog.append(_, group) returned _ { group.has(entry) }
+    every entries in additions {
+      any WriteLog.append(_, group) returned _ { has_all(group, entries) }
     }
   }
 
@@ -308,29 +332,37 @@ fn Writer.commit_all(edit self, entries: [Entry]) {
   spec start = old @store
   claim every stored: Stored {
     if succeeds and stored.is_behind(start.runs) {
-      stored.has_runs(@store.runs) and has_added(@store, entries, start, stored)
+      stored.has_runs(@store.runs) and has_added(@store, all_of(additions), start, stored)
     }
   }
 
   var done = 0
-  while done < entries.size {
-    invariant 0 <= done <= entries.size
+  while done < additions.size {
+    invariant 0 <= done <= additions.size
     invariant every i in 0..done {
-      any WriteLog.append(_, appended) returned _ { appended.has(entries[i]) }
+      any WriteLog.append(_, appended) returned _ { has_all(appended, additions[i]) }
     }
 
     invariant every stored: Stored {
       if stored.is_behind(start.runs) {
-        stored.has_runs(@store.runs) and has_added(@store, entries[..done], start, stored)
+        stored.has_runs(@store.runs) and has_added(@store, all_of(additions[..done]), start, stored)
       }
     }
 
     if @logged >= @table_size { @flush() }
-    group = copy entries[done..].first_items(@table_size - @logged)
+    end = done + count_to_fill(additions[done..], @table_size - @logged)
+    group = additions[done..end].flatten()
     spec middle = @store
     @commit(group)
-    proof groups_join(start, middle, @store, entries[..done + group.size], entries[..done], group)
-    done += group.size
+    proof groups_join(
+      start,
+      middle,
+      @store,
+      all_of(additions[..end]),
+      all_of(additions[..done]),
+      group,
+    )
+    done = end
   }
 }
 
