@@ -1,6 +1,7 @@
 // Many writes from one stream, a line for each, such as "record A1 512.5 21.3".
 import io
-import ./results { Measurement, Reading, Specimen, Thousandths, Write, reason_of }
+import ./results { Measurement, Reading, Specimen, Thousandths, reason_of }
+import ./write { Write }
 import ./writer { Writer }
 
 table BadLine | message: Str {
@@ -99,7 +100,7 @@ fn Progress.apply_lines(edit self, edit writer: Writer, input: [u8]) -> Text {
       :write => {
         write = writes[answered]
         answers.add(match refusals[answered] {
-          some(refusal) => @refuse(refusal.message(write.specimen))
+          some(refusal) => @refuse(write.explain(refusal))
           none => write.acknowledgment()
         })
 

@@ -3,12 +3,13 @@ import cli
 import io
 import system
 import ./batch
-import ./results { Entry, Measurement, Reading, Specimen, Write, reason_of }
+import ./results { Entry, Measurement, Reading, Specimen, reason_of }
 import ./revision { Revision }
 import ./run as run_file
 import ./scan
 import ./store { Store }
 import ./stored { Stored }
+import ./write { Write }
 import ./write_log { WriteLog }
 import ./writer { TableSize, Writer, are_logged }
 
@@ -95,9 +96,9 @@ fn write_one(folder: Path, table_size: TableSize, write: Write) -> u8 {
     any Writer.apply returned refusals { refusals == [none] }
   }
 
-  var writer = Writer.open(folder, table_size, may_create: write.revision is :recorded(_))
+  var writer = Writer.open(folder, table_size, may_create: write.is_record())
   if writer.apply([write])[0] is some(refusal) {
-    return report(exit_refused, refusal.message(write.specimen))
+    return report(exit_refused, write.explain(refusal))
   }
 
   io.write_stdout(write.acknowledgment())

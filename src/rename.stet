@@ -1,6 +1,6 @@
 // The rule for moving a result from one name to another. Throughout, `source` is the old name's
 // history and `target` is the new name's.
-import ./results { Measurement, Refusal, Specimen, first_invisible, is_visible }
+import ./results { Entry, Measurement, Refusal, Specimen, first_invisible, is_visible }
 import ./revision { Revision }
 
 pub type Rename {
@@ -31,6 +31,16 @@ pub fn Rename.arrival(self, values: Measurement, is_first: Bool) -> Revision {
 
 pub fn Rename.is_arrival(self, revision: Revision) -> Bool {
   revision is :renamed(_, reason) | :corrected(_, some(reason)) and reason == @arrival_reason
+}
+
+// These are its two halves, and nothing else.
+pub spec fn Rename.is_stored_as(self, entries: [Entry]) -> Bool {
+  entries is [departed, arrived]
+    and departed.specimen == @old_name
+    and departed.revisions == [@departure()]
+    and arrived.specimen == @new_name
+    and arrived.revisions is [revision]
+    and @is_arrival(revision)
 }
 
 pub spec fn current(history: [Revision]) -> Measurement? { history.last()?.measurement() }

@@ -62,19 +62,11 @@ pub fn Measurement.columns(self) -> Text {
 
 pub fn Measurement.line(self, specimen: Str) -> Text { "{specimen}\t{@columns()}\n" }
 
-// A request to add a revision to a specimen's history.
-pub data Write { specimen: Text, revision: Revision }
+// A write that adds a revision to just one specimen's history.
+pub data Update { specimen: Text, revision: Revision }
   where revision is not :earlier(_) | :renamed(_, _)
 
-pub fn Write.new(specimen: Specimen, revision: Revision) -> Write {
-  require revision is not :earlier(_) | :renamed(_, _)
-
-  Write { specimen, revision }
-}
-
-pub fn Write.entry(self) -> Entry { Entry { specimen: @specimen, revisions: [@revision] } }
-
-pub fn Write.acknowledgment(self) -> Text { "{@revision.kind()} {@specimen}\n" }
+pub fn Update.entry(self) -> Entry { Entry { specimen: @specimen, revisions: [@revision] } }
 
 pub type Refusal =
   | already_recorded
@@ -87,13 +79,13 @@ pub type Refusal =
   | name_taken
 
 // The history already ends as this write would leave it.
-pub spec fn Write.matches_end_of(self, history: [Revision]) -> Bool {
+pub spec fn Update.matches_end_of(self, history: [Revision]) -> Bool {
   history.last() is some(newest)
     and (newest == @revision or (@revision is :recorded(values) and newest.measurement() == values))
 }
 
 // The rule that `refusal` follows, for claims about histories of any length.
-pub spec fn Write.is_answered_by(self, refusal: Refusal?, history: [Revision]) -> Bool {
+pub spec fn Update.is_answered_by(self, refusal: Refusal?, history: [Revision]) -> Bool {
   is_record = @revision is :recorded(_)
   newest = history.last() else {
     if is_record {
@@ -116,7 +108,7 @@ pub spec fn Write.is_answered_by(self, refusal: Refusal?, history: [Revision]) -
   }
 }
 
-pub spec fn Write.adds_to(self, history: [Revision]) -> Bool {
+pub spec fn Update.adds_to(self, history: [Revision]) -> Bool {
   if @revision is :recorded(_) { return history.is_empty() and is_visible(@specimen) }
   history.last() is some(newest)
     and not history.has(@revision)
@@ -124,7 +116,7 @@ pub spec fn Write.adds_to(self, history: [Revision]) -> Bool {
 }
 
 // Such a write is acknowledged, and adds nothing.
-pub fn Write.is_in_effect(self, history: [Revision]) -> Bool {
+pub fn Update.is_in_effect(self, history: [Revision]) -> Bool {
   claim result == @matches_end_of(history)
 
   newest = history.last() else return false
@@ -136,7 +128,7 @@ pub fn Write.is_in_effect(self, history: [Revision]) -> Bool {
 }
 
 // Returns why a write can't be made, given its specimen's history.
-pub fn Write.refusal(self, history: [Revision]) -> Refusal? {
+pub fn Update.refusal(self, history: [Revision]) -> Refusal? {
   claim @is_answered_by(result, history)
   claim @adds_to(history) == (result is none and not @matches_end_of(history))
 
@@ -197,46 +189,4 @@ pub fn Refusal.message(self, specimen: Str) -> Text {
     :nothing_to_rename => "{specimen} has no result to rename"
     :name_taken => "{specimen} already has a result"
   }
-}
-
-// A specimen's history once these writes have been tried in order, if it began as `first`.
-pub spec fn after_writes(writes: [Write], specimen: Str, first: [Revision]) -> [Revision] {
-  // A history only grows, and only by what was written.
-  claim first.size <= result.size and result[..first.size] == first
-  claim every i in first.size..result.size {
-    any write in writes { write.specimen == specimen and write.revision == result[i] }
-  }
-
-  // No change is in it twice.
-  claim every i in first.size..result.size {
-    every before in 0..i { result[before] != result[i] }
-  }
-
-  // A withdrawn result only comes back by a correction with a reason.
-  claim every i in max(first.size, 1)..result.size {
-    if result[i - 1] is :withdrawn(_) { result[i] is :withdrawn(_) | :corrected(_, some(_)) }
-  }
-
-  // Only its first revision is a record, so a record never changes a result.
-  claim every i in first.size..result.size { (result[i] is :recorded(_)) == (i == 0) }
-
-  // No new specimen has an invisible character in its name.
-  claim if first.is_empty() and not result.is_empty() { is_visible(specimen) }
-
-  last = writes.last() else return first
-  history = after_writes(writes[..writes.size - 1], specimen, first)
-  if last.specimen == specimen and last.adds_to(history) {
-    history + [last.revision]
-  } else {
-    history
-  }
-}
-
-// Once a write has been accepted, sending it again changes nothing, whatever has come between.
-pub proof fn resending_changes_nothing(write: Write, history: List<Revision>, between: [Write]) {
-  require write.refusal(history) is none
-
-  spec accepted = after_writes([write], write.specimen, history)
-  spec later = after_writes(between, write.specimen, accepted)
-  claim after_writes([write], write.specimen, later) == later
 }

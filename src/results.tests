@@ -1,7 +1,7 @@
 const first = Measurement { strength: 512.5, stretch: 20 }
 const second = Measurement { strength: 512.5, stretch: 20.001 }
 
-fn write_of(revision: Revision) -> Write { Write("A1", revision) }
+fn write_of(revision: Revision) -> Update { Update { specimen: "A1", revision } }
 
 test "a record adds a result or repeats it, and never changes it" {
   expect write_of(:recorded(first)).refusal([]) is none
@@ -28,7 +28,7 @@ test "a new name is refused for its first invisible character, and not for one t
     ("Su\u{308}d\u{2010}1", none),
   )
 
-  expect Write(name, :recorded(first)).refusal([]) == refusal
+  expect Update { specimen: name, revision: :recorded(first) }.refusal([]) == refusal
 }
 
 test "a line shows the numbers exactly" {

@@ -2,12 +2,14 @@
 import io
 import ./log_format { Base }
 import ./memtable { Memtable }
-import ./results { Entry, Refusal, Write, after_writes, is_visible }
+import ./rename { Rename }
+import ./results { Entry, Refusal, Update, is_visible }
 import ./revision { Revision, joined }
 import ./run { Run, RunInfo }
 import ./sorted_entries
 import ./store { NoStore, Store }
 import ./stored { Stored, replayed }
+import ./write { Write, after_writes }
 import ./write_log { WriteLog }
 
 part proofs/writer
@@ -110,28 +112,31 @@ fn remove_leftovers(folder: io.Folder, needed: [RunInfo]) {
   }
 }
 
-// Each write was judged by the history that its specimen had after the earlier ones.
 spec fn are_answers(refusals: [Refusal?], writes: [Write], start: Store, stored: Stored) -> Bool {
   refusals.size == writes.size and every i, write in writes {
-    specimen = write.specimen
-    history = after_writes(writes[..i], specimen, start.history_of(stored, specimen))
-    write.is_answered_by(refusals[i], history)
+    write.is_answered_by(refusals[i], writes[..i], start, stored)
   }
 }
 
 // `now` is `start` with the writes that should be accepted, and no other change.
 spec fn is_outcome(now: Store, writes: [Write], start: Store, stored: Stored) -> Bool {
   every specimen: Text {
-    now.history_of(stored, specimen)
-      == after_writes(writes, specimen, start.history_of(stored, specimen))
+    now.history_of(stored, specimen) == after_writes(writes, specimen, start, stored)
   }
 }
 
-// Each correction or withdrawal that wasn't refused is in its specimen's history.
+// Each correction or withdrawal that wasn't refused is in its specimen's history, and each such
+// rename is in both of its names'.
 spec fn has_accepted(now: Store, writes: [Write], refusals: [Refusal?], stored: Stored) -> Bool {
   every i, write in writes {
-    if refusals.get(i) is some(none) and write.revision is not :recorded(_) {
-      now.history_of(stored, write.specimen).has(write.revision)
+    if refusals.get(i) is some(none) and not write.is_record() {
+      match write {
+        :update(update) => now.history_of(stored, update.specimen).has(update.revision)
+        :rename(rename) => rename.is_in(
+          now.history_of(stored, rename.old_name),
+          now.history_of(stored, rename.new_name),
+        )
+      }
     }
   }
 }
@@ -145,19 +150,17 @@ pub fn Writer.apply(edit self, writes: [Write]) -> List<Refusal?> {
 
   claim if succeeds { are_logged(writes, result) }
 
-  // A refused write stays out of the log, even if the append fails.
-  claim before WriteLog.append(_, entries) {
-    every entry in entries {
-      any Write.refusal(write) returned none { write.entry() == entry }
+  // A refused write stays out of the log, and so does half of a rename, even if the append fails.
+  claim before WriteLog.append(_, group) {
+    any judge returned verdicts {
+      is_made_of(group, verdicts.added) and are_additions(verdicts.added, writes, verdicts.refusals)
     }
   }
 
   claim if succeeds {
-    every WriteLog.append(_, entries) returned _ {
-      every entry in entries {
-        any i in 0..writes.size { result[i] is none and writes[i].entry() == entry }
-      }
-    }
+    last judge returned verdicts
+      and are_additions(verdicts.added, writes, result)
+      and every WriteLog.append(_, group) returned _ { is_made_of(group, verdicts.added) }
   }
 
   // After a failed sync, a later one could succeed and still leave a hole in the log. So no failure
@@ -175,7 +178,7 @@ pub fn Writer.apply(edit self, writes: [Write]) -> List<Refusal?> {
     }
   }
 
-  // Every revision keeps its place, and each accepted correction or withdrawal has one.
+  // Every revision keeps its place, and each accepted correction, withdrawal or rename has one.
   claim every stored: Stored {
     if succeeds and stored.is_behind(start.runs) {
       every specimen: Text {
@@ -209,12 +212,42 @@ pub fn Writer.apply(edit self, writes: [Write]) -> List<Refusal?> {
   refusals
 }
 
-// Each accepted write has been synced to the log, unless it was already in effect.
+spec fn is_stored_as(write: Write, entries: [Entry]) -> Bool {
+  match write {
+    :update(update) => entries == [update.entry()]
+    :rename(rename) => rename.is_stored_as(entries)
+  }
+}
+
+// All of the write's entries are in `group`.
+spec fn is_within(write: Write, group: [Entry]) -> Bool {
+  match write {
+    :update(update) => group.has(update.entry())
+    :rename(rename) => any departed in group {
+      any arrived in group { rename.is_stored_as([departed, arrived]) }
+    }
+  }
+}
+
+spec fn was_allowed(write: Write) -> Bool {
+  match write {
+    :update(update) => any Update.refusal(asked) returned none { asked == update }
+    :rename(rename) => any Rename.refusal(asked) returned none { asked == rename }
+  }
+}
+
+spec fn was_in_effect(write: Write) -> Bool {
+  match write {
+    :update(update) => any Update.is_in_effect(asked) returned true { asked == update }
+    :rename(rename) => any Rename.is_in_effect(asked) returned true { asked == rename }
+  }
+}
+
+// Each accepted write has been synced to the log in one append, unless it was already in effect.
 pub spec fn are_logged(writes: [Write], refusals: [Refusal?]) -> Bool {
   every i, write in writes {
     if refusals.get(i) is some(none) {
-      (any Write.is_in_effect(asked) returned true { asked == write })
-        or any WriteLog.append(_, entries) returned _ { entries.has(write.entry()) }
+      was_in_effect(write) or any WriteLog.append(_, group) returned _ { is_within(write, group) }
     }
   }
 }
@@ -228,14 +261,26 @@ spec fn are_additions(added: [List<Entry>], writes: [Write], refusals: [Refusal?
   refusals.size <= writes.size
     and (every i, refusal in refusals {
       if refusal is none {
-        added.has([writes[i].entry()])
-          or any Write.is_in_effect(asked) returned true { asked == writes[i] }
+        was_in_effect(writes[i]) or any entries in added { is_stored_as(writes[i], entries) }
       }
     })
-    and every entry in all_of(added) {
-      (any i in 0..refusals.size { refusals[i] is none and writes[i].entry() == entry })
-        and any Write.refusal(asked) returned none { asked.entry() == entry }
+    and every entries in added {
+      any i in 0..refusals.size {
+        refusals[i] is none and is_stored_as(writes[i], entries) and was_allowed(writes[i])
+      }
     }
+}
+
+// The histories that have been read so far, with what the accepted writes add to them.
+type Histories = Map<Text, List<Revision>>
+
+spec fn history_in(
+  histories: Histories,
+  specimen: Str,
+  start: Store,
+  stored: Stored,
+) -> [Revision] {
+  if histories.get(specimen) is some(known) { known } else { start.history_of(stored, specimen) }
 }
 
 // Each history is read only once, however many of the writes are for its specimen.
@@ -247,38 +292,70 @@ fn judge(writes: [Write], start: Store) -> Verdicts {
     if succeeds and stored.is_source_of(start.runs) {
       are_answers(result.refusals, writes, start, stored) and every specimen: Text {
         first = start.history_of(stored, specimen)
-        replayed(all_of(result.added), specimen, first) == after_writes(writes, specimen, first)
+        replayed(all_of(result.added), specimen, first)
+          == after_writes(writes, specimen, start, stored)
       }
     }
   }
 
-  var histories = Map<Text, List<Revision>>()
-  var refusals = List<Refusal?>()
-  var added = List<List<Entry>>()
+  var histories = Histories(), refusals = List<Refusal?>(), added = List<List<Entry>>()
   for done, write in writes {
     invariant refusals.size == done and are_additions(added, writes, refusals)
     invariant every stored: Stored {
       if stored.is_source_of(start.runs) {
         are_answers(refusals, writes[..done], start, stored) and every specimen: Text {
-          first = start.history_of(stored, specimen)
-          now = after_writes(writes[..done], specimen, first)
-          replayed(all_of(added), specimen, first) == now
-            and if histories.get(specimen) is some(known) { known == now } else { first == now }
+          now = after_writes(writes[..done], specimen, start, stored)
+          replayed(all_of(added), specimen, start.history_of(stored, specimen)) == now
+            and history_in(histories, specimen, start, stored) == now
         }
       }
     }
 
-    edit history = histories.get_or_insert_by(write.specimen, () => start.history(write.specimen))
-    refusal = write.refusal(history)
-    if refusal is none and not write.is_in_effect(history) {
-      history.push(write.revision)
-      added.push([write.entry()])
+    Verdict { refusal, entries } = match write {
+      :update(update) => judge_update(update, edit histories, start)
+      :rename(rename) => judge_rename(rename, edit histories, start)
     }
 
     refusals.push(refusal)
+    if not entries.is_empty() { added.push(entries) }
   }
 
   Verdicts { refusals, added }
+}
+
+// A write that's in effect already has neither a refusal nor entries.
+data Verdict { refusal: Refusal? = none, entries: List<Entry> = [] }
+
+fn judge_update(update: Update, edit histories: Histories, start: Store) -> Verdict {
+  edit history = histories.get_or_insert_by(update.specimen, () => start.history(update.specimen))
+  refusal = update.refusal(history)
+  if refusal is not none or update.is_in_effect(history) { return Verdict { refusal } }
+
+  history.push(update.revision)
+  Verdict { entries: [update.entry()] }
+}
+
+fn judge_rename(rename: Rename, edit histories: Histories, start: Store) -> Verdict {
+  (old_name, new_name) = (rename.old_name, rename.new_name)
+  if not histories.has(old_name) { histories[old_name] = start.history(old_name) }
+  if not histories.has(new_name) { histories[new_name] = start.history(new_name) }
+
+  source = histories[old_name]
+  target = histories[new_name]
+  refusal = rename.refusal(source, target)
+  if refusal is not none or rename.is_in_effect(source, target) { return Verdict { refusal } }
+
+  values = source.last()?.measurement() else panic("a rename that's allowed has a result to move")
+  departure = rename.departure()
+  arrival = rename.arrival(values, is_first: target.is_empty())
+  histories[old_name].push(departure)
+  histories[new_name].push(arrival)
+  Verdict {
+    entries: [
+      Entry { specimen: old_name, revisions: [departure] },
+      Entry { specimen: new_name, revisions: [arrival] },
+    ],
+  }
 }
 
 // `now` is `start` with these entries, and no other change.

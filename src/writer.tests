@@ -19,7 +19,7 @@ table Label | text: Str         | invisible: Char? {
   marked_a  | "\u{feff}a\u{ad}" | '\u{feff}'
 }
 
-type Action = record | correct(Why?) | withdraw(Why)
+type Action = record | correct(Why?) | withdraw(Why) | rename(to: Label, Why)
 type Why = bent | slipped
 data Change { action: Action, label: Label, strength: Strength }
 type Step = apply(List<Change>) | reopen(SmallTable) | cut_power(seed: u8)
@@ -29,6 +29,7 @@ fn Change.write(self) -> Write {
     :record => :recorded(measured(@strength))
     :correct(why) => :corrected(measured(@strength), copy why?.name)
     :withdraw(why) => :withdrawn(why.name)
+    :rename(to, why) => return :rename(Rename(@label.text, to.text, why.name))
   })
 }
 
@@ -43,8 +44,35 @@ fn listing(folder: Path = "lab") -> List<Entry> { entries_in(Store.open(folder))
 // The model is one Map, with no log and no runs.
 type Model = Map<Label, List<Revision>>
 
+fn rename_in_model(edit model: Model, label: Label, to: Label, why: Why) -> Refusal? {
+  source = copy model.get(label) else []
+  target = copy model.get(to) else []
+  departure = Revision.withdrawn("renamed to {to.text}: {why.name}")
+  reason = "renamed from {label.text}: {why.name}"
+
+  // No generated reason looks like a rename's, so only this rename can have left these.
+  if source.last() == departure and target.last()?.line(1).ends_with("\t{reason}\n") == true {
+    return none
+  }
+
+  values = source.last()?.measurement() else return :nothing_to_rename
+  if target.last()?.measurement() is not none { return :name_taken }
+  if source.find(departure) is some(i) { return :repeats(i + 1) }
+  if target.is_empty() and to.invisible is some(c) { return :invisible(c) }
+
+  model[label] = source + [departure]
+  model[to] = if target.is_empty() {
+    [:renamed(values, reason)]
+  } else {
+    target + [:corrected(values, reason)]
+  }
+
+  none
+}
+
 fn change_model(edit model: Model, change: Change) -> Refusal? {
-  revision = change.write().revision
+  if change.action is :rename(to, why) { return rename_in_model(edit model, change.label, to, why) }
+  :update(Update { revision, .. }) = change.write() else panic("it isn't a rename")
   edit history = model.get(change.label) else {
     if change.action is :correct(_) { return :not_recorded }
     if change.action is :withdraw(_) { return :nothing_to_withdraw }
@@ -116,15 +144,20 @@ test "the store agrees with a plain map" (
   }
 }
 
-// With one specimen, histories get long enough to be spread over several runs.
+// With two specimens, histories get long enough to be spread over several runs.
 test "no acknowledged write changes a history when it's sent again, at any later time" (
   table_size: SmallTable,
-  changes: List<(Action, Strength)>,
+  changes: List<(Action, Strength, Bool)>,
 ) {
   var model = Model(), acknowledged = List<Write>()
-  for (action, strength) in changes {
+  for (action, strength, is_back) in changes {
     var writer = Writer.open("lab", table_size, may_create: true)
-    change = Change { action, label: :a, strength }
+    change = match action {
+      :rename(_, why) if is_back => Change { action: :rename(:a, why), label: :b, strength }
+      :rename(_, why) => Change { action: :rename(:b, why), label: :a, strength }
+      else => Change { action, label: :a, strength }
+    }
+
     refusal = change_model(edit model, change)
     expect writer.apply([change.write()]) == [refusal]
     if refusal is none { acknowledged.push(change.write()) }
@@ -149,6 +182,28 @@ test "the write after the table fills flushes it, even if it holds only one spec
   record(edit writer, "b")
   expect io.list_names("lab") == ["00000001.run", "results.log"]
   expect Store.open("lab").memtable.sorted_entries() == [entry_of("b", 1)]
+}
+
+test "a rename's two revisions go into one table, even if it has room for only one" {
+  var writer = Writer.open("lab", 2, may_create: true)
+  expect writer.apply([write_of("a"), :rename(Rename("a", "b", "mistyped"))]) == [none, none]
+  expect Store.open("lab").memtable.revision_count() == 3
+
+  record(edit writer, "c")
+  expect Store.open("lab").memtable.sorted_entries() == [entry_of("c", 1)]
+}
+
+test "a rename that's refused or in effect changes no file, even if the table is full" {
+  var writer = Writer.open("lab", each(1, 100), may_create: true)
+  for specimen in ["a", "c"] { record(edit writer, specimen) }
+  renames = [("a", "b"), ("a", "d"), ("b", "c"), ("b", "d\u{ad}")].map(
+    ((old_name, new_name)) => Write.rename(Rename(old_name, new_name, "mistyped"))
+  )
+  expect writer.apply(renames[..1]) == [none]
+
+  before = copy Fs.files
+  expect writer.apply(renames) == [none, :nothing_to_rename, :name_taken, :invisible('\u{ad}')]
+  expect Fs.files == before
 }
 
 test "a repeat changes no file, even if the table is full" {

@@ -67,23 +67,6 @@ proof fn groups_join(
   }
 }
 
-proof fn revision_stays(
-  writes: [Write],
-  done: Int,
-  specimen: Str,
-  first: [Revision],
-  kept: Revision,
-) {
-  require 0 <= done <= writes.size
-  claim if after_writes(writes[..done], specimen, first).has(kept) {
-    after_writes(writes, specimen, first).has(kept)
-  }
-
-  if done < writes.size {
-    revision_stays(writes[..writes.size - 1], done, specimen, first, kept)
-  }
-}
-
 proof fn accepted_are_kept(
   end: Store,
   writes: [Write],
@@ -93,13 +76,4 @@ proof fn accepted_are_kept(
 ) {
   require are_answers(refusals, writes, start, stored), is_outcome(end, writes, start, stored)
   claim has_accepted(end, writes, refusals, stored)
-
-  prove every i, write in writes {
-    if refusals[i] is none and write.revision is not :recorded(_) {
-      end.history_of(stored, write.specimen).has(write.revision)
-    }
-  } by {
-    first = start.history_of(stored, write.specimen)
-    revision_stays(writes, i + 1, write.specimen, first, write.revision)
-  }
 }
