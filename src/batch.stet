@@ -1,5 +1,6 @@
 // Many writes from one stream, a line for each, such as "record A1 512.5 21.3".
 import io
+import ./rename { Rename }
 import ./results { Measurement, Reading, Specimen, Thousandths, reason_of }
 import ./write { Write }
 import ./writer { Writer }
@@ -7,6 +8,7 @@ import ./writer { Writer }
 table BadLine | message: Str {
   not_utf8    | "it isn't UTF-8"
   wrong_words | "expected record SPECIMEN STRENGTH STRETCH, correct SPECIMEN STRENGTH STRETCH [because REASON] or withdraw SPECIMEN because REASON"
+  bad_rename  | "expected rename OLD NEW because REASON"
   bad_name    | "a specimen's name has to be one word of printable characters"
   bad_number  | "a number has to be 0 or more, with at most three decimal places"
   bad_reason  | "a reason has to be printable"
@@ -42,6 +44,9 @@ fn parse(line: [u8]) -> Write {
     )
     ["withdraw", name, "because", _, ..] =>
       Write(parse_name(name), :withdrawn(parse_reason(words[3..])))
+    ["rename", old_name, new_name, "because", _, ..] =>
+      :rename(Rename(parse_name(old_name), parse_name(new_name), parse_reason(words[4..])))
+    ["rename", ..] => fail BadLine.bad_rename
     else => fail BadLine.wrong_words
   }
 }

@@ -15,9 +15,20 @@ test "a reason's characters are only blamed if nothing else is wrong" {
 }
 
 test "a reason needs one character that can be seen" {
-  start = each("correct A1 500 20 because", "withdraw A1 because")
+  start = each("correct A1 500 20 because", "withdraw A1 because", "rename Al A1 because")
   unseen = each("\u{200b}", "\u{200b} \u{ad}", "\u{3164}\u{fe0f}\u{e0001}")
   expect parse("{start} {unseen}") fails BadLine.bad_reason
   _ = parse("{start} {unseen} x")
   _ = parse("{start} {unseen}x")
+}
+
+test "a rename is blamed for its shape, then its names, and then its reason" {
+  for line in ["rename", " rename a", "rename a because x", "rename a\u{7} b since x"] {
+    expect parse(line) fails BadLine.bad_rename
+  }
+
+  expect parse("Rename a b because x") fails BadLine.wrong_words
+  expect parse("rename a\u{7} b because \u{7}") fails BadLine.bad_name
+  expect parse("rename a b\u{7} because \u{7}") fails BadLine.bad_name
+  expect parse("rename a b because \u{7}") fails BadLine.bad_reason
 }

@@ -3,6 +3,7 @@ import cli
 import io
 import system
 import ./batch
+import ./rename { Rename }
 import ./results { Entry, Measurement, Reading, Specimen, reason_of }
 import ./revision { Revision }
 import ./run as run_file
@@ -66,10 +67,12 @@ type Command =
   // replace a result, optionally ending with: because REASON
   | correct(specimen: Specimen, strength: Reading, stretch: Reading, because: OptionalReason)
   | withdraw(specimen: Specimen, because: Reason)  // take a result out, ending with: because REASON
+  // move a result to another name, ending with: because REASON
+  | rename(old: Specimen, new: Specimen, because: Reason)
   | get(specimen: Specimen)  // print a specimen's newest result
   | history(specimen: Specimen)  // print a specimen's revisions, oldest first
   | list  // print every specimen's newest result, in order
-  | batch  // make the record, correct or withdraw on each line of standard input
+  | batch  // make the record, correct, withdraw or rename on each line of standard input
 
 type Reason = List<cli.AnyText>
   where reason_in(it) is not none, "has to be the word because, and then printable words"
@@ -226,6 +229,10 @@ fn run(options: Options) -> u8 {
     :withdraw(specimen, because) => {
       reason = reason_in(because) else panic("a Reason has one")
       write_one(folder, table_size, Write(specimen, :withdrawn(reason)))
+    }
+    :rename(old_name, new_name, because) => {
+      reason = reason_in(because) else panic("a Reason has one")
+      write_one(folder, table_size, :rename(Rename(old_name, new_name, reason)))
     }
     :get(specimen) => get(folder, specimen)
     :history(specimen) => print_history(folder, specimen)

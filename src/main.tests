@@ -92,7 +92,7 @@ test "a bad number is refused, and never rounded" with scenarios {
   })
 }
 
-test "a correction, a withdrawal or a read doesn't create a store" with scenarios {
+test "a correction, a withdrawal, a rename or a read doesn't create a store" with scenarios {
   with_machine(() => {
     if each(false, true) {
       write_file("lab/readme.txt", "The folder is there, with no store in it.")
@@ -101,6 +101,7 @@ test "a correction, a withdrawal or a read doesn't create a store" with scenario
     for command in [
       "correct A1 500 20",
       "withdraw A1 because bent",
+      "rename Al A1 because mistyped",
       "get A1",
       "history A1",
       "list",
@@ -669,6 +670,7 @@ test "a command with a malformed reason changes nothing" with scenarios {
     succeed(["record A1 500 20"])
     expect run_command("lab correct A1 501 21 {ending}").exit_code == 2
     expect run_command("lab withdraw A1 {ending}").exit_code == 2
+    expect run_command("lab rename A1 B2 {ending}").exit_code == 2
     expect run_command("lab record A1 500 20 because new").exit_code == 2
     expect run_command("lab history A1") == printed("1\trecorded\t500\t20\t\n")
   })
@@ -792,5 +794,105 @@ test "a stored reason with nothing but invisible characters stays as it is" with
     expect run_command("lab get B2") == complained(1, "B2 was withdrawn: \u{200b}")
     expect run_command("lab history Al")
       == printed("1\trecorded\t500\t20\t\n2\tcorrected\t501\t21\t\u{ad}\n")
+  })
+}
+
+test "results are renamed and swapped, and each history names the other" with scenarios {
+  lab = "lab --table-size {each(1, 2, 3, 100)}"
+  with_machine(() => {
+    first_batch = text_of([
+      "record Al 512.5 21.3",
+      "correct Al 521.5 21.3",
+      "record B2 498 19",
+      "record C3 505 20",
+      "rename Z9 B2 because mistyped",
+      "rename Al B2 because mistyped",
+      "rename Al Al because mistyped",
+      "rename Al A1",
+      "rename Al A1 because",
+      "withdraw C3 because \u{200b} \u{ad}",
+    ])
+    expect run_command("{lab} batch", input: first_batch) == partly_refused([
+      "recorded Al",
+      "corrected Al",
+      "recorded B2",
+      "recorded C3",
+      "refused line 5: Z9 has no result to rename",
+      "refused line 6: B2 already has a result",
+      "refused line 7: Al already has a result",
+      "refused line 8: expected rename OLD NEW because REASON",
+      "refused line 9: expected rename OLD NEW because REASON",
+      "refused line 10: a reason has to be printable",
+    ])
+
+    expect run_command("{lab} rename Al A1 because 'label was' misread")
+      == printed("renamed Al to A1\n")
+    second_batch = text_of([
+      "rename Al A1 because label was misread",
+      "rename Al D4 because mistyped",
+      "record A1 521.50 21.3",
+      "rename B2 spare because swapped",
+      "rename C3 B2 because swapped",
+      "rename spare C3 because swapped",
+      "correct A1 520 21.3",
+    ])
+    expect run_command("{lab} batch", input: second_batch) == partly_refused([
+      "renamed Al to A1",
+      "refused line 2: Al has no result to rename",
+      "recorded A1",
+      "renamed B2 to spare",
+      "renamed C3 to B2",
+      "renamed spare to C3",
+      "corrected A1",
+    ])
+
+    expect run_command("lab get Al")
+      == complained(1, "Al was withdrawn: renamed to A1: label was misread")
+    expect run_command("lab history A1") == printed(text_of([
+      "1\trecorded\t521.5\t21.3\trenamed from Al: label was misread",
+      "2\tcorrected\t520\t21.3\t",
+    ]))
+    expect run_command("lab history B2") == printed(text_of([
+      "1\trecorded\t498\t19\t",
+      "2\twithdrawn\t\t\trenamed to spare: swapped",
+      "3\tcorrected\t505\t20\trenamed from C3: swapped",
+    ]))
+    expect run_command("lab rename A1 D4").exit_code == 2
+    expect run_command("lab list") == printed("A1\t520\t21.3\nB2\t505\t20\nC3\t498\t19\n")
+  })
+}
+
+test "a swap that's sent again isn't undone, unless it has a new reason" with scenarios {
+  swap =
+    "rename A1 spare because mixed\nrename B2 A1 because mixed\nrename spare B2 because mixed\n"
+  answers = "renamed A1 to spare\nrenamed B2 to A1\nrenamed spare to B2\n"
+  with_machine(() => {
+    succeed(["record A1 500 20", "record B2 400 10"])
+    expect run_command("lab batch", input: swap) == printed(answers)
+    expect run_command("lab batch", input: swap) == partly_refused([
+      "refused line 1: {already_had(2)}",
+      "refused line 2: A1 already has a result",
+      "renamed spare to B2",  // Both histories still end with this one.
+    ])
+    expect run_command("lab list") == printed("A1\t400\t10\nB2\t500\t20\n")
+
+    expect run_command("lab batch", input: swap.replace("mixed", "not mixed")) == printed(answers)
+    expect run_command("lab list") == printed("A1\t500\t20\nB2\t400\t10\n")
+  })
+}
+
+test "a rename moves a result off a name with an invisible character, and starts no such name"
+    with scenarios {
+  spaced = "B\u{200b}2"
+  with_machine(() => {
+    write_hex("lab/00000001.run", invisible_names_run)
+    write_hex("lab/results.log", invisible_names_log)
+    succeed(["rename {spaced} B2 because pasted"])
+    expect run_command("lab rename B2 B\u{ad}2 because pasted")
+      == complained(1, "the name has an invisible character, U+00AD")
+    expect run_command("lab get B2") == printed("B2\t498\t19\n")
+
+    succeed(["rename B2 {spaced} because it was right"])
+    expect run_command("lab get {spaced}") == printed("{spaced}\t498\t19\n")
   })
 }

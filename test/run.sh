@@ -28,3 +28,6 @@ check 0 'C3\t505\t20.5' lab get C3
 check 0 'withdrawn B2' lab withdraw B2 because slipped 'in the' grips
 check 1 '' lab get B2
 check 0 '1\trecorded\t498.25\t19\t\n2\tcorrected\t489.25\t19\t\n3\twithdrawn\t\t\tslipped in the grips' lab history B2
+check 0 'renamed C3 to D4' lab rename C3 D4 because mistyped
+check 1 '' lab rename D4 A1 because mistyped
+check 0 '1\trecorded\t505\t20.5\trenamed from C3: mistyped' lab history D4
