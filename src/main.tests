@@ -281,6 +281,7 @@ table Concurrent | arguments: Str {
   rival_record   | "lab record B2 401 11"
   correct        | "lab correct A1 503 23"
   withdraw       | "lab withdraw A1 because bent"
+  rename         | "lab --table-size 1 rename A1 B2 because mistyped"
   merge          | "lab --table-size 1 correct A1 502 22"
   get            | "lab get C3"
   history        | "lab history A1"
@@ -894,5 +895,17 @@ test "a rename moves a result off a name with an invisible character, and starts
 
     succeed(["rename B2 {spaced} because it was right"])
     expect run_command("lab get {spaced}") == printed("{spaced}\t498\t19\n")
+  })
+}
+
+// With these sizes, the table is full or has room for just one of the rename's revisions.
+test "whatever fails, a rename leaves its result under just one name" with scenarios {
+  table_size = each(1, 2, 3)
+  with_machine(() => {
+    succeed(["record A1 500 20", "record C3 300 5", "correct A1 501 21", "record D4 200 2"])
+    check_all_or_nothing(
+      "lab --table-size {table_size} rename A1 B2 because mistyped",
+      reads: listing_and_histories,
+    )
   })
 }

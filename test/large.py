@@ -1,7 +1,7 @@
 #!/usr/bin/env python3
 """Stores a million specimens out of order, corrects a third, and checks the whole listing.
 
-Then it gives one of them a long history.
+Then it gives one of them a long history, and renames a tenth of them.
 """
 import os
 import resource
@@ -38,3 +38,10 @@ assert run("history", "S0000001") == "1\trecorded\t1\t20\t\n" + "".join(
     f"{number}\tcorrected\t5\t21\t{reason}\n" for number, reason in enumerate(reasons, 2)
 )
 assert resource.getrusage(resource.RUSAGE_CHILDREN).ru_utime - started < 10, "a long history is slow"
+
+moved = [n for n in shuffled if n % 10 == 0]
+answers = run("batch", lines=(f"rename S{n:07} T{n:07} because mistyped\n" for n in moved))
+assert answers == "".join(f"renamed S{n:07} to T{n:07}\n" for n in moved)
+assert run("list") == "S0000001\t5\t21\n" + "".join(
+    [row(n) for n in range(2, COUNT) if n % 10 != 0] + ["T" + row(n)[1:] for n in sorted(moved)]
+)
