@@ -11,6 +11,8 @@ pub type Rename {
 }
 
 pub fn Rename.new(old_name: Specimen, new_name: Specimen, reason: Str) -> Rename {
+  claim result.old_name == old_name and result.new_name == new_name
+
   Rename {
     old_name,
     new_name,

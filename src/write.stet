@@ -5,6 +5,8 @@ import ./revision { Revision }
 import ./store { Store }
 import ./stored { Stored }
 
+part proofs/write
+
 pub type Write = update(Update) | rename(Rename)
 
 pub fn Write.new(specimen: Specimen, revision: Revision) -> Write {
@@ -115,6 +117,53 @@ pub spec fn Write.is_answered_by(
   }
 }
 
+// A refused write changes no history.
+pub proof fn refusal_changes_nothing(
+  write: Write,
+  refusal: Refusal,
+  earlier: [Write],
+  start: Store,
+  stored: Stored,
+) {
+  require write.is_answered_by(refusal, earlier, start, stored)
+  claim every specimen: Text {
+    after_writes(earlier + [write], specimen, start, stored)
+      == after_writes(earlier, specimen, start, stored)
+  }
+}
+
+pub proof fn rename_moves_one_result(
+  rename: Rename,
+  earlier: [Write],
+  start: Store,
+  stored: Stored,
+) {
+  require Write.rename(rename).is_answered_by(none, earlier, start, stored)
+
+  spec writes = earlier + [Write.rename(rename)]
+  spec source = after_writes(earlier, rename.old_name, start, stored)
+  spec target = after_writes(earlier, rename.new_name, start, stored)
+  spec new_source = after_writes(writes, rename.old_name, start, stored)
+  spec new_target = after_writes(writes, rename.new_name, start, stored)
+
+  // The result is under the new name alone, and has replaced no other.
+  claim current(new_source) is none and current(new_target) is not none
+  claim if current(target) is not none { new_source == source and new_target == target }
+
+  // The new name gets just the values that the old one had, and each gains one revision.
+  claim if current(source) is some(values) {
+    current(new_target) == values
+      and new_source == source + [rename.departure()]
+      and new_target == target + [rename.arrival(values, target.is_empty())]
+  }
+
+  claim every other: Text {
+    if other != rename.old_name and other != rename.new_name {
+      after_writes(writes, other, start, stored) == after_writes(earlier, other, start, stored)
+    }
+  }
+}
+
 // Once a write has been accepted, sending it again changes nothing, whatever has come between.
 pub proof fn resending_changes_nothing(writes: [Write], sent: Int, start: Store, stored: Stored) {
   require 0 <= sent < writes.size, writes[sent].is_answered_by(none, writes[..sent], start, stored)
@@ -122,4 +171,6 @@ pub proof fn resending_changes_nothing(writes: [Write], sent: Int, start: Store,
     after_writes(writes + [writes[sent]], specimen, start, stored)
       == after_writes(writes, specimen, start, stored)
   }
+
+  accepted_is_kept(writes, sent, start, stored)
 }

@@ -9,7 +9,7 @@ import ./run { Run, RunInfo }
 import ./sorted_entries
 import ./store { NoStore, Store }
 import ./stored { Stored, replayed }
-import ./write { Write, after_writes }
+import ./write { Write, accepted_is_kept, after_writes }
 import ./write_log { WriteLog }
 
 part proofs/writer

@@ -76,4 +76,10 @@ proof fn accepted_are_kept(
 ) {
   require are_answers(refusals, writes, start, stored), is_outcome(end, writes, start, stored)
   claim has_accepted(end, writes, refusals, stored)
+
+  prove every i, write in writes {
+    if refusals[i] is none { write.is_kept_by(writes, start, stored) }
+  } by {
+    accepted_is_kept(writes, i, start, stored)
+  }
 }
