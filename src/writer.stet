@@ -426,6 +426,9 @@ fn Writer.commit_all(edit self, additions: [List<Entry>]) {
       }
     }
 
+    // This makes the proof quick.
+    invariant WriteLog.append never failed and WriteLog.start never failed
+
     if @logged >= @table_size { @flush() }
     end = done + count_to_fill(additions[done..], @table_size - @logged)
     group = additions[done..end].flatten()
