@@ -15,6 +15,7 @@ any moment.
     tmp/specimens tmp/lab list                    # A1, and then B2
     tmp/specimens tmp/lab withdraw B2 because it slipped    # withdrawn B2
     tmp/specimens tmp/lab history B2              # its three revisions
+    tmp/specimens tmp/lab rename A1 A7 because mistyped     # renamed A1 to A7
     printf 'record C3 505 20\ncorrect C3 505 20.5\n' | tmp/specimens tmp/lab batch
 
 The first operand is the store's folder, which `record` and `batch` create. A result is a specimen's
@@ -36,7 +37,8 @@ next write for that specimen. The next writer recovers the store by itself.
 
 On the machine that it was built on, ten million specimens took 27 s and 60 MB of memory to record,
 280 MB of disk, 3 s to list and about 35 ms to look up. A write is compared with its specimen's whole
-history, so 10,000 corrections of one specimen took 0.4 s, and 100,000 took 10 s.
+history, so 10,000 corrections of one specimen took 0.4 s, and 100,000 took 10 s. Renaming each of
+two million specimens took 31 s.
 
 ## The audit trail
 
@@ -44,34 +46,56 @@ history, so 10,000 corrections of one specimen took 0.4 s, and 100,000 took 10 s
     withdraw SPECIMEN because REASON
 
 These work as commands and as batch lines. A reason is one or more printable words, and is kept with
-single spaces between them. A specimen's first record is its revision 1, and each correction or
-withdrawal that isn't a repeat adds the next. `history SPECIMEN` prints them oldest first, with tabs
-between the number, kind, strength, stretch and reason:
+single spaces between them. One with nothing but invisible characters (see "Names") is malformed.
+
+A specimen's first record is its revision 1, and each correction or withdrawal that isn't a repeat
+adds the next. `history SPECIMEN` prints them oldest first, with tabs between the number, kind,
+strength, stretch and reason:
 
     1   recorded    498.25  19
     2   corrected   489.25  19
     3   withdrawn               it slipped
 
 `list` leaves a withdrawn specimen out, and `get` fails with the newest reason. Only a `correct` with
-a reason brings it back.
+a reason, or a rename to its name, brings it back.
 
 A correction or a withdrawal is a repeat if one of the specimen's revisions has the same kind, values
 and reason. A repeat of the newest is acknowledged and adds nothing. A repeat of an older one is
 refused, so give a new reason to make that change again. Sending an acknowledged write again
 therefore changes nothing. A line that was refused the first time is judged afresh, and may be made.
 
-An earlier build's store opens as it is. Each specimen's newest result is its revision 1, of the kind
-`earlier`. **An earlier build's corrections aren't recognized when they're sent again.** They're made
-as new revisions, so a batch file from that time can still undo a later correction, once. As soon as
-this build opens a store to write, earlier builds refuse it as damaged.
+An earlier build's store opens as it is. If that build had no histories, each specimen's newest result
+is its revision 1, of the kind `earlier`. **Such a build's corrections aren't recognized when they're
+sent again.** They're made as new revisions, so a batch file from that time can still undo a later
+correction, once. As soon as this build opens a store to write, those builds refuse it as damaged.
+
+## Moving a result to its right name
+
+    rename OLD NEW because REASON
+
+This is a command or a batch line too. OLD is withdrawn with the reason `renamed to NEW: REASON`. NEW
+gets OLD's current values with the reason `renamed from OLD: REASON`, as `recorded` if it had no
+history and as `corrected` if it was withdrawn. Both revisions are stored, or neither is. Two labels
+can be swapped by way of a spare name.
+
+If both histories already end with the rename, it's acknowledged and adds nothing. Otherwise it's
+refused for the first of these that applies:
+
+1. OLD has no current result.
+2. NEW has one.
+3. The same rename was made before. Give a new reason to make it again.
+4. NEW has no history, and its name has an invisible character.
+
+A build with histories but no `rename` can't read a `recorded` revision that has a reason. It calls
+the store damaged when it needs a part of a file that has one.
 
 ## Names
 
-A `record` that would start a new specimen is refused if the name has an invisible character, which
+A write that would start a new specimen is refused if the name has an invisible character, which
 means one of Unicode's default ignorable code points, such as a zero-width space. The reason gives
 the first one, as in `the name has an invisible character, U+200B`. A specimen that an earlier build
-stored under such a name can still be listed, looked up, corrected and recorded again with the same
-values.
+stored under such a name can still be listed, looked up, corrected, withdrawn, renamed and recorded
+again with the same values.
 
 Names are compared byte by byte. Accents aren't normalized, and letters that look alike stay
 different. So `a1` isn't `A1`, and `ü` spelled in two ways, or a Latin and a Cyrillic `A`, makes two
@@ -120,8 +144,9 @@ they were written (src/stored.stet). That part is tested, and guarded by checksu
   numbered from 1, and `get` prints the last one's result. Each refuses only if there's nothing to
   print. How a line or an error is worded is only tested.
 - † A scan gives every specimen once, in order, with its whole history. One that fails partway has
-  given only whole histories. That `list` prints the last result of each, and leaves out the
-  withdrawn, is only tested.
+  given only whole histories.
+- † A `list` that finishes has printed each specimen's newest result, once and in order, and nothing
+  else. It leaves out just those whose histories end with a withdrawal.
 - Opening a store opens just the runs that the log names, in its order, and replays each of the log's
   entries once, in order. `get`, `history` and `list` change no file.
 - A log that can't be read isn't taken for a missing one, nor a block for the end of its run. A
@@ -134,18 +159,22 @@ they were written (src/stored.stet). That part is tested, and guarded by checksu
   has no invisible character. Whatever a stored specimen's name, it refuses a correction or a
   withdrawal just if that repeats an older revision, whose number it gives, or would end a withdrawal
   without a reason. Which character a refusal names is only tested.
-- Under that rule, no change is added to a history twice, and only a correction with a reason brings
-  a withdrawn result back. An accepted write changes nothing when it's sent again, whatever writes
-  have come between.
+- A rename is refused in just the four cases above. One that's made withdraws OLD, gives NEW exactly
+  the values that OLD had, replaces no result and changes no other specimen. How its two reasons are
+  worded is only tested.
+- Under those rules, a refused write changes no history, and no `correct` or `withdraw` adds a
+  revision that's there already. Only a `corrected` revision with a reason ends a withdrawal. An
+  accepted write, even a rename, changes nothing when it's sent again, whatever has come between.
 - † Writes that finish leave every revision unchanged and under its number, and each accepted
-  correction or withdrawal is then in its specimen's history.
+  correction or withdrawal is then in its specimen's history, and each accepted rename in both.
 - † Writes that finish add no specimen with an invisible character in its name.
-- † Each write is judged by its specimen's whole history, counting earlier writes of the same batch,
-  and changes no other specimen's, however many flushes come between.
+- † Each write follows those rules, on the whole histories of the specimens that it names, counting
+  earlier writes of the same batch. It changes no other, however many flushes come between.
 - A command makes an acknowledgment only for a write that was accepted, and only after it was written
   to the log and synced, or was found to be in effect already. Reading a reason or a batch's lines,
   and putting each answer in its line's place, is only tested.
 - A refused write stays out of the log, and the memory table changes by just what was logged.
+- No append to the log has one of a rename's revisions without the other.
 - A failed append or replacement of the log is never passed over, and a writer that has failed makes
   no more writes.
 
@@ -169,16 +198,17 @@ the limit above. Runs are tested with cut and changed bytes too.
 
 That the parts add up to surviving a crash, and that commands can run at the same time, is tested
 and not proved. Simulations try a kill, a power cut and a failing disk at the file operations of a
-write, a batch, a flush, a merge and a recovery, and pause one command while another runs. One test
-cuts the power while a writer recovers from a failed flush. Generated writes, restarts and power cuts
-are compared with a plain map, and so are two stores whose folders swap names as they're written.
-test/kill.py kills the real program 150 times, and then checks every history. test/large.py stores a
-million specimens, and corrects one 10,000 times.
+write, a rename, a batch, a flush, a merge and a recovery, and pause one command while another runs.
+One test cuts the power while a writer recovers from a failed flush. Generated writes, restarts and
+power cuts are compared with a plain map, and so are two stores whose folders swap names as they're
+written. test/kill.py kills the real program 150 times, and then checks every history, and
+test/kill_renames.py kills it 100 times as it renames. test/large.py stores a million specimens,
+corrects one 10,000 times and renames 100,000.
 
 That a batch's answers are the same with or without a byte-order mark is only tested, on generated
 lines that arrive in generated pieces. Stored names with invisible characters, and that an earlier
-build's newest result becomes revision 1, are tested on files that earlier builds wrote. That the
-previous build refuses a store that this one has written to was tried by hand.
+build's newest result becomes revision 1, are tested on files that earlier builds wrote. That earlier
+builds refuse what they can't read was tried by hand.
 
 Checksums are checked on every read of the log, an index or a block, and a run's order is checked as
 it's written.
