@@ -900,6 +900,7 @@ test "a rename moves a result off a name with an invisible character, and starts
 
 // With these sizes, the table is full or has room for just one of the rename's revisions.
 test "whatever fails, a rename leaves its result under just one name" with scenarios {
+  set_time_limit(120s)
   table_size = each(1, 2, 3)
   with_machine(() => {
     succeed(["record A1 500 20", "record C3 300 5", "correct A1 501 21", "record D4 200 2"])
