@@ -135,66 +135,76 @@ leaves a folder with no store, in which `record` and `batch` start a new one.
 
 ## What's proved
 
-A proof can't see the disk. So those marked † suppose that each run's blocks and index read back as
-they were written (src/stored.stet). That part is tested, and guarded by checksums.
+These gaps apply to all of the rules below. Each is only tested:
+- **Input and output.** The proofs begin once a command line or a batch line has been read as names,
+  numbers and a reason. They say which results are printed, but not that a line shows the right figure
+  in each column, how a message is worded, or that a batch puts each answer in its line's place.
+- **The log's bytes.** The proofs say what's put in the log, and what's done with what's read from
+  it. They don't say that it reads back as it was written, or that a crash's unfinished append is
+  recognized. So that a result survives a restart or a kill is proved only in parts.
+- **The runs' files.** Rules marked † suppose that each run reads back as it was written
+  (src/stored.stet), which checksums guard. Finding which runs a folder has isn't proved either.
 
 **Reading**
-- † However many runs there are, a history is the specimen's revisions in the runs, oldest first, and
-  then in the table, from the last one that's `recorded` or `earlier`. `history` prints them all,
-  numbered from 1, and `get` prints the last one's result. Each refuses only if there's nothing to
-  print. How a line or an error is worded is only tested.
-- † A scan gives every specimen once, in order, with its whole history. One that fails partway has
-  given only whole histories.
+- † However many runs there are, a specimen's history has all of its stored revisions, oldest first,
+  starting from the last one that's `recorded` or `earlier`.
+- † `history` prints them all, numbered from 1, and `get` prints the last one's result. Each refuses
+  only if there's nothing to print.
 - † A `list` that finishes has printed each specimen's newest result, once and in order, and nothing
   else. It leaves out just those whose histories end with a withdrawal.
+- † A `list` never works from part of a specimen's history, even if it goes on to fail.
 - Opening a store opens just the runs that the log names, in its order, and replays each of the log's
   entries once, in order. `get`, `history` and `list` change no file.
-- A log that can't be read isn't taken for a missing one, nor a block for the end of its run. A
-  folder that has runs isn't taken for a new store.
-- A log is refused if the folder has a run numbered above the one that its next flush would write.
-  That a good log isn't refused is only tested.
+- A log that can't be read isn't taken for a missing one, nor an unreadable part of a run for its end.
+- A folder in which runs are found isn't taken for a new store. Its log is refused as too old if one
+  of them is numbered above the run that the next flush would write. That a good log isn't refused is
+  only tested.
 
-**Writing**
-- The rule for a write never lets a record change a result. It accepts a first result just if the name
-  has no invisible character. Whatever a stored specimen's name, it refuses a correction or a
-  withdrawal just if that repeats an older revision, whose number it gives, or would end a withdrawal
-  without a reason. Which character a refusal names is only tested.
-- A rename is refused in just the four cases above. One that's made withdraws OLD, gives NEW exactly
-  the values that OLD had, replaces no result and changes no other specimen. How its two reasons are
-  worded is only tested.
-- Under those rules, a refused write changes no history, and no `correct` or `withdraw` adds a
-  revision that's there already. Only a `corrected` revision with a reason ends a withdrawal. An
-  accepted write, even a rename, changes nothing when it's sent again, whatever has come between.
-- † Writes that finish leave every revision unchanged and under its number, and each accepted
-  correction or withdrawal is then in its specimen's history, and each accepted rename in both.
+**Which writes are made**
+- A `record` never changes a result. A first one is accepted just if the name has no invisible
+  character. Which character a refusal names is only tested.
+- A correction or a withdrawal of a stored specimen is refused in just two cases: it repeats an older
+  revision, whose number is given, or it would bring a withdrawn result back without a reason.
+- A rename is refused in just the four cases under "Moving a result to its right name". One that's
+  made withdraws OLD, gives NEW exactly the values that OLD had, replaces no result and changes no
+  other specimen. How its two reasons are worded is only tested.
+- A refused write changes no history, and no `correct` or `withdraw` adds a revision that's there
+  already. Only a `corrected` revision with a reason brings a withdrawn result back.
+- An accepted write, even a rename, changes nothing when it's sent again, whatever has come between.
+  A refused one may be made the second time, so sending a whole batch again can change results.
+
+**Storing them**
+- † Each write is judged by those rules, on the whole histories of the specimens that it names,
+  counting earlier writes of the same batch. It changes no other specimen, however many flushes come
+  between.
+- † Writes that finish leave every revision unchanged and under its number. Each accepted correction
+  or withdrawal is then in its specimen's history, and each accepted rename in both.
 - † Writes that finish add no specimen with an invisible character in its name.
-- † Each write follows those rules, on the whole histories of the specimens that it names, counting
-  earlier writes of the same batch. It changes no other, however many flushes come between.
-- A command makes an acknowledgment only for a write that was accepted, and only after it was written
-  to the log and synced, or was found to be in effect already. Reading a reason or a batch's lines,
-  and putting each answer in its line's place, is only tested.
+- A write is acknowledged only if it was accepted, and only after it was written to the log and
+  synced, or was found to be in effect already.
 - A refused write stays out of the log, and the memory table changes by just what was logged.
 - No append to the log has one of a rename's revisions without the other.
-- A failed append or replacement of the log is never passed over, and a writer that has failed makes
-  no more writes.
+- Once an append to the log or its replacement reports a failure, the command makes no more writes.
+  That each error from the disk, such as a failed sync, is reported is only tested.
 
 **Flushing and recovering**
 - † A flush keeps every specimen's history, both in memory and in the new log with the runs that it
-  names. The new run is in order, and its index and filter hide none of its entries.
+  names. The new run is in order, and a lookup can find each specimen in it.
 - A flush gives its run a number that none of the store's runs has, and saves it durably before the
   log names it.
 - A writer reads the log after taking its folder's exclusive lock. If it replaces the log to recover,
   the new one has the same runs and the same results.
-- No command removes a run until it has durably saved a log that doesn't name it, or has found such
-  a log ending in a marker. It never removes one that's numbered above that log's next run. Files
-  change only by making the folder, writing or removing a run, and starting or appending to the log.
-- No log, however damaged, makes its decoder panic, and no line of a batch its parser.
+- A command removes a run only if the log doesn't name it, and only after saving that log durably or
+  finding it complete. It never removes one numbered above the run that the next flush would write.
+- Files change only by making the folder, writing or removing a run, and starting or appending to the
+  log.
+- Decoding a log never crashes the program, however damaged it is, and nor does parsing a batch line.
 
 ## What's tested or checked
 
-The proofs about the log stop at its entries. That its bytes decode to what was appended, and that a
-torn append is told from damage, is only tested, with cut, changed and wiped bytes, on both sides of
-the limit above. Runs are tested with cut and changed bytes too.
+That the log reads back as it was written, and that an unfinished append is told from damage, is
+tested with cut, changed and wiped bytes, both within and beyond "Damage that can't be noticed". Runs
+are tested with cut and changed bytes too.
 
 That the parts add up to surviving a crash, and that commands can run at the same time, is tested
 and not proved. Simulations try a kill, a power cut and a failing disk at the file operations of a
