@@ -198,6 +198,59 @@ test "zeros over the end of a correction are reported, and the older value isn't
   })
 }
 
+fn log_in(folder: Str) -> List<u8> {
+  read_file_bytes("{folder}/results.log") else panic("the store has a log")
+}
+
+fn expect_every_command_refuses(damaged_log: [u8], specimen: Str) {
+  write_file("lab/results.log", damaged_log)
+  for command in [
+    "get {specimen}",
+    "history {specimen}",
+    "list",
+    "record Z 9 9",
+    "correct {specimen} 9 9",
+    "withdraw {specimen} because bent",
+    "rename {specimen} Z because mistyped",
+    "batch",
+  ] {
+    outcome = run_command("lab {command}", input: "record Z 9 9\n")
+    expect outcome.exit_code == 3 and outcome.stdout == ""
+    expect outcome.stderr.starts_with("specimens: the store is damaged: lab/results.log can't be")
+  }
+
+  expect log_in("lab") == damaged_log
+}
+
+test "a log with a correction missing, repeated or out of order is reported" with scenarios {
+  with_machine(() => {
+    for command in ["record A 1 1", "correct A 2 2", "correct A 3 3", "record B 4 4"] {
+      expect run_command("lab {command}").exit_code == 0
+    }
+
+    log = log_in("lab")
+    (first, second) = (log[128..187], log[187..246])
+    for middle in [concat([first]), concat([first, first]), concat([second, first])] {
+      expect_every_command_refuses(concat([log[..128], middle, log[246..]]), "A")
+    }
+  })
+}
+
+// Each correction takes 64 bytes, so the sector has just the same layout as the one before it.
+test "a log with a sector that repeats the one before it is reported" with scenarios {
+  names = List.filled_by(40, number => "S{(number + 1).zero_pad(4)}")
+  with_machine(() => {
+    records = names.map(name => "record {name} 500 20\n").join("")
+    expect run_command("lab batch", input: records).exit_code == 0
+    for name in names {
+      expect run_command("lab correct {name} 510 21").exit_code == 0
+    }
+
+    log = log_in("lab")
+    expect_every_command_refuses(concat([log[..2048], log[1536..2048], log[2560..]]), "S0020")
+  })
+}
+
 // What the first version wrote for `record A1 500 20` and `correct A1 501 21`.
 const first_version_log: List<Text> = [
   "73706563696d656e206c6f6720310a343f532e51acbc32c981b662657453e9",
