@@ -51,3 +51,43 @@ test "the remains of an earlier log aren't taken for appends to a later one" {
   io.open_to_write("results.log").add(remains)
   expect loaded().appended.is_empty() and not loaded().is_clean
 }
+
+// A log that has only its first few appends looks as a crash could have left it.
+test "a log's appends are read in the order of writing, or else it's reported" (
+  batches: [List<Entry>; 4],
+) {
+  log = WriteLog.start(here(), Base {})
+  start = io.read("results.log")
+  var appends = List<List<u8>>()
+  for batch in batches {
+    size = io.read("results.log").size
+    log.append(batch)
+    appends.push(copy io.read("results.log")[size..])
+  }
+
+  for order in orders_of(batches.size) {
+    whole = start + order.flat_map(i => copy appends[i])
+
+    // A power cut may take the last marker.
+    for size in [whole.size, whole.size - log_format.marker_size] {
+      Fs.files["results.log"] = whole[..size]
+      if order == List.filled_by(order.size, i => i) {
+        expect loaded().appended == batches[..order.size].flat_map(batch => copy batch)
+      } else {
+        expect load(here()) fails Damage.unreadable("results.log", _)
+      }
+    }
+  }
+}
+
+// Every list of up to `count` positions below `count`, with or without repeats.
+fn orders_of(count: Size) -> List<List<Int>> {
+  List
+    .filled_by(count + 1, size => size)
+    .flat_map(
+      size => List.filled_by(
+        count.pow(size),
+        digits => List.filled_by(size, place => digits / count.pow(place) % count),
+      )
+    )
+}
