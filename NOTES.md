@@ -29,6 +29,8 @@
 15. A refused rename changes nothing.
 16. A rename is made whole or not at all. No kill leaves its result under both names or neither, and
     no reader sees it so.
+17. A log of this build with writes repeated, missing from its middle or out of order is never shown
+    to me as results.
 
 ## Other rules that a user would notice
 - Numbers are exact to three decimal places and never negative. A finer one is refused, not rounded.
@@ -66,8 +68,8 @@
 - A damaged or missing file fails each command that needs the damaged part. Nothing is skipped or
   repaired, so restore a whole backup into an empty folder. The exception is a log that looks just
   as a crash could have left it, which README.md describes under "Damage that can't be noticed".
-- The log of a build without histories is still read. The next writer replaces it with a current one,
-  even if its write is then refused, and from then on such builds refuse the store as damaged.
+- An earlier build's log is still read. The next writer replaces it with a current one, even if its
+  write is then refused, and from then on earlier builds refuse the store as damaged.
 - Files in the store's folder with names like `00000007.run` belong to the engine. Others are left
   alone. One that's numbered above the log's next run is never removed, and each new command
   fails until the right log is put back or that file is moved away.

@@ -67,7 +67,8 @@ therefore changes nothing. A line that was refused the first time is judged afre
 An earlier build's store opens as it is. If that build had no histories, each specimen's newest result
 is its revision 1, of the kind `earlier`. **Such a build's corrections aren't recognized when they're
 sent again.** They're made as new revisions, so a batch file from that time can still undo a later
-correction, once. As soon as this build opens a store to write, those builds refuse it as damaged.
+correction, once. As soon as this build opens a store to write, every earlier one refuses it as
+damaged.
 
 ## Moving a result to its right name
 
@@ -85,9 +86,6 @@ refused for the first of these that applies:
 2. NEW has one.
 3. The same rename was made before. Give a new reason to make it again.
 4. NEW has no history, and its name has an invisible character.
-
-A build with histories but no `rename` can't read a `recorded` revision that has a reason. It calls
-the store damaged when it needs a part of a file that has one.
 
 ## Names
 
@@ -116,7 +114,9 @@ specimens that look the same in a listing.
 ## Damage that can't be noticed
 
 Each append to the log is a 16-byte head and some entries. Once those are synced, a 16-byte marker is
-added. Damage to entries is reported, unless it leaves what a power cut during an append could:
+added. Each head is tied to the append before it, so appends that are repeated, missing from the
+middle or out of order are reported. So is other damage to entries, unless it leaves what a power cut
+during an append could:
 
 - The log is cut short, anywhere after its start (the part that names the runs).
 - An append's head or the marker before it is overwritten, and so is some of every later marker.
@@ -127,6 +127,10 @@ added. Damage to entries is reported, unless it leaves what a power cut during a
 The store then goes back to how it was before the first append that was hit. It gives older values
 or none for the writes since, and exits as if nothing were wrong. Only writes since the last flush
 can be lost like this. If only the last marker is hit, nothing is lost.
+
+**An earlier build's log can't show that whole appends are repeated, missing or out of order,** until
+the store is next written to. That writer replaces the log with a current one, and keeps whatever it
+read from the old one.
 
 An older copy of the log that's put back is believed too, if the runs that it names are still there
 and at most one flush has come since. That looks like a kill during the flush, so the next writer
@@ -203,8 +207,9 @@ These gaps apply to all of the rules below. Each is only tested:
 ## What's tested or checked
 
 That the log reads back as it was written, and that an unfinished append is told from damage, is
-tested with cut, changed and wiped bytes, both within and beyond "Damage that can't be noticed". Runs
-are tested with cut and changed bytes too.
+tested with cut, changed and wiped bytes, both within and beyond "Damage that can't be noticed", and
+with every way to repeat, drop or reorder four appends. Runs are tested with cut and changed bytes
+too.
 
 That the parts add up to surviving a crash, and that commands can run at the same time, is tested
 and not proved. Simulations try a kill, a power cut and a failing disk at the file operations of a

@@ -10,23 +10,30 @@
 //
 // Each log has its own random marker, which its checksums cover too. So neither a specimen's name
 // nor the remains of an earlier log can pass for a marker or a frame.
+//
+// A frame's checksum covers what follows it, and so tells whether the frame is whole. Its
+// head_checksum covers its size and the checksum of the frame before, and so tells whether it's in
+// its place. No crash leaves a whole frame out of place.
 import bytes { Bytes }
 import crc
 import ./results { Entry }
 import ./run { RunInfo }
 
 // The first version's frames have no head_checksum, and the first two versions' entries have no
-// revisions. Their logs are read, and never appended to. So a build that knows only those finds a
-// magic that it refuses before it can meet a revision, and no one changed byte turns it into
+// revisions. Up to the third, a checksum covers just the payload, and a head_checksum just the rest
+// of its head. Those logs are read, and never appended to. So a build that knows only those finds a
+// magic that it refuses before it can misread anything, and no one changed byte turns it into
 // theirs.
 table Version | magic: Str         | head_size: Size {
   first       | "specimen log 1\n" | 12
   second      | "specimen log 2\n" | 16
-  current     | "revision log 3\n" | 16
+  third       | "revision log 3\n" | 16
+  current     | "sequence log 4\n" | 16
 }
 
 const magic_size = 15
 pub const marker_size = 16
+pub const first_frame_at = magic_size + marker_size
 
 // What the store held when the log was started. These are its only runs, from newest to oldest, so
 // a flush takes effect in one step, when the log is replaced.
@@ -44,56 +51,78 @@ pub spec fn Base.accounts_for(self, number: Int) -> Bool {
 
 // `appended` is in the order of writing. `is_clean` means that the log can be appended to: it's
 // of the current version, and ends with a marker, so all of it is known to be on the disk.
-pub data Contents { marker: List<u8>, base: Base, appended: List<Entry>, is_clean: Bool }
+pub data Contents {
+  marker: List<u8>,
+  base: Base,
+  appended: List<Entry>,
+  last_checksum: u32,
+  is_clean: Bool,
+}
 
 pub data Unreadable { at: Int }
 
 fn checksum(marker: [u8], payload: [u8]) -> u32 { crc.crc32c(crc.crc32c(0, marker), payload) }
 
-fn frame(marker: [u8], payload: [u8]) -> List<u8> {
-  var out = List<u8>()
-  out.put_le64(u64(payload.size))
-  out.put_le32(checksum(marker, payload))
-  out.put_le32(checksum(marker, out))
-  out.extend(payload)
-  out
+// `previous` is the checksum of the frame before, or 0 for the first.
+fn head_checksum(marker: [u8], previous: u32, size: u64) -> u32 {
+  checksum(marker, concat([previous.le_bytes(), size.le_bytes()]))
 }
 
-// Returns the payload size of the frame that `rest` begins with, or none if its head isn't whole.
-fn checked_size(marker: [u8], rest: [u8]) -> Size? {
-  if rest.le32(12) != checksum(marker, try rest.slice(0, 12)) { return none }
-  Size.of(try rest.le64(0))
+fn frame(marker: [u8], previous: u32, payload: [u8]) -> List<u8> {
+  size = u64(payload.size)
+  covered = concat([head_checksum(marker, previous, size).le_bytes(), payload])
+  concat([size.le_bytes(), checksum(marker, covered).le_bytes(), covered])
+}
+
+// The checksum of the frame that `rest` begins with.
+pub fn first_checksum(rest: [u8]) -> u32 { rest.le32(8) else panic("the frame has a head") }
+
+// Returns the payload size of the frame that `rest` begins with, or none if its head isn't whole
+// or is out of place.
+fn checked_size(version: Version, marker: [u8], previous: u32, rest: [u8]) -> Size? {
+  size = try rest.le64(0)
+  expected = if version is :current {
+    head_checksum(marker, previous, size)
+  } else {
+    checksum(marker, try rest.slice(0, 12))
+  }
+
+  if rest.le32(12) != expected { return none }
+  Size.of(size)
 }
 
 // Returns the payload of the frame that `rest` begins with, or none if that isn't whole.
-fn first_payload(version: Version, marker: [u8], rest: [u8]) -> [u8]? {
+fn first_payload(version: Version, marker: [u8], previous: u32, rest: [u8]) -> [u8]? {
   from rest
 
   size = try match version {
-    :first => Size.of(try rest.le64(0))
-    :second | :current => checked_size(marker, rest)
+    :first | :current => Size.of(try rest.le64(0))
+    :second | :third => checked_size(version, marker, previous, rest)
   }
 
-  payload = try rest.slice(version.head_size, version.head_size + size)
+  end = version.head_size + size
+  payload = try rest.slice(version.head_size, end)
+  covered = if version is :current { rest[12..end] } else { payload }
 
   // No payload is empty, and a run of zeros mustn't pass for a frame.
-  if size == 0 or rest.le32(8) != checksum(marker, payload) { return none }
+  if size == 0 or rest.le32(8) != checksum(marker, covered) { return none }
   payload
 }
 
 // Whether `rest` goes on past the end of its first frame, which shows that the frame was synced.
-fn outlasts_first_frame(marker: [u8], rest: [u8]) -> Bool {
-  checked_size(marker, rest) is some(size) and rest.size > Version.current.head_size + size
+fn outlasts_first_frame(version: Version, marker: [u8], previous: u32, rest: [u8]) -> Bool {
+  checked_size(version, marker, previous, rest) is some(size)
+    and rest.size > Version.current.head_size + size
 }
 
 pub fn encode_start(marker: [u8], base: Base) -> List<u8> {
   require marker.size == marker_size
 
-  concat([Version.current.magic, marker, frame(marker, bytes.encode(base))])
+  concat([Version.current.magic, marker, frame(marker, 0, bytes.encode(base))])
 }
 
-pub fn encode_batch(marker: [u8], entries: List<Entry>) -> List<u8> {
-  frame(marker, bytes.encode(entries))
+pub fn encode_batch(marker: [u8], previous: u32, entries: List<Entry>) -> List<u8> {
+  frame(marker, previous, bytes.encode(entries))
 }
 
 pub fn decode(log: [u8]) -> Contents {
@@ -101,26 +130,33 @@ pub fn decode(log: [u8]) -> Contents {
 
   version = Version.all.first_where(version => log.starts_with(version.magic))
     else fail Unreadable { at: 0 }
-  var at = magic_size + marker_size
+  var at = first_frame_at
   marker = log.slice(magic_size, at) else fail Unreadable { at: magic_size }
-  start = first_payload(version, marker, log[at..]) else fail Unreadable { at }
+  start = first_payload(version, marker, 0, log[at..]) else fail Unreadable { at }
   base = bytes.try_decode<Base>(start) else fail Unreadable { at }
+  var last_checksum = first_checksum(log[at..])
   at += version.head_size + start.size
 
   var appended = List<Entry>(), is_clean = false
   while log[at..].starts_with(marker) {
     at += marker_size
     is_clean = at == log.size and version is :current
-    payload = first_payload(version, marker, log[at..]) else {
-      if outlasts_first_frame(marker, log[at..]) { fail Unreadable { at } }
+    rest = log[at..]
+    payload = first_payload(version, marker, last_checksum, rest) else {
+      if outlasts_first_frame(version, marker, last_checksum, rest) { fail Unreadable { at } }
       break
+    }
+
+    if version is :current and checked_size(version, marker, last_checksum, rest) is none {
+      fail Unreadable { at }
     }
 
     // A whole frame counts even with no marker after it, which a power cut may have taken.
     appended.append(bytes.try_decode<List<Entry>>(payload) else fail Unreadable { at })
+    last_checksum = first_checksum(rest)
     at += version.head_size + payload.size
   }
 
   if log[at..].contains(marker) { fail Unreadable { at } }
-  Contents { marker, base, appended, is_clean }
+  Contents { marker, base, appended, last_checksum, is_clean }
 }

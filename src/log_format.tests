@@ -4,11 +4,18 @@ const sample_marker: [u8] = "0123456789abcdef".bytes
 
 fn log_of(base: Base, batches: [List<Entry>]) -> List<u8> {
   var log = concat([encode_start(sample_marker, base), sample_marker])
+  var previous = first_checksum(log[first_frame_at..])
   for batch in batches {
-    log.append(concat([encode_batch(sample_marker, batch), sample_marker]))
+    appended = encode_batch(sample_marker, previous, batch)
+    previous = first_checksum(appended)
+    log.append(concat([appended, sample_marker]))
   }
 
   log
+}
+
+fn last_frame_after(log: [u8], marker: [u8] = sample_marker) -> List<u8> {
+  encode_batch(marker, decode(log).last_checksum, last_batch())
 }
 
 fn sample_base() -> Base { Base { entries: [entry_of("a", 1)] } }
@@ -17,8 +24,8 @@ fn last_batch() -> List<Entry> { [entry_of("a", 4)] }
 
 test "a log reads back as it was written" (base: Base, batches: List<List<Entry>>) {
   appended = batches.flat_map(batch => copy batch)
-  expect decode(log_of(base, batches))
-    == Contents { marker: sample_marker, base, appended, is_clean: true }
+  contents = decode(log_of(base, batches))
+  expect contents == Contents { ..contents, marker: sample_marker, base, appended, is_clean: true }
 }
 
 test "an append that's cut short anywhere is all there or not at all" {
@@ -36,7 +43,7 @@ test "a power cut that keeps a frame but not the marker before it loses only tha
   var log = log_of(sample_base(), [first_batch()])
   size = log.size
   log[size - marker_size..].fill(0)
-  log.append(encode_batch(sample_marker, last_batch()))
+  log.append(last_frame_after(log))
 
   contents = decode(log)
   expect contents.appended == first_batch() and not contents.is_clean
@@ -44,9 +51,10 @@ test "a power cut that keeps a frame but not the marker before it loses only tha
 
 test "zeros and the remains of another log aren't entries" {
   other: [u8] = "fedcba9876543210".bytes
-  tail = each(List.filled(100, u8(0)), concat([encode_batch(other, last_batch()), other]))
+  log = log_of(sample_base(), [first_batch()])
+  tail = each(List.filled(100, u8(0)), concat([last_frame_after(log, other), other]))
 
-  contents = decode(log_of(sample_base(), [first_batch()]) + tail)
+  contents = decode(log + tail)
   expect contents.appended == first_batch() and not contents.is_clean
 }
 
@@ -69,7 +77,7 @@ test "a log whose start is cut short is refused" {
 
 test "a power cut that spoils any part of an unsynced frame isn't taken for damage" {
   synced = log_of(sample_base(), [first_batch()])
-  whole = encode_batch(sample_marker, last_batch())
+  whole = last_frame_after(synced)
   var torn = whole
   from = each(0..whole.size)
   torn[from..each(from + 1, whole.size)].fill(each(0, 1, 0xff))
@@ -96,4 +104,11 @@ test "a wiped end is reported, unless it starts in a frame's head or the marker 
   } else {
     expect decode(log).appended == batches[..kept].flat_map(batch => copy batch)
   }
+}
+
+// Copies of a store have the same marker, and their appends may have the same sizes.
+test "an append from a copy that has gone its own way is reported" {
+  ours = log_of(sample_base(), [[entry_of("b", 2)]])
+  theirs = log_of(sample_base(), [[entry_of("c", 2)], last_batch()])
+  expect decode(concat([ours, theirs[ours.size..]])) fails Unreadable { .. }
 }

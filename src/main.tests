@@ -273,7 +273,7 @@ test "a log of the first version is read, and the next writer replaces it" with 
 
     succeed(["record B2 400 10"])
     expect run_command("lab list") == printed("A1\t501\t21\nB2\t400\t10\n")
-    expect read_file_bytes("lab/results.log") is some(log) and log.starts_with("revision log 3\n")
+    expect read_file_bytes("lab/results.log") is some(log) and log.starts_with("sequence log 4\n")
   })
 }
 
@@ -848,6 +848,21 @@ test "a stored reason with nothing but invisible characters stays as it is" with
     expect run_command("lab get B2") == complained(1, "B2 was withdrawn: \u{200b}")
     expect run_command("lab history Al")
       == printed("1\trecorded\t500\t20\t\n2\tcorrected\t501\t21\t\u{ad}\n")
+  })
+}
+
+test "a log of the third version shows a repeated append once a writer has replaced it"
+    with scenarios {
+  with_machine(() => {
+    write_hex("lab/00000001.run", invisible_reasons_run)
+    write_hex("lab/results.log", invisible_reasons_log)
+    expect run_command("lab record Al 1 1").exit_code == 1
+    size = log_in("lab").size
+    expect run_command("lab correct Al 502 22") == printed("corrected Al\n")
+    expect run_command("lab list") == printed("Al\t502\t22\n")
+
+    log = log_in("lab")
+    expect_every_command_refuses(concat([log, log[size..]]), "Al")
   })
 }
 

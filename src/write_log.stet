@@ -19,7 +19,7 @@ pub fn load(folder: io.Folder) -> Contents? {
 }
 
 // A log that's open for appending. Only the holder of the store's lock may have one.
-pub type WriteLog { file: io.File, marker: List<u8> }
+pub type WriteLog { file: io.File, marker: List<u8>, last_checksum: u32 }
 
 // Atomically replaces the folder's log, if it has one, with a new one that holds only `base`.
 pub fn WriteLog.start(folder: io.Folder, base: Base) -> WriteLog {
@@ -35,10 +35,12 @@ pub fn WriteLog.start(folder: io.Folder, base: Base) -> WriteLog {
   claim if succeeds { io.Folder.save(durable: true) returned _ }
 
   marker = Random.bytes(log_format.marker_size)
-  folder.save(file_name, log_format.encode_start(marker, base))
+  encoded_start = log_format.encode_start(marker, base)
+  folder.save(file_name, encoded_start)
   file = folder.open_to_write(file_name, create: false)
   file.add(marker)
-  WriteLog { file, marker }
+  last_checksum = log_format.first_checksum(encoded_start[log_format.first_frame_at..])
+  WriteLog { file, marker, last_checksum }
 }
 
 // Goes on with the log that `contents` was loaded from.
@@ -48,16 +50,19 @@ pub fn WriteLog.resume(folder: io.Folder, contents: Contents) -> WriteLog {
   proved require contents.is_clean
   claim never uses files except [io.Folder.open_to_write]
 
-  WriteLog { file: folder.open_to_write(file_name, create: false), marker: contents.marker }
+  file = folder.open_to_write(file_name, create: false)
+  WriteLog { file, marker: contents.marker, last_checksum: contents.last_checksum }
 }
 
 // The entries are durable when this returns. After a failure, the log mustn't be used again.
-pub fn WriteLog.append(self, entries: List<Entry>) {
+pub fn WriteLog.append(edit self, entries: List<Entry>) {
   claim never uses files except [io.File.add, io.File.sync]
 
   // The entries are written and then synced.
   claim before io.File.sync(_) {
-    any io.File.add(_, added) returned _ { added == log_format.encode_batch(@marker, entries) }
+    any io.File.add(_, added) returned _ {
+      added == log_format.encode_batch(old @marker, old @last_checksum, entries)
+    }
   }
 
   claim if succeeds { io.File.sync returned _ }
@@ -65,7 +70,9 @@ pub fn WriteLog.append(self, entries: List<Entry>) {
   // Nothing follows the entries, least of all a marker, until they've been synced.
   claim before io.File.add(_, _) { io.File.add never called or io.File.sync returned _ }
 
-  @file.add(log_format.encode_batch(@marker, entries))
+  frame = log_format.encode_batch(@marker, @last_checksum, entries)
+  @file.add(frame)
   @file.sync()
   @file.add(@marker)
+  @last_checksum = log_format.first_checksum(frame)
 }

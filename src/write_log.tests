@@ -8,7 +8,7 @@ fn loaded() -> Contents { load(here()) else panic("the log was started") }
 test "a folder with no log has no contents" { expect load(here()) is none }
 
 test "appended entries survive a power cut" {
-  log = WriteLog.start(here(), Base { entries: [entry_of("a", 1)] })
+  var log = WriteLog.start(here(), Base { entries: [entry_of("a", 1)] })
   log.append([entry_of("b", 2)])
   log.append([entry_of("a", 3)])
   Disk.restart(each(0..10))
@@ -22,7 +22,7 @@ test "a clean log is resumed" {
   for strength in [1, 2] {
     contents = loaded()
     if not contents.is_clean { panic("nothing failed") }
-    log = WriteLog.resume(here(), contents)
+    var log = WriteLog.resume(here(), contents)
     log.append([entry_of("a", strength)])
   }
 
@@ -30,7 +30,7 @@ test "a clean log is resumed" {
 }
 
 test "a log whose sync failed isn't clean" {
-  log = WriteLog.start(here(), Base {})
+  var log = WriteLog.start(here(), Base {})
   Fs.failing_syncs = 1
   expect log.append([entry_of("a", 1)]) fails io.Error { .. }
   expect not loaded().is_clean
@@ -42,7 +42,7 @@ test "someone else's file isn't taken for a log" {
 }
 
 test "the remains of an earlier log aren't taken for appends to a later one" {
-  earlier = WriteLog.start(here(), Base {})
+  var earlier = WriteLog.start(here(), Base {})
   start_size = io.read("results.log").size
   earlier.append([entry_of("a", 1)])
   remains = copy io.read("results.log")[start_size..]
@@ -56,7 +56,7 @@ test "the remains of an earlier log aren't taken for appends to a later one" {
 test "a log's appends are read in the order of writing, or else it's reported" (
   batches: [List<Entry>; 4],
 ) {
-  log = WriteLog.start(here(), Base {})
+  var log = WriteLog.start(here(), Base {})
   start = io.read("results.log")
   var appends = List<List<u8>>()
   for batch in batches {
