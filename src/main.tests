@@ -978,3 +978,31 @@ test "whatever fails, a rename leaves its result under just one name" with scena
     )
   })
 }
+
+test "every argument after because belongs to the reason" with scenarios {
+  with_machine(() => {
+    succeed(["record A 1 1"])
+    input = "correct A 2 2 because slipped -- see photo\ncorrect A 3 3\n"
+    expect run_command("lab batch", input: input) == printed("corrected A\ncorrected A\n")
+    expect run_command("lab correct A 2 2 because slipped -- see photo") == complained(
+      1,
+      "A already had that change, as revision 2 (give a new reason to make it again)",
+    )
+    expect run_command("lab list") == printed("A\t3\t3\n")
+
+    expect run_command("lab withdraw A because see -h") == printed("withdrawn A\n")
+    expect run_command("lab --table-size 1 correct A 4 4 because x --table-size=3 y --table-size")
+      == printed("corrected A\n")
+    expect run_command("lab rename A because because --help") == printed("renamed A to because\n")
+    expect run_command("lab history A") == printed(text_of([
+      "1\trecorded\t1\t1\t",
+      "2\tcorrected\t2\t2\tslipped -- see photo",
+      "3\tcorrected\t3\t3\t",
+      "4\twithdrawn\t\t\tsee -h",
+      "5\tcorrected\t4\t4\tx --table-size=3 y --table-size",
+      "6\twithdrawn\t\t\trenamed to because: --help",
+    ]))
+    expect run_command("lab history because --table-size 5")
+      == printed("1\trecorded\t4\t4\trenamed from A: --help\n")
+  })
+}
