@@ -31,6 +31,7 @@
     no reader sees it so.
 17. A log of this build with writes repeated, missing from its middle or out of order is never shown
     to me as results.
+18. A reason keeps the same words, in a command or in a batch line.
 
 ## Other rules that a user would notice
 - Numbers are exact to three decimal places and never negative. A finer one is refused, not rounded.
@@ -46,8 +47,6 @@
   result with its reason. The refusal then gives OLD's revision, and comes after the ticket's two.
   Revisions that were typed by hand count the same, but one half alone doesn't stop a rename.
 - A rename may bring back a withdrawn specimen whose stored name has an invisible character.
-- A word of a reason may start with a dash. But an argument that's one of the command's own options,
-  such as `-h`, is taken as that option unless it comes after `--`.
 - A batch line that isn't UTF-8 is refused as that, even if the bad bytes are in its reason.
 - An invisible character is the reason for a refusal only if there's no other. So a name with a
   direction mark is malformed, and a `correct` of an unknown name is told that it has no result.

@@ -47,6 +47,8 @@ two million specimens took 31 s.
 
 These work as commands and as batch lines. A reason is one or more printable words, and is kept with
 single spaces between them. One with nothing but invisible characters (see "Names") is malformed.
+In a command, every argument after the `because` that begins a reason belongs to that reason, even
+`-h`, `--table-size` or `--`. So options go before it.
 
 A specimen's first record is its revision 1, and each correction or withdrawal that isn't a repeat
 adds the next. `history SPECIMEN` prints them oldest first, with tabs between the number, kind,

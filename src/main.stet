@@ -55,12 +55,17 @@ const exit_failed: u8 = 3
 
 // Keeps tensile test results in the folder STORE. Strength is in MPa, and stretch is in percent.
 data Options {
-  store: cli.File,
+  store: Text,
   table_size: TableSize = 10_000,  // flush the memory table to a run after this many writes
   command: Command,
 }
 
 Options is cli.Cli { store as "STORE", command as "COMMAND" }
+
+// The same command line, read only as far as STORE. A path has to come from the arguments just as
+// they were given, in which a reason's words may look like options.
+data Place { store: cli.File, table_size: Text?, rest: cli.Rest }
+Place is cli.Cli { store as "STORE", rest as "COMMAND" }
 
 type Command =
   | record(specimen: Specimen, strength: Reading, stretch: Reading)  // store a new result
@@ -86,6 +91,25 @@ fn reason_in(arguments: [cli.AnyText]) -> Text? {
   if (try arguments.first()).text() != "because" { return none }
   text = arguments[1..].map(argument => argument.text()).join(" ")
   reason_of(text.words().list())
+}
+
+// Adds `--` after the `because` that begins a reason, so that none of its words is taken for an
+// option. A store or a specimen may be named because too, so that word is known by its position.
+fn with_reason_as_operands(arguments: [Str]) -> List<Str> {
+  var operands = List<Str>(), at = 0
+  while arguments.get(at) is some(argument) and argument != "--" {
+    at += if argument == "--table-size" { 2 } else { 1 }
+    if argument.cut('=').0 == "--table-size" { continue }
+
+    operands.push(argument)
+    if operands is [_, "correct", _, _, _, "because"]
+        | [_, "withdraw", _, "because"]
+        | [_, "rename", _, _, "because"] {
+      return arguments[..at] + ["--"] + arguments[at..]
+    }
+  }
+
+  copy arguments
 }
 
 fn report(code: u8, message: Str) -> u8 {
@@ -215,8 +239,7 @@ fn list(folder: Path) -> u8 {
   0
 }
 
-fn run(options: Options) -> u8 {
-  folder = options.store.path()
+fn run(folder: Path, options: Options) -> u8 {
   table_size = options.table_size
   match options.command {
     :record(specimen, strength, stretch) =>
@@ -242,6 +265,9 @@ fn run(options: Options) -> u8 {
 }
 
 fn main() -> u8 {
-  options = cli.read<Options>("specimens") catch e { return cli.report(e) }
-  run(options) catch e { io.report(exit_failed, "specimens: {e}") }
+  arguments = Env.args()
+  words = with_reason_as_operands(arguments.map(argument => argument[..]))
+  options = cli.parse<Options>("specimens", words) catch e { return cli.report(e) }
+  place = cli.read<Place>("specimens") catch e { return cli.report(e) }
+  run(place.store.path(), options) catch e { io.report(exit_failed, "specimens: {e}") }
 }
