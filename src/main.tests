@@ -979,6 +979,33 @@ test "whatever fails, a rename leaves its result under just one name" with scena
   })
 }
 
+test "a batch refuses a line with a carriage return between its words" with scenarios {
+  input = concat([
+    "record A 1 1\ncorrect A 2 2 because slipped -- see photo\ncorrect A 3 3\n\rrecord B 2 2\r \r\n",
+    "withdraw A because slipped\rcorrect B 3 3\r\nrecord C 1 1\rrecord D 2 2\r\nrecord E \r 1 1\n",
+    "\r\r\nrecord F 1 1\rrecord G 2 2\r",
+  ])
+  with_machine(() => {
+    expect run_command("lab batch", input: input) == partly_refused([
+      "recorded A",
+      "corrected A",
+      "corrected A",
+      "recorded B",
+      "refused line 5: it has a carriage return between its words",
+      "refused line 6: it has a carriage return between its words",
+      "refused line 7: it has a carriage return between its words",
+      "refused line 9: it has no line ending, so it may have been cut short",
+    ])
+    expect run_command("lab batch", input: concat(["record\r", [0xff], " 1 1\n"]))
+      == partly_refused(["refused line 1: it isn't UTF-8"])
+    expect run_command("lab list") == printed("A\t3\t3\nB\t2\t2\n")
+
+    // In a command's reason, it's still white space.
+    succeed(["withdraw A because 'it\rslipped'"])
+    expect run_command("lab get A") == complained(1, "A was withdrawn: it slipped")
+  })
+}
+
 test "every argument after because belongs to the reason" with scenarios {
   with_machine(() => {
     succeed(["record A 1 1"])
