@@ -28,8 +28,19 @@ fn parse_measurement(strength: Str, stretch: Str) -> Measurement {
 
 fn parse_reason(words: [Str]) -> Text { reason_of(words) else fail BadLine.bad_reason }
 
+spec fn has_return_between_words(line: [u8]) -> Bool {
+  any at in 0..line.size {
+    line[at] == '\r'
+      and (any before in 0..at { not line[before].is_space() })
+      and any after in at + 1..line.size { not line[after].is_space() }
+  }
+}
+
 fn parse(line: [u8]) -> Write {
   claim never panics
+
+  // What looks like two lines is never taken for one write.
+  claim if succeeds { not has_return_between_words(line) }
 
   text = line.utf8() else fail BadLine.not_utf8
   words = text.words().list()
