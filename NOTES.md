@@ -38,8 +38,8 @@
 - Names are listed in the order of their bytes, so `S10` comes before `S2`.
 - A `record` that repeats a specimen's current values succeeds. One with other values is refused, even
   if they were its first, and so is a `correct` of a specimen that was never recorded.
-- A reason's words are split at ASCII white space, even a line break inside an argument. Reasons are
-  compared byte by byte, so `Slipped` is a new reason after `slipped`.
+- A reason's words are split at ASCII white space, even a line break inside a command's argument.
+  Reasons are compared byte by byte, so `Slipped` is a new reason after `slipped`.
 - A reason's words are printable as a name is, so a no-break space is refused. It may have invisible
   characters, but one that's given with nothing else is malformed. Stored reasons stay as they are.
 - Both histories end with a rename if their last revisions are just what it would have added to the

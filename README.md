@@ -21,8 +21,9 @@ any moment.
 The first operand is the store's folder, which `record` and `batch` create. A result is a specimen's
 name (one word), its strength in MPa and its stretch in percent, printed with tabs between them.
 `batch` takes a write on each line and answers each line as it goes. Its input is UTF-8, with or
-without a byte-order mark. `--table-size N` sets how many revisions fill the memory table (10,000 by
-default).
+without a byte-order mark. A line with a carriage return between its words is refused, and that comes
+before any other fault but a missing line ending or text that isn't UTF-8. `--table-size N` sets how
+many revisions fill the memory table (10,000 by default).
 
 | Exit code | Meaning |
 |-|-|

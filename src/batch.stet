@@ -5,14 +5,15 @@ import ./results { Measurement, Reading, Specimen, Thousandths, reason_of }
 import ./write { Write }
 import ./writer { Writer }
 
-table BadLine | message: Str {
-  not_utf8    | "it isn't UTF-8"
-  wrong_words | "expected record SPECIMEN STRENGTH STRETCH, correct SPECIMEN STRENGTH STRETCH [because REASON] or withdraw SPECIMEN because REASON"
-  bad_rename  | "expected rename OLD NEW because REASON"
-  bad_name    | "a specimen's name has to be one word of printable characters"
-  bad_number  | "a number has to be 0 or more, with at most three decimal places"
-  bad_reason  | "a reason has to be printable"
-  unfinished  | "it has no line ending, so it may have been cut short"
+table BadLine  | message: Str {
+  not_utf8     | "it isn't UTF-8"
+  inner_return | "it has a carriage return between its words"
+  wrong_words  | "expected record SPECIMEN STRENGTH STRETCH, correct SPECIMEN STRENGTH STRETCH [because REASON] or withdraw SPECIMEN because REASON"
+  bad_rename   | "expected rename OLD NEW because REASON"
+  bad_name     | "a specimen's name has to be one word of printable characters"
+  bad_number   | "a number has to be 0 or more, with at most three decimal places"
+  bad_reason   | "a reason has to be printable"
+  unfinished   | "it has no line ending, so it may have been cut short"
 }
 
 fn parse_reading(word: Str) -> Reading? { Reading.of(try Thousandths.read(word)) }
@@ -41,8 +42,10 @@ fn parse(line: [u8]) -> Write {
 
   // What looks like two lines is never taken for one write.
   claim if succeeds { not has_return_between_words(line) }
+  claim (fails BadLine.inner_return) == (line.utf8() is not none and has_return_between_words(line))
 
   text = line.utf8() else fail BadLine.not_utf8
+  if line.trim().has('\r') { fail BadLine.inner_return }
   words = text.words().list()
   match words {
     ["record", name, strength, stretch] =>
