@@ -1,9 +1,11 @@
 // These tests run the real main on a simulated machine.
 import codec
 import server/scenarios {
-  CommandResult, becomes_true, power_loss, read_file, start_command, check_all_or_nothing,
-  check_concurrent, read_file_bytes, remove_file, run_command, wait, write_file,
+  CommandResult, main_host, becomes_true, power_loss, read_file, start_command,
+  check_all_or_nothing, check_concurrent, read_file_bytes, remove_file, run_command, wait,
+  write_file,
 }
+import ./samples { copy_with_links }
 
 fn with_machine(scene: fn()) { scenarios.run(main, autostart: false, scene) }
 
@@ -1111,5 +1113,20 @@ test "options still work before a reason, and after a because that begins none" 
 
     succeed(["rename A -- -h because mistyped"])
     expect run_command("lab list") == printed("-h\t1\t1\n")
+  })
+}
+
+fn link_copy() {
+  main_host().run_function(() => copy_with_links("lab", "copy"))
+}
+
+test "a write to a store doesn't change one that shares its files by hard links" with scenarios {
+  (written, other) = each(("copy", "lab"), ("lab", "copy"))
+  with_machine(() => {
+    succeed(["record A 1 1"])
+    link_copy()
+    expect run_command("{written} correct A 2 2") == printed("corrected A\n")
+    expect run_command("{other} get A") == printed("A\t1\t1\n")
+    expect run_command("{written} get A") == printed("A\t2\t2\n")
   })
 }

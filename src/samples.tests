@@ -1,4 +1,5 @@
 // Values that the tests share.
+import file_details
 import io
 import ./memtable { Memtable }
 import ./results { Entry, Measurement, Thousandths }
@@ -8,6 +9,13 @@ import ./revision { Revision }
 pub type Name = a | ab | b | c | d | e
 
 pub fn here() -> io.Folder { io.Folder.open_to_edit(".") }
+
+// Does what `cp -al` does.
+pub fn copy_with_links(from: Path, to: Path) {
+  io.make_folders(to)
+  for name in io.list_names(from) { file_details.make_hard_link("{from}/{name}", "{to}/{name}") }
+  io.sync(to)
+}
 
 pub fn measured(strength: Int) -> Measurement {
   Measurement { strength: Thousandths(strength), stretch: 20 }
