@@ -1,6 +1,6 @@
 import system { FakeDisk }
 import ./damage { Damage }
-import ./samples { Name, correction, entry_of, measured, table_of }
+import ./samples { Name, copy_with_links, correction, entry_of, measured, table_of }
 
 with Fs, Disk, FileInfo, FileControl = FakeDisk.new()
 
@@ -397,6 +397,65 @@ test "two stores each keep their own results, whenever their folders swap names"
 
     for which, folder in folders { expect_store_matches(folder, models[which]) }
   }
+}
+
+type CopyStep =
+  | write(which: u8, Change)
+  | close(which: u8)
+  | copy_store(which: u8)
+  | cut_power(seed: u8)
+
+// A store may be copied while its writer is open, and a copy may be copied.
+test "stores that are copied with hard links each keep their own results" (
+  table_size: SmallTable,
+  steps: List<CopyStep>,
+) {
+  var folders: List<Path> = ["lab"]
+  var models = List.filled(1, Model())
+  var writers = folders.map(folder => some(Writer.open(folder, table_size, may_create: true)))
+  for step in steps {
+    match step {
+      :write(drawn, change) => {
+        which = drawn % folders.size
+        var open =
+          writers[which].take() else Writer.open(folders[which], table_size, may_create: false)
+        expect open.apply([change.write()]) == [change_model(edit models[which], change)]
+        writers[which] = open
+      }
+      :close(drawn) => writers[drawn % folders.size] = none
+      :copy_store(drawn) => {
+        which = drawn % folders.size
+        folder: Path = "./copy{folders.size}"
+        copy_with_links(folders[which], folder)
+        folders.push(folder)
+        models.push(models[which])
+        writers.push(none)
+      }
+      :cut_power(seed) => {
+        for edit writer in writers { writer = none }
+        Disk.restart(seed)
+      }
+    }
+
+    for which, folder in folders { expect_store_matches(folder, models[which]) }
+  }
+}
+
+test "a reader doesn't see a copy's write in a log that its own store has just replaced" {
+  var writer = Writer.open("lab", 100, may_create: true)
+  record(edit writer, "a")
+  copy_with_links("lab", "copy")
+  shared_log = io.open("lab/results.log")
+
+  record(edit writer, "b")
+  var other = Writer.open("copy", 100, may_create: false)
+  record(edit other, "c")
+
+  // The reader opened the log before both of those writes.
+  folder = io.Folder.open_to_read("lab")
+  Disk.open.answer_next(:ok(shared_log.into_handle()))
+  contents = store.load_log(folder) else panic("the store has been started")
+  expect entries_in(Store.from_log(folder, contents)) == [entry_of("a", 1), entry_of("b", 1)]
 }
 
 // This is the limit that README.md gives.
