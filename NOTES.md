@@ -32,6 +32,7 @@
 17. A log of this build with writes repeated, missing from its middle or out of order is never shown
     to me as results.
 18. A reason keeps the same words, in a command or in a batch line.
+19. A write to one store never changes another.
 
 ## Other rules that a user would notice
 - Numbers are exact to three decimal places and never negative. A finer one is refused, not rounded.

@@ -112,6 +112,8 @@ specimens that look the same in a listing.
 - The table and each run hold a part of a specimen's history, and a merge joins those parts
   (src/revision.stet). `get` reads only the newest part.
 - A log that a crash has left unfinished is atomically replaced by a clean copy.
+- So is a log that has a second name, as after `cp -al`, before anything is appended to it. Such a
+  copy is a store of its own, if nothing was being written when it was made.
 - Writers take turns under a lock. Readers take no lock and write nothing.
 
 ## Damage that can't be noticed

@@ -1,4 +1,5 @@
 // The log on disk. Every write is appended here before it's acknowledged.
+import file_details
 import io
 import ./damage { Damage }
 import ./log_format { Base, Contents }
@@ -12,10 +13,20 @@ pub fn load(folder: io.Folder) -> Contents? {
   // A log that can't be read isn't taken for none, which a writer would replace with an empty one.
   claim if succeeds and result is none { io.Folder.open failed io.Error { reason: :missing, .. } }
 
-  file = folder.open(file_name) catch io.Error { reason: :missing, .. } { return none }
-  size = file.size()
-  log = file.read_exact(0, size) else fail Damage.unreadable(file.name, 0)
-  log_format.decode(log) catch e { fail Damage.unreadable(file.name, e.at) }
+  loop {
+    file = folder.open(file_name) catch io.Error { reason: :missing, .. } { return none }
+    stat = file.stat()
+
+    // Once a log has been replaced here, a store that shared it by a hard link may append to it.
+    if not is_log_of(folder, stat) { continue }
+
+    log = file.read_exact(0, stat.size) else fail Damage.unreadable(file.name, 0)
+    return log_format.decode(log) catch e { fail Damage.unreadable(file.name, e.at) }
+  }
+}
+
+fn is_log_of(folder: io.Folder, file: io.Stat) -> Bool {
+  folder.stat(file_name) is some(named) and named.is_same_file(file)
 }
 
 // A log that's open for appending. Only the holder of the store's lock may have one.
@@ -53,6 +64,9 @@ pub fn WriteLog.resume(folder: io.Folder, contents: Contents) -> WriteLog {
   file = folder.open_to_write(file_name, create: false)
   WriteLog { file, marker: contents.marker, last_checksum: contents.last_checksum }
 }
+
+// Whether the file has another name too, as after `cp -al`. An append would then change both.
+pub fn WriteLog.is_shared(self) -> Bool { file_details.metadata_of(@file).links > 1 }
 
 // The entries are durable when this returns. After a failure, the log mustn't be used again.
 pub fn WriteLog.append(edit self, entries: List<Entry>) {

@@ -84,12 +84,7 @@ pub fn Writer.open(path: Path, table_size: TableSize, may_create: Bool) -> Write
   log = if found is some(contents) and contents.is_clean {
     WriteLog.resume(folder, contents)
   } else {
-    base = Base {
-      runs: current.runs.map(run => run.info),
-      entries: current.memtable.sorted_entries(),
-    }
-
-    WriteLog.start(folder, base)
+    WriteLog.start(folder, base_of(current))
   }
 
   // This has to wait for the log to be durable, since an earlier log may name other runs. A claim
@@ -97,6 +92,11 @@ pub fn Writer.open(path: Path, table_size: TableSize, may_create: Bool) -> Write
   remove_leftovers(folder, current.runs.map(run => run.info))
   logged = current.memtable.revision_count()
   Writer { folder, table_size, lock, log, store: current, logged }
+}
+
+// The start of a log that stands for all of the store.
+fn base_of(current: Store) -> Base {
+  Base { runs: current.runs.map(run => run.info), entries: current.memtable.sorted_entries() }
 }
 
 // Removes the runs that were merged away, and the one that an interrupted flush may have left.
@@ -430,6 +430,7 @@ fn Writer.commit_all(edit self, additions: [List<Entry>]) {
     invariant WriteLog.append never failed and WriteLog.start never failed
 
     if @logged >= @table_size { @flush() }
+    @unshare_log()
     end = done + count_to_fill(additions[done..], @table_size - @logged)
     group = additions[done..end].flatten()
     spec middle = @store
@@ -444,6 +445,23 @@ fn Writer.commit_all(edit self, additions: [List<Entry>]) {
     )
     done = end
   }
+}
+
+// Gives the store a log of its own, if it shares one with a copy. Runs never change, so they can
+// stay shared.
+fn Writer.unshare_log(edit self) {
+  // The new log has the same runs, and stands for the same histories.
+  spec start = old @store
+  claim identical(@store, start)
+  claim before WriteLog.start(_, base) {
+    base.runs == start.runs.map(run => run.info) and every stored: Stored {
+      every specimen: Text {
+        stored.in_log(base, [], specimen) == start.history_of(stored, specimen)
+      }
+    }
+  }
+
+  if @log.is_shared() { @log = WriteLog.start(@folder, base_of(@store)) }
 }
 
 // Stores a group of entries with one sync.

@@ -1,3 +1,4 @@
+import file_details
 import system { FakeDisk }
 import ./damage { Damage }
 import ./samples { Name, copy_with_links, correction, entry_of, measured, table_of }
@@ -484,10 +485,12 @@ test "an old copy of the log is reported, unless it looks like a kill during the
 test "runs that are flushed while a reader opens the store aren't taken for damage" {
   var writer = Writer.open("lab", 1, may_create: true)
   first_log = io.open("lab/results.log")
+  first_metadata = file_details.metadata_of(first_log)
   for specimen in ["a", "b", "c"] { record(edit writer, specimen) }
 
   // The reader's first look finds the log from before both flushes.
   folder = io.Folder.open_to_read("lab")
   Disk.open.answer_next(:ok(first_log.into_handle()))
+  for _ in 0..2 { FileInfo.stat.answer_next(:ok(first_metadata)) }  // Before and after it's opened.
   expect store.load_log(folder)?.appended == [entry_of("c", 1)]
 }
