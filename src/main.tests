@@ -5,7 +5,7 @@ import server/scenarios {
   check_all_or_nothing, check_concurrent, read_file_bytes, remove_file, run_command, wait,
   write_file,
 }
-import ./samples { copy_with_links }
+import ./samples { copy_with_links, write_over }
 
 fn with_machine(scene: fn()) { scenarios.run(main, autostart: false, scene) }
 
@@ -577,6 +577,24 @@ test "an old copy of the log is reported, and the runs written since aren't remo
     write_file("lab/results.log", new_log)
     expect run_command("lab list") == printed("A1\t501\t21\nB2\t400\t10\nC3\t300\t5\nD4\t200\t2\n")
     expect outcome.exit_code == 3 and outcome.stdout == ""
+  })
+}
+
+test "a batch acknowledges nothing more once an old log is copied over its own" with scenarios {
+  with_machine(() => {
+    succeed(["record A 1 1"])
+    old_log = log_in("lab")
+    process = start_command("lab --table-size 3 batch")
+    process.type_text("record B 1 1\nrecord C 1 1\nrecord D 1 1\n")
+    answers = "recorded B\nrecorded C\nrecorded D\n"
+    expect becomes_true(1s, () => process.stdout() == answers)
+
+    main_host().run_function(() => write_over("lab/results.log", old_log))
+    process.type_text("record E 1 1\n")
+    process.close_input()
+    expect process.wait_for_exit(1m) == 3
+    expect process.stdout() == answers
+    expect log_in("lab") == old_log
   })
 }
 

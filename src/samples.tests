@@ -10,6 +10,13 @@ pub type Name = a | ab | b | c | d | e
 
 pub fn here() -> io.Folder { io.Folder.open_to_edit(".") }
 
+// Does what `cp` does to a file that's there already, which stays the same file.
+pub fn write_over(path: Path, contents: [u8]) {
+  file = io.open_to_write(path)
+  file.resize(0)
+  file.add(contents)
+}
+
 // Does what `cp -al` does.
 pub fn copy_with_links(from: Path, to: Path) {
   io.make_folders(to)
