@@ -1,7 +1,7 @@
 import file_details
 import system { FakeDisk }
 import ./damage { Damage }
-import ./samples { Name, copy_with_links, correction, entry_of, measured, table_of }
+import ./samples { Name, copy_with_links, correction, entry_of, measured, table_of, write_over }
 
 with Fs, Disk, FileInfo, FileControl = FakeDisk.new()
 
@@ -479,6 +479,46 @@ test "an old copy of the log is reported, unless it looks like a kill during the
     expect listing() fails Damage(_)
     expect Writer.open("lab", 1, may_create: true) fails Damage(_)
     expect Fs.files == files
+  }
+}
+
+type Intrusion = copy_over | move_over | move_over_after_linking | move_away
+
+// The other log is the store's own from any earlier time, or that of a copy which has gone on with
+// other names. So it may have the same marker, the same size and even the same last entry.
+test "a writer goes on only while the log is the one that it wrote, whatever it's asked next" (
+  table_size: SmallTable,
+  before_copy: List<Name>,
+  after_copy: List<(Name, Name?)>,
+  intrusion: Intrusion,
+  next: Name,
+) {
+  var writer = Writer.open("lab", table_size, may_create: true)
+  for name in before_copy { record(edit writer, name.name) }
+
+  io.make_folders("twin")
+  for file in io.list_names("lab") { io.copy_file("lab/{file}", "twin/{file}") }
+  var twin = Writer.open("twin", table_size, may_create: false)
+  for (ours, theirs) in after_copy {
+    record(edit writer, ours.name)
+    if theirs is some(name) { record(edit twin, name.name) }
+  }
+
+  (own_log, other_log) = (io.read("lab/results.log"), io.read("twin/results.log"))
+  if intrusion is :move_over_after_linking { copy_with_links("lab", "copy") }
+  match intrusion {
+    :copy_over => write_over("lab/results.log", other_log)
+    :move_over | :move_over_after_linking => io.save("lab/results.log", other_log)
+    :move_away => io.rename("lab/results.log", "results.log")
+  }
+
+  if intrusion is :copy_over and other_log == own_log {
+    record(edit writer, next.name)
+    expect Store.open("lab").get(next.name) == :recorded(measured(1))
+  } else {
+    files = copy Fs.files
+    expect writer.apply([write_of(next.name)]) fails io.Error { .. }
+    expect Fs.files == files and not writer.is_usable
   }
 }
 
