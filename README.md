@@ -142,6 +142,9 @@ and at most one flush has come since. That looks like a kill during the flush, s
 removes the flush's run. Any older copy is reported. A log that's removed before the first flush
 leaves a folder with no store, in which `record` and `batch` start a new one.
 
+A batch that's open when its log is moved, replaced or copied over does notice. It acknowledges
+nothing more, and exits with 3 at its next write. Earlier writes that an old log lacks are still lost.
+
 ## What's proved
 
 These gaps apply to all of the rules below. Each is only tested:

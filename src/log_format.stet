@@ -17,7 +17,7 @@
 import bytes { Bytes }
 import crc
 import ./results { Entry }
-import ./run { RunInfo }
+import ./run { Extent, RunInfo }
 
 // The first version's frames have no head_checksum, and the first two versions' entries have no
 // revisions. Up to the third, a checksum covers just the payload, and a head_checksum just the rest
@@ -33,6 +33,7 @@ table Version | magic: Str         | head_size: Size {
 
 const magic_size = 15
 pub const marker_size = 16
+pub const head_size = Version.current.head_size
 pub const first_frame_at = magic_size + marker_size
 
 // What the store held when the log was started. These are its only runs, from newest to oldest, so
@@ -55,7 +56,7 @@ pub data Contents {
   marker: List<u8>,
   base: Base,
   appended: List<Entry>,
-  last_checksum: u32,
+  last_frame: Extent,
   is_clean: Bool,
 }
 
@@ -74,8 +75,12 @@ fn frame(marker: [u8], previous: u32, payload: [u8]) -> List<u8> {
   concat([size.le_bytes(), checksum(marker, covered).le_bytes(), covered])
 }
 
-// The checksum of the frame that `rest` begins with.
-pub fn first_checksum(rest: [u8]) -> u32 { rest.le32(8) else panic("the frame has a head") }
+pub fn checksum_in(head: [u8]) -> u32 { head.le32(8) else panic("the head is whole") }
+
+// Describes a whole frame that's at this position in its log.
+pub fn extent_of(whole: [u8], at: Size) -> Extent {
+  Extent { at, size: whole.size, checksum: checksum_in(whole) }
+}
 
 // Returns the payload size of the frame that `rest` begins with, or none if its head isn't whole
 // or is out of place.
@@ -111,8 +116,7 @@ fn first_payload(version: Version, marker: [u8], previous: u32, rest: [u8]) -> [
 
 // Whether `rest` goes on past the end of its first frame, which shows that the frame was synced.
 fn outlasts_first_frame(version: Version, marker: [u8], previous: u32, rest: [u8]) -> Bool {
-  checked_size(version, marker, previous, rest) is some(size)
-    and rest.size > Version.current.head_size + size
+  checked_size(version, marker, previous, rest) is some(size) and rest.size > head_size + size
 }
 
 pub fn encode_start(marker: [u8], base: Base) -> List<u8> {
@@ -134,29 +138,29 @@ pub fn decode(log: [u8]) -> Contents {
   marker = log.slice(magic_size, at) else fail Unreadable { at: magic_size }
   start = first_payload(version, marker, 0, log[at..]) else fail Unreadable { at }
   base = bytes.try_decode<Base>(start) else fail Unreadable { at }
-  var last_checksum = first_checksum(log[at..])
-  at += version.head_size + start.size
+  var last_frame = extent_of(log[at..at + version.head_size + start.size], at)
+  at += last_frame.size
 
   var appended = List<Entry>(), is_clean = false
   while log[at..].starts_with(marker) {
     at += marker_size
     is_clean = at == log.size and version is :current
-    rest = log[at..]
-    payload = first_payload(version, marker, last_checksum, rest) else {
-      if outlasts_first_frame(version, marker, last_checksum, rest) { fail Unreadable { at } }
+    (previous, rest) = (last_frame.checksum, log[at..])
+    payload = first_payload(version, marker, previous, rest) else {
+      if outlasts_first_frame(version, marker, previous, rest) { fail Unreadable { at } }
       break
     }
 
-    if version is :current and checked_size(version, marker, last_checksum, rest) is none {
+    if version is :current and checked_size(version, marker, previous, rest) is none {
       fail Unreadable { at }
     }
 
     // A whole frame counts even with no marker after it, which a power cut may have taken.
     appended.append(bytes.try_decode<List<Entry>>(payload) else fail Unreadable { at })
-    last_checksum = first_checksum(rest)
-    at += version.head_size + payload.size
+    last_frame = extent_of(rest[..version.head_size + payload.size], at)
+    at += last_frame.size
   }
 
   if log[at..].contains(marker) { fail Unreadable { at } }
-  Contents { marker, base, appended, last_checksum, is_clean }
+  Contents { marker, base, appended, last_frame, is_clean }
 }

@@ -4,10 +4,10 @@ const sample_marker: [u8] = "0123456789abcdef".bytes
 
 fn log_of(base: Base, batches: [List<Entry>]) -> List<u8> {
   var log = concat([encode_start(sample_marker, base), sample_marker])
-  var previous = first_checksum(log[first_frame_at..])
+  var previous = checksum_in(log[first_frame_at..])
   for batch in batches {
     appended = encode_batch(sample_marker, previous, batch)
-    previous = first_checksum(appended)
+    previous = checksum_in(appended)
     log.append(concat([appended, sample_marker]))
   }
 
@@ -15,7 +15,7 @@ fn log_of(base: Base, batches: [List<Entry>]) -> List<u8> {
 }
 
 fn last_frame_after(log: [u8], marker: [u8] = sample_marker) -> List<u8> {
-  encode_batch(marker, decode(log).last_checksum, last_batch())
+  encode_batch(marker, decode(log).last_frame.checksum, last_batch())
 }
 
 fn sample_base() -> Base { Base { entries: [entry_of("a", 1)] } }

@@ -2,8 +2,9 @@
 import file_details
 import io
 import ./damage { Damage }
-import ./log_format { Base, Contents }
+import ./log_format { Base, Contents, first_frame_at }
 import ./results { Entry }
+import ./run { Extent }
 
 pub const file_name = "results.log"
 
@@ -30,7 +31,7 @@ fn is_log_of(folder: io.Folder, file: io.Stat) -> Bool {
 }
 
 // A log that's open for appending. Only the holder of the store's lock may have one.
-pub type WriteLog { file: io.File, marker: List<u8>, last_checksum: u32 }
+pub type WriteLog { file: io.File, marker: List<u8>, last_frame: Extent }
 
 // Atomically replaces the folder's log, if it has one, with a new one that holds only `base`.
 pub fn WriteLog.start(folder: io.Folder, base: Base) -> WriteLog {
@@ -50,8 +51,8 @@ pub fn WriteLog.start(folder: io.Folder, base: Base) -> WriteLog {
   folder.save(file_name, encoded_start)
   file = folder.open_to_write(file_name, create: false)
   file.add(marker)
-  last_checksum = log_format.first_checksum(encoded_start[log_format.first_frame_at..])
-  WriteLog { file, marker, last_checksum }
+  last_frame = log_format.extent_of(encoded_start[first_frame_at..], first_frame_at)
+  WriteLog { file, marker, last_frame }
 }
 
 // Goes on with the log that `contents` was loaded from.
@@ -62,7 +63,22 @@ pub fn WriteLog.resume(folder: io.Folder, contents: Contents) -> WriteLog {
   claim never uses files except [io.Folder.open_to_write]
 
   file = folder.open_to_write(file_name, create: false)
-  WriteLog { file, marker: contents.marker, last_checksum: contents.last_checksum }
+  WriteLog { file, marker: contents.marker, last_frame: contents.last_frame }
+}
+
+fn WriteLog.written_size(self) -> Size { @last_frame.at + @last_frame.size + @marker.size }
+
+// Fails if the log has been moved or replaced, or another has been copied over it. The last frame's
+// checksum tells this log from any other, since it depends on the marker and on every frame before.
+pub fn WriteLog.confirm(self, folder: io.Folder) {
+  claim never uses files except [files.read]
+
+  stat = @file.stat()
+  is_ours = is_log_of(folder, stat)
+    and stat.size == @written_size()
+    and @file.read_exact(@last_frame.at, log_format.head_size) is some(head)
+    and log_format.checksum_in(head) == @last_frame.checksum
+  if not is_ours { fail @file.error(:changed) }
 }
 
 // Whether the file has another name too, as after `cp -al`. An append would then change both.
@@ -75,7 +91,7 @@ pub fn WriteLog.append(edit self, entries: List<Entry>) {
   // The entries are written and then synced.
   claim before io.File.sync(_) {
     any io.File.add(_, added) returned _ {
-      added == log_format.encode_batch(old @marker, old @last_checksum, entries)
+      added == log_format.encode_batch(old @marker, old @last_frame.checksum, entries)
     }
   }
 
@@ -84,9 +100,9 @@ pub fn WriteLog.append(edit self, entries: List<Entry>) {
   // Nothing follows the entries, least of all a marker, until they've been synced.
   claim before io.File.add(_, _) { io.File.add never called or io.File.sync returned _ }
 
-  frame = log_format.encode_batch(@marker, @last_checksum, entries)
+  frame = log_format.encode_batch(@marker, @last_frame.checksum, entries)
   @file.add(frame)
   @file.sync()
   @file.add(@marker)
-  @last_checksum = log_format.first_checksum(frame)
+  @last_frame = log_format.extent_of(frame, @written_size())
 }

@@ -168,6 +168,14 @@ pub fn Writer.apply(edit self, writes: [Write]) -> List<Refusal?> {
   claim @is_usable == succeeds
   claim if succeeds { WriteLog.append never failed and WriteLog.start never failed }
 
+  // The lock doesn't stop anyone from putting an old log back. So the log is looked at before it's
+  // written to, and again before any write is answered, even one that added nothing.
+  claim before Writer.commit_all(_, _) { WriteLog.confirm returned _ }
+  claim after Writer.commit_all(_, _) returned _ { WriteLog.confirm called }
+  claim if succeeds {
+    Writer.commit_all returned _ and WriteLog.confirm never failed
+  }
+
   // However often it flushes, it acts as if each write were tried in turn on one big table.
   spec start = old @store
   claim every stored: Stored {
@@ -206,8 +214,10 @@ pub fn Writer.apply(edit self, writes: [Write]) -> List<Refusal?> {
   }
 
   @is_usable = false
+  @log.confirm(@folder)
   Verdicts { refusals, added } = judge(writes, @store)
   @commit_all(added)
+  @log.confirm(@folder)
   @is_usable = true
   refusals
 }
