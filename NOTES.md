@@ -1,11 +1,7 @@
 # Notes
 
 ## Open questions about the spec
-- Should a rename that was made before be made again, if OLD has a result once more and NEW has none?
-  The ticket's rules would make it, but then sending a swap again would undo it, against rule 12. So
-  it's refused as a repeat, and needs a new reason.
-- Should a rename start a specimen whose name has an invisible character? The ticket doesn't refuse
-  that, but rule 7 does. So it's refused as a `record` would be.
+None.
 
 ## Rules that must always hold
 1. Once I'm told that a result is stored, it's never lost, whenever the program is killed.
@@ -45,7 +41,7 @@
   characters, but one that's given with nothing else is malformed. Stored reasons stay as they are.
 - Both histories end with a rename if their last revisions are just what it would have added to the
   ones before, values included. It was made before if OLD has its withdrawal anywhere, and NEW has a
-  result with its reason. The refusal then gives OLD's revision, and comes after the ticket's two.
+  result with its reason. The refusal then gives OLD's revision.
   Revisions that were typed by hand count the same, but one half alone doesn't stop a rename.
 - A rename may bring back a withdrawn specimen whose stored name has an invisible character.
 - A batch line that isn't UTF-8 is refused as that, even if the bad bytes are in its reason.
@@ -60,6 +56,7 @@
 - A batch refuses a last line that has no line ending, since its number may have been cut short.
 - A batch skips one byte-order mark at the very start of its input, and no other. So a second one
   right after it is part of the first line, and an input of the mark alone is an empty batch.
+- A form feed in a batch line is white space, even between words.
 - An open batch keeps other writers waiting until its input ends.
 - A command stays with the folder that it opened, even if that's renamed and a new store takes its
   name. The folder may be a symbolic link, but the log and the runs in it may not.

@@ -102,6 +102,16 @@ Names are compared byte by byte. Accents aren't normalized, and letters that loo
 different. So `a1` isn't `A1`, and `ü` spelled in two ways, or a Latin and a Cyrillic `A`, makes two
 specimens that look the same in a listing.
 
+## Limits
+
+- **Each swap needs its own reason.** With one that was used before, a step can be refused as a
+  repeat, and the swap then stops halfway.
+- **Stop the writers before a backup.** A copy of a busy store can lack a run, even if `cp` succeeds.
+- **Batch files need a final line ending before they're joined.** Otherwise the next file's first
+  write can become part of a reason.
+- **Protect a store by its folder.** New runs get the writer's default permissions, and not those of
+  the runs that they replace.
+
 ## How it works
 
 - `results.log` names the store's runs, and then has the revisions since the last flush
@@ -113,7 +123,9 @@ specimens that look the same in a listing.
   (src/revision.stet). `get` reads only the newest part.
 - A log that a crash has left unfinished is atomically replaced by a clean copy.
 - So is a log that has a second name, as after `cp -al`, before anything is appended to it. Such a
-  copy is a store of its own, if nothing was being written when it was made.
+  copy is a store of its own, if nothing was being written when it was made. Through a power cut,
+  that relies on the file system saving a rename along with its change to the count of links, as one
+  with a journal does.
 - Writers take turns under a lock. Readers take no lock and write nothing.
 
 ## Damage that can't be noticed
@@ -148,12 +160,14 @@ nothing more, and exits with 3 at its next write. Earlier writes that an old log
 ## What's proved
 
 These gaps apply to all of the rules below. Each is only tested:
-- **Input and output.** The proofs begin once a command line or a batch line has been read as names,
-  numbers and a reason. They say which results are printed, but not that a line shows the right figure
-  in each column, how a message is worded, or that a batch puts each answer in its line's place.
+- **Input and output.** Unless a rule is about a batch line, the proofs begin once a command or a line
+  has been read as names, numbers and a reason. They say which results are printed, but not that a
+  line shows the right figure in each column, how a message is worded, or that a batch puts each
+  answer in its line's place.
 - **The log's bytes.** The proofs say what's put in the log, and what's done with what's read from
-  it. They don't say that it reads back as it was written, or that a crash's unfinished append is
-  recognized. So that a result survives a restart or a kill is proved only in parts.
+  it. They don't say that it reads back as it was written, or that a crash's unfinished append or one
+  that's out of place is recognized. So that a result survives a restart or a kill is proved only in
+  parts.
 - **The runs' files.** Rules marked † suppose that each run reads back as it was written
   (src/stored.stet), which checksums guard. Finding which runs a folder has isn't proved either.
 
@@ -173,6 +187,8 @@ These gaps apply to all of the rules below. Each is only tested:
   only tested.
 
 **Which writes are made**
+- No batch line with a carriage return between its words is read as a write. Of the whole lines that
+  are UTF-8, just those are refused for that reason.
 - A `record` never changes a result. A first one is accepted just if the name has no invisible
   character. Which character a refusal names is only tested.
 - A correction or a withdrawal of a stored specimen is refused in just two cases: it repeats an older
@@ -194,6 +210,8 @@ These gaps apply to all of the rules below. Each is only tested:
 - † Writes that finish add no specimen with an invisible character in its name.
 - A write is acknowledged only if it was accepted, and only after it was written to the log and
   synced, or was found to be in effect already.
+- A writer checks its log before and after it stores some writes, and acknowledges none of them if
+  either check fails. That the check notices a moved, replaced or overwritten log is only tested.
 - A refused write stays out of the log, and the memory table changes by just what was logged.
 - No append to the log has one of a rename's revisions without the other.
 - Once an append to the log or its replacement reports a failure, the command makes no more writes.
@@ -205,7 +223,7 @@ These gaps apply to all of the rules below. Each is only tested:
 - A flush gives its run a number that none of the store's runs has, and saves it durably before the
   log names it.
 - A writer reads the log after taking its folder's exclusive lock. If it replaces the log to recover,
-  the new one has the same runs and the same results.
+  or because a copy shares it, the new one has the same runs and the same results.
 - A command removes a run only if the log doesn't name it, and only after saving that log durably or
   finding it complete. It never removes one numbered above the run that the next flush would write.
 - Files change only by making the folder, writing or removing a run, and starting or appending to the
@@ -227,6 +245,10 @@ power cuts are compared with a plain map, and so are two stores whose folders sw
 written. test/kill.py kills the real program 150 times, and then checks every history, and
 test/kill_renames.py kills it 100 times as it renames. test/large.py stores a million specimens,
 corrects one 10,000 times and renames 100,000.
+
+That a write never changes a copy made with hard links is only tested, with generated writes, copies
+and power cuts, and with both stores in use at once. So is that a command stores the same reason as
+a batch line, on generated words and options.
 
 That a batch's answers are the same with or without a byte-order mark is only tested, on generated
 lines that arrive in generated pieces. Stored names with invisible characters, and that an earlier
