@@ -5,22 +5,11 @@ import server/scenarios {
   check_all_or_nothing, check_concurrent, read_file_bytes, remove_file, run_command, wait,
   write_file,
 }
+import ./scenes/helpers {
+  already_had, complained, expect_every_command_refuses, listing_and_histories, log_in,
+  partly_refused, printed, succeed, text_of, with_machine, wrong_words,
+}
 import ./samples { copy_with_links, write_over }
-
-fn with_machine(scene: fn()) { scenarios.run(main, autostart: false, scene) }
-
-// The memory table is tiny, so that every other write flushes it.
-fn succeed(commands: [Str]) {
-  for command in commands {
-    expect run_command("lab --table-size 2 {command}").exit_code == 0
-  }
-}
-
-fn printed(stdout: Str) -> CommandResult { CommandResult { stdout } }
-
-fn complained(exit_code: Int, message: Str) -> CommandResult {
-  CommandResult { exit_code, stderr: "specimens: {message}\n" }
-}
 
 test "results are recorded, corrected, looked up and listed" with scenarios {
   with_machine(() => {
@@ -49,18 +38,17 @@ test "a name with an invisible character doesn't start a second specimen" with s
     "record \u{feff}A1 521.5 21.3\nrecord C3 505 20\nrecord B\u{ad}2\u{200b} 498 19\n",
     "\u{feff}record D4 510 22\nrecord E5\u{e0001} 500 20\nrecord F\u{200e}6 500 20\n",
   ])
-  answers = """
-    refused line 1: the name has an invisible character, U+FEFF
-    recorded C3
-    refused line 3: the name has an invisible character, U+00AD
-    refused line 4: {wrong_words}
-    refused line 5: the name has an invisible character, U+E0001
-    refused line 6: a specimen's name has to be one word of printable characters
-    """
+  answers = partly_refused([
+    "refused line 1: the name has an invisible character, U+FEFF",
+    "recorded C3",
+    "refused line 3: the name has an invisible character, U+00AD",
+    "refused line 4: {wrong_words}",
+    "refused line 5: the name has an invisible character, U+E0001",
+    "refused line 6: a specimen's name has to be one word of printable characters",
+  ])
   with_machine(() => {
     succeed(["record A1 512.5 21.3", "record B2 498 19"])
-    expect run_command("lab batch", input: input)
-      == CommandResult { exit_code: 1, stdout: "{answers}\n" }
+    expect run_command("lab batch", input: input) == answers
     expect run_command("lab record A\u{200b}1 521.5 21.3")
       == complained(1, "the name has an invisible character, U+200B")
     expect run_command("lab list") == printed("A1\t512.5\t21.3\nB2\t498\t19\nC3\t505\t20\n")
@@ -69,16 +57,15 @@ test "a name with an invisible character doesn't start a second specimen" with s
 
 test "an invisible character isn't the reason if there's another" with scenarios {
   name = "A\u{200b}1"
-  answers = """
-    refused line 1: a number has to be 0 or more, with at most three decimal places
-    refused line 2: a specimen's name has to be one word of printable characters
-    refused line 3: {name} has no result to correct (use record to add one)
-    refused line 4: it has no line ending, so it may have been cut short
-    """
+  answers = partly_refused([
+    "refused line 1: a number has to be 0 or more, with at most three decimal places",
+    "refused line 2: a specimen's name has to be one word of printable characters",
+    "refused line 3: {name} has no result to correct (use record to add one)",
+    "refused line 4: it has no line ending, so it may have been cut short",
+  ])
   with_machine(() => {
     input = "record {name} -1 1\nrecord {name}\u{200e} 1 1\ncorrect {name} 1 1\nrecord {name} 1 1"
-    expect run_command("lab batch", input: input)
-      == CommandResult { exit_code: 1, stdout: "{answers}\n" }
+    expect run_command("lab batch", input: input) == answers
     expect run_command("lab record {name}\u{200e} 1 1").exit_code == 2
     expect run_command("lab get {name}") == complained(1, "{name} has no result")
   })
@@ -121,8 +108,6 @@ test "whatever fails, a write is made whole or not at all" with scenarios {
   })
 }
 
-const listing_and_histories: List<Text> = ["lab list", "lab history A1", "lab history B2"]
-
 test "whatever fails during a flush that merges, no result is lost or doubled" with scenarios {
   with_machine(() => {
     succeed(["record A1 500 20", "record B2 400 10", "correct A1 501 21", "record C3 300 5"])
@@ -140,7 +125,7 @@ test "whatever fails during the first flush, no result is lost or doubled" with 
 test "whatever fails during recovery, no result is lost or doubled" with scenarios {
   with_machine(() => {
     succeed(["record A1 500 20", "record B2 400 10", "correct A1 501 21"])
-    log = read_file_bytes("lab/results.log") else panic("the store has a log")
+    log = log_in("lab")
     write_file("lab/results.log", concat([log, "a torn append"]))
     write_file("lab/00000002.run", "specimen run 1\nhalf of a run")
     expect run_command("lab list") == printed("A1\t501\t21\nB2\t400\t10\n")
@@ -186,7 +171,7 @@ test "zeros over the end of a correction are reported, and the older value isn't
     with scenarios {
   with_machine(() => {
     succeed(["record A1 500 20", "correct A1 501 21"])
-    var log = read_file_bytes("lab/results.log") else panic("the store has a log")
+    var log = log_in("lab")
     wiped_from = log.size - 20
     log[wiped_from..].fill(0)
     write_file("lab/results.log", log)
@@ -196,32 +181,8 @@ test "zeros over the end of a correction are reported, and the older value isn't
         == complained(3, "the store is damaged: lab/results.log can't be read from byte 130")
     }
 
-    expect read_file_bytes("lab/results.log") == log
+    expect log_in("lab") == log
   })
-}
-
-fn log_in(folder: Str) -> List<u8> {
-  read_file_bytes("{folder}/results.log") else panic("the store has a log")
-}
-
-fn expect_every_command_refuses(damaged_log: [u8], specimen: Str) {
-  write_file("lab/results.log", damaged_log)
-  for command in [
-    "get {specimen}",
-    "history {specimen}",
-    "list",
-    "record Z 9 9",
-    "correct {specimen} 9 9",
-    "withdraw {specimen} because bent",
-    "rename {specimen} Z because mistyped",
-    "batch",
-  ] {
-    outcome = run_command("lab {command}", input: "record Z 9 9\n")
-    expect outcome.exit_code == 3 and outcome.stdout == ""
-    expect outcome.stderr.starts_with("specimens: the store is damaged: lab/results.log can't be")
-  }
-
-  expect log_in("lab") == damaged_log
 }
 
 test "a log with a correction missing, repeated or out of order is reported" with scenarios {
@@ -242,7 +203,7 @@ test "a log with a correction missing, repeated or out of order is reported" wit
 test "a log with a sector that repeats the one before it is reported" with scenarios {
   names = List.filled_by(40, number => "S{(number + 1).zero_pad(4)}")
   with_machine(() => {
-    records = names.map(name => "record {name} 500 20\n").join("")
+    records = text_of(names.map(name => "record {name} 500 20"))
     expect run_command("lab batch", input: records).exit_code == 0
     for name in names {
       expect run_command("lab correct {name} 510 21").exit_code == 0
@@ -275,7 +236,7 @@ test "a log of the first version is read, and the next writer replaces it" with 
 
     succeed(["record B2 400 10"])
     expect run_command("lab list") == printed("A1\t501\t21\nB2\t400\t10\n")
-    expect read_file_bytes("lab/results.log") is some(log) and log.starts_with("sequence log 4\n")
+    expect log_in("lab").starts_with("sequence log 4\n")
   })
 }
 
@@ -321,13 +282,13 @@ test "a stored name with an invisible character is listed, looked up, repeated, 
     expect run_command("lab withdraw {name} because double") == printed("withdrawn {name}\n")
     expect run_command("lab list") == printed(listing.replace(line, ""))
     succeed(["correct {name} 4 4 because single"])
-    expect run_command("lab history {name}").stdout.lines() == [
+    expect run_command("lab history {name}") == printed(text_of([
       "1\tearlier\t{strength}\t{stretch}\t",
       "2\tcorrected\t2\t2\t",
       "3\tcorrected\t3\t3\t",
       "4\twithdrawn\t\t\tdouble",
       "5\tcorrected\t4\t4\tsingle",
-    ]
+    ]))
   })
 }
 
@@ -368,22 +329,21 @@ test "a batch answers each line in order, and goes on after a refusal" with scen
     [0xff, '\n'],
     "record\tA1  500 20\nrecord C3 300 2",
   ])
-  answers = """
-    recorded B2
-    corrected B2
-    refused line 4: B2 already has a different result (use correct to change it)
-    refused line 5: A1 has no result to correct (use record to add one)
-    refused line 6: {wrong_words}
-    refused line 7: a number has to be 0 or more, with at most three decimal places
-    refused line 8: a specimen's name has to be one word of printable characters
-    refused line 9: it isn't UTF-8
-    recorded A1
-    refused line 11: it has no line ending, so it may have been cut short
-    """
+  answers = partly_refused([
+    "recorded B2",
+    "corrected B2",
+    "refused line 4: B2 already has a different result (use correct to change it)",
+    "refused line 5: A1 has no result to correct (use record to add one)",
+    "refused line 6: {wrong_words}",
+    "refused line 7: a number has to be 0 or more, with at most three decimal places",
+    "refused line 8: a specimen's name has to be one word of printable characters",
+    "refused line 9: it isn't UTF-8",
+    "recorded A1",
+    "refused line 11: it has no line ending, so it may have been cut short",
+  ])
   table_size = each(1, 100)
   with_machine(() => {
-    expect run_command("lab --table-size {table_size} batch", input: input)
-      == CommandResult { exit_code: 1, stdout: "{answers}\n" }
+    expect run_command("lab --table-size {table_size} batch", input: input) == answers
     expect run_command("lab list") == printed("A1\t500\t20\nB2\t401\t11\n")
   })
 }
@@ -415,12 +375,6 @@ test "a batch joins a line that arrives in several pieces" with scenarios {
       == "recorded A1\nrefused line 2: A1 already has a different result (use correct to change it)\n"
     expect run_command("lab list") == printed("A1\t500\t20\n")
   })
-}
-
-fn text_of(lines: [Str]) -> Text { lines.map(line => "{line}\n").join("") }
-
-fn partly_refused(answers: [Str]) -> CommandResult {
-  CommandResult { exit_code: 1, stdout: text_of(answers) }
 }
 
 test "a batch skips a byte-order mark before its first line" with scenarios {
@@ -460,8 +414,6 @@ table SentLine | bytes: List<u8>                      | reason: Str? {
   part_of_mark | [0xef, 0xbb]                         | "it isn't UTF-8"
   marked_name  | concat(["record \u{feff}A1 500 20"]) | "the name has an invisible character, U+FEFF"
 }
-
-const wrong_words = "expected record SPECIMEN STRENGTH STRETCH, correct SPECIMEN STRENGTH STRETCH [because REASON] or withdraw SPECIMEN because REASON"
 
 fn answers_to(lines: [SentLine], unfinished: SentLine?) -> CommandResult {
   var answers = List<Text>()
@@ -510,8 +462,8 @@ test "a batch gets the same answers with or without a byte-order mark, however i
   })
 }
 
-// Each line, with the listing once it has been made.
-const history: List<(Text, Text)> = [
+// Each line of a batch, with the listing once it has been made.
+const lines_and_listings: List<(Text, Text)> = [
   ("record B2 400 10", "B2\t400\t10\n"),
   ("record A1 500 20", "A1\t500\t20\nB2\t400\t10\n"),
   ("correct B2 401 11", "A1\t500\t20\nB2\t401\t11\n"),
@@ -523,7 +475,7 @@ test "whatever fails in a new store, all that was acknowledged is kept" with sce
   with_machine(() => {
     acknowledged = simulate(() => {
       process = start_command("lab --table-size 2 batch")
-      for sent, (line, _) in history {
+      for sent, (line, _) in lines_and_listings {
         process.type_text("{line}\n")
         _ = becomes_true(1m, () => {
           process.stdout().count("\n") > sent or process.exit_code() is not none
@@ -540,7 +492,7 @@ test "whatever fails in a new store, all that was acknowledged is kept" with sce
     power_loss()
 
     // Only the one write that was under way may have gone either way.
-    listings = ["Z9\t1\t1\n"] + history.map(step => "{step.1}Z9\t1\t1\n")
+    listings = ["Z9\t1\t1\n"] + lines_and_listings.map(((_, listing)) => "{listing}Z9\t1\t1\n")
     expect listings[acknowledged..].first_items(2).has(run_command("lab list").stdout)
   })
 }
@@ -551,7 +503,7 @@ test "whatever fails, lines that arrive together are only acknowledged once they
     succeed(["record Z9 1 1"])
     answers = simulate(() => {
       process = start_command("lab --table-size 2 batch")
-      process.type_text(history.map(step => "{step.0}\nrecord Z9 2 2\n").join(""))
+      process.type_text(text_of(lines_and_listings.map(((line, _)) => "{line}\nrecord Z9 2 2")))
       process.close_input()
       _ = process.wait_for_exit(10m)
       process.stdout()
@@ -559,7 +511,7 @@ test "whatever fails, lines that arrive together are only acknowledged once they
 
     power_loss()
     acknowledged = answers.lines().count(answer => not answer.starts_with("refused"))
-    listings = ["Z9\t1\t1\n"] + history.map(step => "{step.1}Z9\t1\t1\n")
+    listings = ["Z9\t1\t1\n"] + lines_and_listings.map(((_, listing)) => "{listing}Z9\t1\t1\n")
     expect listings[acknowledged..].has(run_command("lab list").stdout)
   })
 }
@@ -568,9 +520,9 @@ test "an old copy of the log is reported, and the runs written since aren't remo
     with scenarios {
   with_machine(() => {
     succeed(["record A1 500 20"])
-    old_log = read_file_bytes("lab/results.log") else panic("the store has a log")
+    old_log = log_in("lab")
     succeed(["correct A1 501 21", "record B2 400 10", "record C3 300 5", "record D4 200 2"])
-    new_log = read_file_bytes("lab/results.log") else panic("the store has a log")
+    new_log = log_in("lab")
 
     write_file("lab/results.log", old_log)
     outcome = run_command("lab {each("correct Z9 1 1", "record Z9 1 1", "get A1", "list")}")
@@ -622,20 +574,29 @@ test "a long listing has every result, from the table and from runs of many bloc
   table_size = each(150, 10_000)
   names = List.filled_by(1000, number => "S{number.zero_pad(3)}")
   with_machine(() => {
-    input = names.reversed().map(name => "record {name} 500 20\n").join("")
+    input = text_of(names.reversed().map(name => "record {name} 500 20"))
     expect run_command("lab --table-size {table_size} batch", input: input)
-      == printed(names.reversed().map(name => "recorded {name}\n").join(""))
-    expect run_command("lab list") == printed(names.map(name => "{name}\t500\t20\n").join(""))
+      == printed(text_of(names.reversed().map(name => "recorded {name}")))
+    expect run_command("lab list") == printed(text_of(names.map(name => "{name}\t500\t20")))
   })
 }
 
 test "a history has each revision in order, even within one batch, and no repeat" with scenarios {
-  input = "record A1 500 20\ncorrect A1 500 20\ncorrect A1 501.5 21\ncorrect A1 501.50 21\nrecord A1 501.5 21\n"
+  input = text_of([
+    "record A1 500 20",
+    "correct A1 500 20",
+    "correct A1 501.5 21",
+    "correct A1 501.50 21",
+    "record A1 501.5 21",
+  ])
   with_machine(() => {
     expect run_command("lab --table-size {each(1, 2, 100)} batch", input: input)
       == printed("recorded A1\ncorrected A1\ncorrected A1\ncorrected A1\nrecorded A1\n")
-    expect run_command("lab history A1")
-      == printed("1\trecorded\t500\t20\t\n2\tcorrected\t500\t20\t\n3\tcorrected\t501.5\t21\t\n")
+    expect run_command("lab history A1") == printed(text_of([
+      "1\trecorded\t500\t20\t",
+      "2\tcorrected\t500\t20\t",
+      "3\tcorrected\t501.5\t21\t",
+    ]))
     expect run_command("lab history A2") == complained(1, "A2 has no result")
   })
 }
@@ -702,16 +663,15 @@ test "an old batch that's sent again doesn't undo a later correction" with scena
     succeed(["correct A1 502 22"])
     expect run_command("lab batch", input: input) == partly_refused([
       "refused line 1: A1 already has a different result (use correct to change it)",
-      "refused line 2: {already_had(2)}",
+      "refused line 2: {already_had("A1", 2)}",
     ])
-    expect run_command("lab correct A1 501.0 21") == complained(1, already_had(2))
-    expect run_command("lab history A1")
-      == printed("1\trecorded\t500\t20\t\n2\tcorrected\t501\t21\t\n3\tcorrected\t502\t22\t\n")
+    expect run_command("lab correct A1 501.0 21") == complained(1, already_had("A1", 2))
+    expect run_command("lab history A1") == printed(text_of([
+      "1\trecorded\t500\t20\t",
+      "2\tcorrected\t501\t21\t",
+      "3\tcorrected\t502\t22\t",
+    ]))
   })
-}
-
-fn already_had(number: Int) -> Text {
-  "A1 already had that change, as revision {number} (give a new reason to make it again)"
 }
 
 test "a reason is kept with single spaces, and a new one makes an old change again" with scenarios {
@@ -719,14 +679,14 @@ test "a reason is kept with single spaces, and a new one makes an old change aga
     succeed(["record A1 500 20", "correct A1 501 21 because ' read\tat' '' -5 °C -ish"])
     succeed(["correct A1 501 21"])
     expect run_command("lab batch", input: "correct A1 501 21 because read  at -5\t°C -ish \r\n")
-      == partly_refused(["refused line 1: {already_had(2)}"])
+      == partly_refused(["refused line 1: {already_had("A1", 2)}"])
     succeed(["correct A1 501 21 because because"])
-    expect run_command("lab history A1").stdout.lines() == [
+    expect run_command("lab history A1") == printed(text_of([
       "1\trecorded\t500\t20\t",
       "2\tcorrected\t501\t21\tread at -5 °C -ish",
       "3\tcorrected\t501\t21\t",
       "4\tcorrected\t501\t21\tbecause",
-    ]
+    ]))
   })
 }
 
@@ -776,7 +736,7 @@ test "results are corrected, withdrawn and brought back, and the history says wh
       "corrected A1",
       "corrected A1",
       "recorded A1",
-      "refused line 8: {already_had(2)}",
+      "refused line 8: {already_had("A1", 2)}",
       "refused line 9: Z9 has no result to withdraw",
       "refused line 10: {wrong_words}",
       "refused line 11: {wrong_words}",
@@ -805,10 +765,10 @@ test "results are corrected, withdrawn and brought back, and the history says wh
       "withdrawn A1",
       "refused line 2: A1 was withdrawn (use correct with a reason to bring it back)",
       "refused line 3: A1 was withdrawn (use correct with a reason to bring it back)",
-      "refused line 4: {already_had(2)}",
-      "refused line 5: {already_had(3)}",
+      "refused line 4: {already_had("A1", 2)}",
+      "refused line 5: {already_had("A1", 3)}",
       "corrected A1",
-      "refused line 7: {already_had(4)}",
+      "refused line 7: {already_had("A1", 4)}",
       "withdrawn B2",
       "withdrawn B2",
       "corrected A1",
@@ -952,14 +912,17 @@ test "results are renamed and swapped, and each history names the other" with sc
 }
 
 test "a swap that's sent again isn't undone, unless it has a new reason" with scenarios {
-  swap =
-    "rename A1 spare because mixed\nrename B2 A1 because mixed\nrename spare B2 because mixed\n"
+  swap = text_of([
+    "rename A1 spare because mixed",
+    "rename B2 A1 because mixed",
+    "rename spare B2 because mixed",
+  ])
   answers = "renamed A1 to spare\nrenamed B2 to A1\nrenamed spare to B2\n"
   with_machine(() => {
     succeed(["record A1 500 20", "record B2 400 10"])
     expect run_command("lab batch", input: swap) == printed(answers)
     expect run_command("lab batch", input: swap) == partly_refused([
-      "refused line 1: {already_had(2)}",
+      "refused line 1: {already_had("A1", 2)}",
       "refused line 2: A1 already has a result",
       "renamed spare to B2",  // Both histories still end with this one.
     ])
@@ -1031,10 +994,8 @@ test "every argument after because belongs to the reason" with scenarios {
     succeed(["record A 1 1"])
     input = "correct A 2 2 because slipped -- see photo\ncorrect A 3 3\n"
     expect run_command("lab batch", input: input) == printed("corrected A\ncorrected A\n")
-    expect run_command("lab correct A 2 2 because slipped -- see photo") == complained(
-      1,
-      "A already had that change, as revision 2 (give a new reason to make it again)",
-    )
+    expect run_command("lab correct A 2 2 because slipped -- see photo")
+      == complained(1, already_had("A", 2))
     expect run_command("lab list") == printed("A\t3\t3\n")
 
     expect run_command("lab withdraw A because see -h") == printed("withdrawn A\n")
