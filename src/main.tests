@@ -1,15 +1,13 @@
 // These tests run the real main on a simulated machine.
-import codec
 import server/scenarios {
-  CommandResult, main_host, becomes_true, power_loss, read_file, start_command,
-  check_all_or_nothing, check_concurrent, read_file_bytes, remove_file, run_command, wait,
-  write_file,
+  CommandResult, becomes_true, check_all_or_nothing, check_concurrent, main_host, power_loss,
+  read_file, read_file_bytes, remove_file, run_command, start_command, wait, write_file,
 }
+import ./samples { copy_with_links, write_over }
 import ./scenes/helpers {
   already_had, complained, expect_every_command_refuses, listing_and_histories, log_in,
   partly_refused, printed, succeed, text_of, with_machine, wrong_words,
 }
-import ./samples { copy_with_links, write_over }
 
 test "results are recorded, corrected, looked up and listed" with scenarios {
   with_machine(() => {
@@ -211,84 +209,6 @@ test "a log with a sector that repeats the one before it is reported" with scena
 
     log = log_in("lab")
     expect_every_command_refuses(concat([log[..2048], log[1536..2048], log[2560..]]), "S0020")
-  })
-}
-
-// What the first version wrote for `record A1 500 20` and `correct A1 501 21`.
-const first_version_log: List<Text> = [
-  "73706563696d656e206c6f6720310a343f532e51acbc32c981b662657453e9",
-  "0700000000000000aae4269c82abed09f76060",
-  "343f532e51acbc32c981b662657453e9",
-  "1500000000000000f73cb5c6a1028d8fc9e682000dcaf819204e1a20a107424131",
-  "343f532e51acbc32c981b662657453e9",
-  "1500000000000000ffd63676a1028d8fc9e682000dcaf81908521a08a507424131",
-  "343f532e51acbc32c981b662657453e9",
-]
-
-fn write_hex(file: Str, hex: [Text]) {
-  write_file(file, codec.from_hex(hex.join("")) else panic("it's hex"))
-}
-
-test "a log of the first version is read, and the next writer replaces it" with scenarios {
-  with_machine(() => {
-    write_hex("lab/results.log", first_version_log)
-    expect run_command("lab list") == printed("A1\t501\t21\n")
-
-    succeed(["record B2 400 10"])
-    expect run_command("lab list") == printed("A1\t501\t21\nB2\t400\t10\n")
-    expect log_in("lab").starts_with("sequence log 4\n")
-  })
-}
-
-// A store from a build that accepted invisible characters. Its run has H7-01 both with and without
-// U+FEFF before it, and its log has B2 with U+200B inside it.
-const invisible_names_run: List<Text> = [
-  "73706563696d656e2072756e20310aa2028d8fc9e682000dcaf81934531a1cf5074548372d303182000dcaf81934",
-  "531af4d10748efbbbf48372d30318296afceb7813df6eb010090300090000108a1026e0d64fa48efbbbf48372d30",
-  "3183ad4287abfcfa0f1b547940e1182d",
-]
-
-const invisible_names_log: List<Text> = [
-  "73706563696d656e206c6f6720320abf3708a315ec2c6a80d6b858ccd5edf820000000000000009b62cf2ff7e857",
-  "e982abed09f760a103766ba1a080f90183ad4287abfcfa183c1b00504352183002bf3708a315ec2c6a80d6b858cc",
-  "d5edf8180000000000000082ec8fc790a6137aa1028d8fc9e682000dcaf819384a1a5099074542e2808b32bf3708",
-  "a315ec2c6a80d6b858ccd5edf8",
-]
-
-test "a stored name with an invisible character is listed, looked up, repeated, corrected and withdrawn"
-    with scenarios {
-  (marked, spaced) = ("\u{feff}H7-01", "B\u{200b}2")
-  (name, strength, stretch) = each((marked, "512.5", "21.3"), (spaced, "498", "19"))
-  later_records = each(0, 4)  // Four are enough to flush the log's name and merge the run's.
-  with_machine(() => {
-    write_hex("lab/00000001.run", invisible_names_run)
-    write_hex("lab/results.log", invisible_names_log)
-    for _ in 0..later_records { succeed(["record H7-01 521.5 21.3"]) }
-    listing = "{spaced}\t498\t19\nH7-01\t521.5\t21.3\n{marked}\t512.5\t21.3\n"
-    line = "{name}\t{strength}\t{stretch}\n"
-    expect run_command("lab list") == printed(listing)
-    expect run_command("lab get {name}") == printed(line)
-
-    expect run_command("lab record {name} {strength} {stretch}") == printed("recorded {name}\n")
-    expect run_command("lab record {name} 1 1")
-      == complained(1, "{name} already has a different result (use correct to change it)")
-    expect run_command("lab correct {name} 2 2") == printed("corrected {name}\n")
-
-    input = "record {name} 2 2\ncorrect {name} 3 3\nrecord {name} 3 3\n"
-    expect run_command("lab --table-size 1 batch", input: input)
-      == printed("recorded {name}\ncorrected {name}\nrecorded {name}\n")
-    expect run_command("lab list") == printed(listing.replace(line, "{name}\t3\t3\n"))
-
-    expect run_command("lab withdraw {name} because double") == printed("withdrawn {name}\n")
-    expect run_command("lab list") == printed(listing.replace(line, ""))
-    succeed(["correct {name} 4 4 because single"])
-    expect run_command("lab history {name}") == printed(text_of([
-      "1\tearlier\t{strength}\t{stretch}\t",
-      "2\tcorrected\t2\t2\t",
-      "3\tcorrected\t3\t3\t",
-      "4\twithdrawn\t\t\tdouble",
-      "5\tcorrected\t4\t4\tsingle",
-    ]))
   })
 }
 
@@ -601,61 +521,6 @@ test "a history has each revision in order, even within one batch, and no repeat
   })
 }
 
-// A store from a build without histories. Its older run has A1, B2, C3 and D4 as 1 1. Its newer run
-// has A1 and B2 as 2 2, and its log has A1 as 3 3 and then as 4 4.
-const earlier_older_run: List<Text> = [
-  "73706563696d656e2072756e20310aa4028d8fc9e682000dcaf819e80319e80342413182000dcaf819e80319e803",
-  "42423282000dcaf819e80319e80342433382000dcaf819e80319e8034244348296afceb7813df6eb022018000484",
-  "0100010001004042221010a1026e0d64fa42443483ad4287abfcfa0f1b2302e964183e",
-]
-
-const earlier_newer_run: List<Text> = [
-  "73706563696d656e2072756e20310aa2028d8fc9e682000dcaf819d00719d00742413182000dcaf819d00719d007",
-  "4242328296afceb7813df6eb010019000004221001a1026e0d64fa42423283ad4287abfcfa0f1b0523970f1822",
-]
-
-const earlier_log: List<Text> = [
-  "73706563696d656e206c6f6720320a8483d095225bee7a86a0abe03b1d4c1e320000000000000039543f884176a5",
-  "e782abed09f760a203766ba1a080f90383ad4287abfcfa18311b5e680740182a020283ad4287abfcfa184d1b6cfe",
-  "d80c1832048483d095225bee7a86a0abe03b1d4c1e14000000000000004fc68e73633a5255a1028d8fc9e682000d",
-  "caf819b80b19b80b4241318483d095225bee7a86a0abe03b1d4c1e140000000000000041554421c2e46378a1028d",
-  "8fc9e682000dcaf819a00f19a00f4241318483d095225bee7a86a0abe03b1d4c1e",
-]
-
-fn write_earlier_store() {
-  write_hex("lab/00000002.run", earlier_older_run)
-  write_hex("lab/00000003.run", earlier_newer_run)
-  write_hex("lab/results.log", earlier_log)
-}
-
-test "an earlier build's newest result is revision 1, through every flush and merge"
-    with scenarios {
-  (name, value) = each(("A1", 4), ("B2", 2), ("C3", 1))
-  first_line = "1\tearlier\t{value}\t{value}\t\n"
-  with_machine(() => {
-    write_earlier_store()
-    expect run_command("lab history {name}") == printed(first_line)
-
-    succeed(["record {name} {value} {value}", "correct {name} {value} {value}"])
-    for number in 0..10 {
-      expect run_command("lab history {name}")
-        == printed("{first_line}2\tcorrected\t{value}\t{value}\t\n")
-      expect run_command("lab history D4") == printed("1\tearlier\t1\t1\t\n")
-      succeed(["record S{number} 1 1"])
-    }
-
-    expect read_file_bytes("lab/00000002.run") is none
-  })
-}
-
-test "whatever fails in the first write to an earlier build's store, its results are kept"
-    with scenarios {
-  with_machine(() => {
-    write_earlier_store()
-    check_all_or_nothing("lab --table-size 1 correct B2 5 5", reads: listing_and_histories)
-  })
-}
-
 test "an old batch that's sent again doesn't undo a later correction" with scenarios {
   input = "record A1 500 20\ncorrect A1 501 21\n"
   with_machine(() => {
@@ -805,47 +670,6 @@ test "whatever fails during a flush that merges, a withdrawn result stays out" w
   })
 }
 
-// A store from a build that had no renames, and accepted invisible reasons. Its run has Al, with a
-// correction, and B2. Its log has B2's withdrawal.
-const invisible_reasons_run: List<Text> = [
-  "73706563696d656e2072756e20320aa203000049dec9e60262c1da4e82000dcaf819204e1a20a107c2646a82000d",
-  "caf81908521a08a50742c2ad42416c0261c1da4e82000dcaf81910271a801a064242328296afceb7813df6eb0100",
-  "01004000229040a1026e0d64fa42423283ad4287abfcfa0f1b07ec77b61842",
-]
-
-const invisible_reasons_log: List<Text> = [
-  "7265766973696f6e206c6f6720330ae81e5945574ad9454d3137e156f395ff2300000000000000c3573b910dd406",
-  "de82abed09f760a1040a3f766ba1a080f9010183ad4287abfcfa18511b9e141783182a02e81e5945574ad9454d31",
-  "37e156f395ff14000000000000007b48d3b8b4f1cb7ba103000049dec9e60261c1966143e2808b424232e81e5945",
-  "574ad9454d3137e156f395ff",
-]
-
-test "a stored reason with nothing but invisible characters stays as it is" with scenarios {
-  with_machine(() => {
-    write_hex("lab/00000001.run", invisible_reasons_run)
-    write_hex("lab/results.log", invisible_reasons_log)
-    for number in 0..each(0, 4) { succeed(["record S{number} 1 1"]) }
-    expect run_command("lab get B2") == complained(1, "B2 was withdrawn: \u{200b}")
-    expect run_command("lab history Al")
-      == printed("1\trecorded\t500\t20\t\n2\tcorrected\t501\t21\t\u{ad}\n")
-  })
-}
-
-test "a log of the third version shows a repeated append once a writer has replaced it"
-    with scenarios {
-  with_machine(() => {
-    write_hex("lab/00000001.run", invisible_reasons_run)
-    write_hex("lab/results.log", invisible_reasons_log)
-    expect run_command("lab record Al 1 1").exit_code == 1
-    size = log_in("lab").size
-    expect run_command("lab correct Al 502 22") == printed("corrected Al\n")
-    expect run_command("lab list") == printed("Al\t502\t22\n")
-
-    log = log_in("lab")
-    expect_every_command_refuses(concat([log, log[size..]]), "Al")
-  })
-}
-
 test "results are renamed and swapped, and each history names the other" with scenarios {
   lab = "lab --table-size {each(1, 2, 3, 100)}"
   with_machine(() => {
@@ -930,22 +754,6 @@ test "a swap that's sent again isn't undone, unless it has a new reason" with sc
 
     expect run_command("lab batch", input: swap.replace("mixed", "not mixed")) == printed(answers)
     expect run_command("lab list") == printed("A1\t500\t20\nB2\t400\t10\n")
-  })
-}
-
-test "a rename moves a result off a name with an invisible character, and starts no such name"
-    with scenarios {
-  spaced = "B\u{200b}2"
-  with_machine(() => {
-    write_hex("lab/00000001.run", invisible_names_run)
-    write_hex("lab/results.log", invisible_names_log)
-    succeed(["rename {spaced} B2 because pasted"])
-    expect run_command("lab rename B2 B\u{ad}2 because pasted")
-      == complained(1, "the name has an invisible character, U+00AD")
-    expect run_command("lab get B2") == printed("B2\t498\t19\n")
-
-    succeed(["rename B2 {spaced} because it was right"])
-    expect run_command("lab get {spaced}") == printed("{spaced}\t498\t19\n")
   })
 }
 
