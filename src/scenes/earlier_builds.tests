@@ -82,11 +82,19 @@ test "a stored name with an invisible character is listed, looked up, repeated, 
     with scenarios {
   (marked, spaced) = ("\u{feff}H7-01", "B\u{200b}2")
   (name, strength, stretch) = each((marked, "512.5", "21.3"), (spaced, "498", "19"))
-  later_records = each(0, 4)  // Four are enough to flush the log's name and merge the run's.
+  repeats = each(0, 4)  // These aren't logged, but the first replaces the log with a current one.
+  later_names = List.filled_by(each(0, 4), number => "S{number}")
   with_machine(() => {
     write_invisible_names_store()
-    for _ in 0..later_records { succeed(["record H7-01 521.5 21.3"]) }
-    listing = "{spaced}\t498\t19\nH7-01\t521.5\t21.3\n{marked}\t512.5\t21.3\n"
+    for _ in 0..repeats { succeed(["record H7-01 521.5 21.3"]) }
+    for later in later_names { succeed(["record {later} 1 1"]) }
+
+    // Four new specimens are enough to flush the log's name and merge the run's.
+    expect log_in("lab").contains(spaced) == later_names.is_empty()
+    expect (read_file_bytes("lab/00000001.run") is not none) == later_names.is_empty()
+
+    later_lines = text_of(later_names.map(later => "{later}\t1\t1"))
+    listing = "{spaced}\t498\t19\nH7-01\t521.5\t21.3\n{later_lines}{marked}\t512.5\t21.3\n"
     line = "{name}\t{strength}\t{stretch}\n"
     expect run_command("lab list") == printed(listing)
     expect run_command("lab get {name}") == printed(line)
