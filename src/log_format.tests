@@ -87,7 +87,7 @@ test "a power cut that spoils any part of an unsynced frame isn't taken for dama
   expect not contents.is_clean
 }
 
-// This is the limit that NOTES.md gives.
+// This is the limit that README.md gives under "Damage that can't be noticed".
 test "a wiped end is reported, unless it starts in a frame's head or the marker before it" {
   batches = [first_batch(), last_batch()]
   kept = each(0..batches.size)

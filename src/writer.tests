@@ -369,34 +369,45 @@ test "a writer whose folder is renamed leaves a new store at the old name alone"
   expect listing("archive") == [entry_of("a", 1), entry_of("b", 1)]
 }
 
+// A store that's used beside others, and what it should hold.
+type TrackedStore { folder: Path, model: Model = Model(), writer: Writer? = none }
+
+fn TrackedStore.new(folder: Path, table_size: SmallTable) -> TrackedStore {
+  TrackedStore { folder, writer: Writer.open(folder, table_size, may_create: true) }
+}
+
+// The writer stays open afterward.
+fn TrackedStore.write(edit self, change: Change, table_size: SmallTable) {
+  var open = @writer.take() else Writer.open(@folder, table_size, may_create: false)
+  expect open.apply([change.write()]) == [change_model(edit @model, change)]
+  @writer = open
+}
+
+fn expect_each_matches(stores: [TrackedStore]) {
+  for tracked in stores { expect_store_matches(tracked.folder, tracked.model) }
+}
+
 type Which = Int where 0 <= it <= 1
-type Move = write(Which, Change) | close(Which) | swap_folders
+type SwapStep = write(Which, Change) | close(Which) | swap_folders
 
 test "two stores each keep their own results, whenever their folders swap names" (
   table_size: SmallTable,
-  moves: List<Move>,
+  steps: List<SwapStep>,
 ) {
-  var folders: List<Path> = ["lab", "archive"]
-  var models = List.filled(2, Model())
-  var writers = folders.map(folder => some(Writer.open(folder, table_size, may_create: true)))
-  for move in moves {
-    match move {
-      :write(which, change) => {
-        var open =
-          writers[which].take() else Writer.open(folders[which], table_size, may_create: false)
-        expect open.apply([change.write()]) == [change_model(edit models[which], change)]
-        writers[which] = open
-      }
-      :close(which) => writers[which] = none
+  var stores = [TrackedStore("lab", table_size), TrackedStore("archive", table_size)]
+  for step in steps {
+    match step {
+      :write(which, change) => stores[which].write(change, table_size)
+      :close(which) => stores[which].writer = none
       :swap_folders => {
         io.rename("lab", "spare")
         io.rename("archive", "lab")
         io.rename("spare", "archive")
-        folders.swap(0, 1)
+        swap(edit stores[0].folder, edit stores[1].folder)
       }
     }
 
-    for which, folder in folders { expect_store_matches(folder, models[which]) }
+    expect_each_matches(stores)
   }
 }
 
@@ -411,34 +422,24 @@ test "stores that are copied with hard links each keep their own results" (
   table_size: SmallTable,
   steps: List<CopyStep>,
 ) {
-  var folders: List<Path> = ["lab"]
-  var models = List.filled(1, Model())
-  var writers = folders.map(folder => some(Writer.open(folder, table_size, may_create: true)))
+  var stores: List<TrackedStore> = [TrackedStore("lab", table_size)]
   for step in steps {
     match step {
-      :write(drawn, change) => {
-        which = drawn % folders.size
-        var open =
-          writers[which].take() else Writer.open(folders[which], table_size, may_create: false)
-        expect open.apply([change.write()]) == [change_model(edit models[which], change)]
-        writers[which] = open
-      }
-      :close(drawn) => writers[drawn % folders.size] = none
-      :copy_store(drawn) => {
-        which = drawn % folders.size
-        folder: Path = "./copy{folders.size}"
-        copy_with_links(folders[which], folder)
-        folders.push(folder)
-        models.push(models[which])
-        writers.push(none)
+      :write(which, change) => stores[which % stores.size].write(change, table_size)
+      :close(which) => stores[which % stores.size].writer = none
+      :copy_store(which) => {
+        original = stores[which % stores.size]
+        copied = TrackedStore { folder: "./copy{stores.size}", model: original.model }
+        copy_with_links(original.folder, copied.folder)
+        stores.push(copied)
       }
       :cut_power(seed) => {
-        for edit writer in writers { writer = none }
+        for edit tracked in stores { tracked.writer = none }
         Disk.restart(seed)
       }
     }
 
-    for which, folder in folders { expect_store_matches(folder, models[which]) }
+    expect_each_matches(stores)
   }
 }
 
