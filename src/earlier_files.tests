@@ -64,3 +64,16 @@ pub const invisible_reasons_log: List<u8> = from_hex([
   "37e156f395ff14000000000000007b48d3b8b4f1cb7ba103000049dec9e60261c1966143e2808b424232e81e5945",
   "574ad9454d3137e156f395ff",
 ])
+
+// A log of the fourth version, with each kind of revision that a write can add. Its first append is
+// `record A 1 20`, `correct A 2 20 because bent` and `rename A B because mistyped`. Its second is
+// `correct B 3 20`.
+pub const fourth_version_log: List<u8> = from_hex([
+  "73657175656e6365206c6f6720340aebb8fbd1cbca00e89b72ef3fa8608aaf070000000000000093cee85a94df76",
+  "0382abed09f76060ebb8fbd1cbca00e89b72ef3fa8608aaf7b000000000000003d1ac6d594bc68dba403000049de",
+  "c9e60261c1da4e82000dcaf819204e19e80341410261c2646a82000dcaf819204e19d0074462656e7441410261c1",
+  "96615672656e616d656420746f20423a206d6973747970656441410261c2027d82000dcaf819204e19d007581872",
+  "656e616d65642066726f6d20413a206d697374797065644142ebb8fbd1cbca00e89b72ef3fa8608aaf1b00000000",
+  "000000b5f200b5bdbb44b0a103000049dec9e60261c2646a82000dcaf819204e19b80be04142ebb8fbd1cbca00e8",
+  "9b72ef3fa8608aaf",
+])

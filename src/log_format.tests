@@ -1,14 +1,15 @@
-import ./samples { entry_of }
+import ./earlier_files { earlier_log, first_version_log, fourth_version_log, invisible_reasons_log }
+import ./samples { correction, entry_of, measured }
 
 const sample_marker: [u8] = "0123456789abcdef".bytes
 
-fn log_of(base: Base, batches: [List<Entry>]) -> List<u8> {
-  var log = concat([encode_start(sample_marker, base), sample_marker])
+fn log_of(base: Base, batches: [List<Entry>], marker: [u8] = sample_marker) -> List<u8> {
+  var log = concat([encode_start(marker, base), marker])
   var previous = checksum_in(log[first_frame_at..])
   for batch in batches {
-    appended = encode_batch(sample_marker, previous, batch)
+    appended = encode_batch(marker, previous, batch)
     previous = checksum_in(appended)
-    log.append(concat([appended, sample_marker]))
+    log.append(concat([appended, marker]))
   }
 
   log
@@ -26,6 +27,20 @@ test "a log reads back as it was written" (base: Base, batches: List<List<Entry>
   appended = batches.flat_map(batch => copy batch)
   contents = decode(log_of(base, batches))
   expect contents == Contents { ..contents, marker: sample_marker, base, appended, is_clean: true }
+}
+
+test "each kind of revision is written and read as the same bytes as before" {
+  first: List<Entry> = [
+    entry_of("A", 1),
+    Entry { specimen: "A", revisions: [:corrected(measured(2), "bent")] },
+    Entry { specimen: "A", revisions: [:withdrawn("renamed to B: mistyped")] },
+    Entry { specimen: "B", revisions: [:renamed(measured(2), "renamed from A: mistyped")] },
+  ]
+  second: List<Entry> = [Entry { specimen: "B", revisions: [correction(3)] }]
+
+  contents = decode(fourth_version_log)
+  expect contents.appended == first + second and contents.is_clean
+  expect log_of(Base {}, [first, second], contents.marker) == fourth_version_log
 }
 
 test "an append that's cut short anywhere is all there or not at all" {
@@ -111,4 +126,29 @@ test "an append from a copy that has gone its own way is reported" {
   ours = log_of(sample_base(), [[entry_of("b", 2)]])
   theirs = log_of(sample_base(), [[entry_of("c", 2)], last_batch()])
   expect decode(concat([ours, theirs[ours.size..]])) fails Unreadable { .. }
+}
+
+fn earlier_logs() -> List<List<u8>> { [first_version_log, earlier_log, invisible_reasons_log] }
+
+test "an earlier version's last append is all there or not at all, wherever it's cut short" {
+  log = each(earlier_logs())
+  whole = decode(log)
+  size = each(whole.last_frame.at..=log.size)
+
+  contents = decode(log[..size])
+  lost = if size >= log.size - marker_size { 0 } else { 1 }
+  expect contents.appended == whole.appended[..whole.appended.size - lost] and not contents.is_clean
+}
+
+// Only a head_checksum can show that the frame was synced, and the first version has none.
+test "a wiped end after an earlier version's head is reported, except in the first version" {
+  whole = each(earlier_logs())
+  var log = copy whole
+  log[whole.size - marker_size - 1..].fill(0)
+
+  if whole == first_version_log {
+    expect decode(log).appended == decode(whole).appended[..1]
+  } else {
+    expect decode(log) fails Unreadable { .. }
+  }
 }
