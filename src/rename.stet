@@ -1,6 +1,7 @@
 // The rule for moving a result from one name to another. Throughout, `source` is the old name's
 // history and `target` is the new name's.
-import ./results { Entry, Measurement, Refusal, Specimen, first_invisible, is_visible }
+import ./refusal { Refusal }
+import ./results { Entry, Measurement, Specimen, first_invisible, is_visible }
 import ./revision { Revision }
 
 pub type Rename {

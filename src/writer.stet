@@ -2,13 +2,15 @@
 import io
 import ./log_format { Base }
 import ./memtable { Memtable }
+import ./refusal { Refusal }
 import ./rename { Rename }
-import ./results { Entry, Refusal, Update, is_visible }
+import ./results { Entry, is_visible }
 import ./revision { Revision, joined }
 import ./run { Run, RunInfo }
 import ./sorted_entries
 import ./store { NoStore, Store }
 import ./stored { Stored, replayed }
+import ./update { Update }
 import ./write { Write, accepted_is_kept, after_writes }
 import ./write_log { WriteLog }
 
