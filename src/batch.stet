@@ -1,7 +1,8 @@
 // Many writes from one stream, a line for each, such as "record A1 512.5 21.3".
 import io
+import ./measurement { Measurement, Reading, Thousandths }
 import ./rename { Rename }
-import ./results { Measurement, Reading, Specimen, Thousandths, reason_of }
+import ./words { Specimen, reason_of }
 import ./write { Write }
 import ./writer { Writer }
 

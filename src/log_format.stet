@@ -16,7 +16,7 @@
 // its place. No crash leaves a whole frame out of place.
 import bytes { Bytes }
 import crc
-import ./results { Entry }
+import ./entry { Entry }
 import ./run { Extent, RunInfo }
 
 // The first version's frames have no head_checksum, and the first two versions' entries have no

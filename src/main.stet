@@ -3,13 +3,15 @@ import cli
 import io
 import system
 import ./batch
+import ./entry { Entry }
+import ./measurement { Measurement, Reading }
 import ./rename { Rename }
-import ./results { Entry, Measurement, Reading, Specimen, reason_of }
 import ./revision { Revision }
 import ./run as run_file
 import ./scan
 import ./store { Store }
 import ./stored { Stored }
+import ./words { Specimen, reason_of }
 import ./write { Write }
 import ./write_log { WriteLog }
 import ./writer { TableSize, Writer, are_logged }

@@ -1,5 +1,5 @@
 // The table in memory, which has the revisions that are in the log.
-import ./results { Entry }
+import ./entry { Entry }
 import ./revision { Revision, Revisions, join, joined }
 import ./sorted_entries { is_ascending, revisions_in }
 import ./stored { replayed }

@@ -1,8 +1,10 @@
 // The rule for moving a result from one name to another. Throughout, `source` is the old name's
 // history and `target` is the new name's.
+import ./entry { Entry }
+import ./measurement { Measurement }
 import ./refusal { Refusal }
-import ./results { Entry, Measurement, Specimen, first_invisible, is_visible }
 import ./revision { Revision }
+import ./words { Specimen, first_invisible, is_visible }
 
 pub type Rename {
   pub readonly old_name: Text,

@@ -1,6 +1,6 @@
 // A specimen's history is a list of revisions, oldest first. Each one's number is its place in that
 // list. The table and each run hold only the part of it that was added in their time.
-import ./results { Measurement }
+import ./measurement { Measurement }
 
 pub type Revision =
   | earlier(Measurement)  // The newest result that a build without histories stored.

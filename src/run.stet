@@ -9,8 +9,8 @@ import crc
 import io
 import ./bloom { Filter }
 import ./damage { Damage }
+import ./entry { Entry }
 import ./memtable { Memtable }
-import ./results { Entry }
 import ./revision { Revisions }
 import ./scan { Scan }
 import ./sorted_entries { is_ascending, revisions_in }

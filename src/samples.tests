@@ -1,8 +1,9 @@
 // Values that the tests share.
 import file_details
 import io
+import ./entry { Entry }
+import ./measurement { Measurement, Thousandths }
 import ./memtable { Memtable }
-import ./results { Entry, Measurement, Thousandths }
 import ./revision { Revision }
 
 // With only a few names, generated steps often meet the same specimen.

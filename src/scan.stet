@@ -1,8 +1,8 @@
 // Reads the memory table and some runs as one ascending sequence, a block of each run at a time.
 import io
 import ./damage { Damage }
+import ./entry { Entry }
 import ./memtable { Memtable }
-import ./results { Entry }
 import ./run { Run }
 import ./sorted_entries { is_ascending, mentions, joined_in, revisions_in }
 import ./stored { Stored }

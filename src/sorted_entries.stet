@@ -1,5 +1,5 @@
 // Lists of entries that are sorted by specimen, as a run's are.
-import ./results { Entry }
+import ./entry { Entry }
 import ./revision { Revision, Revisions, join, joined }
 
 // Each specimen comes once, in ascending order.

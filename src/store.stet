@@ -1,9 +1,9 @@
 // Reading a store. A reader takes no lock and changes no file.
 import io
 import ./damage { Damage }
+import ./entry { Entry }
 import ./log_format { Contents }
 import ./memtable { Memtable }
-import ./results { Entry }
 import ./revision { Revision, joined }
 import ./run { Run }
 import ./scan

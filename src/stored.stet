@@ -1,8 +1,8 @@
 // What the claims about lookups, listings and flushes suppose of the disk, and what they promise.
 // None of this is built into the program.
+import ./entry { Entry }
 import ./log_format { Base, Contents }
 import ./memtable { Memtable }
-import ./results { Entry }
 import ./revision { Revision, joined }
 import ./run { Run, RunInfo, is_block }
 import ./sorted_entries { is_ascending, joined_in, revisions_in }

@@ -1,7 +1,8 @@
 // The rule for a record, a correction or a withdrawal. rename.stet has the one for a rename.
+import ./entry { Entry }
 import ./refusal { Refusal }
-import ./results { Entry, first_invisible, is_visible }
 import ./revision { Revision }
+import ./words { first_invisible, is_visible }
 
 // A write that adds a revision to just one specimen's history.
 pub data Update { specimen: Text, revision: Revision }

@@ -1,4 +1,4 @@
-import ./results { Measurement }
+import ./measurement { Measurement }
 
 const first = Measurement { strength: 512.5, stretch: 20 }
 const second = Measurement { strength: 512.5, stretch: 20.001 }

@@ -1,11 +1,11 @@
 // What a command or a line of a batch asks for, and what a series of those does to a store.
 import ./refusal { Refusal }
 import ./rename { Rename, current }
-import ./results { Specimen, is_visible }
 import ./revision { Revision }
 import ./store { Store }
 import ./stored { Stored }
 import ./update { Update }
+import ./words { Specimen, is_visible }
 
 part proofs/write
 

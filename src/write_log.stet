@@ -2,8 +2,8 @@
 import file_details
 import io
 import ./damage { Damage }
+import ./entry { Entry }
 import ./log_format { Base, Contents, first_frame_at }
-import ./results { Entry }
 import ./run { Extent }
 
 pub const file_name = "results.log"

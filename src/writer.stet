@@ -1,16 +1,17 @@
 // Changing a store, and recovering it after a crash.
 import io
+import ./entry { Entry }
 import ./log_format { Base }
 import ./memtable { Memtable }
 import ./refusal { Refusal }
 import ./rename { Rename }
-import ./results { Entry, is_visible }
 import ./revision { Revision, joined }
 import ./run { Run, RunInfo }
 import ./sorted_entries
 import ./store { NoStore, Store }
 import ./stored { Stored, replayed }
 import ./update { Update }
+import ./words { is_visible }
 import ./write { Write, accepted_is_kept, after_writes }
 import ./write_log { WriteLog }
 

@@ -1,7 +1,5 @@
-// What the lab stores about a specimen.
-import bytes { Bytes }
+// What a specimen's name and a write's reason may be made of.
 import unicode
-import ./revision { Revisions }
 
 // A name is one printable word, so that it can't pass for several columns or lines of a listing.
 pub type Specimen = Text where is_word(it), "has to be one word of printable characters"
@@ -34,30 +32,3 @@ pub fn first_invisible(name: Str) -> Char? {
 
   name.chars.first_where(c => unicode.is_default_ignorable(c))
 }
-
-pub type Thousandths = Decimal(3)
-pub type Reading = Thousandths where it >= 0, "can't be negative"
-
-// Strength is in MPa, and stretch is in percent.
-pub data Measurement { strength: Reading, stretch: Reading }
-
-// The name is a plain Text, so that what was once stored stays readable if `is_word` gets stricter.
-pub data Entry { specimen: Text, revisions: Revisions }
-
-pub Entry is Bytes {
-  is_saved = true
-  version = 2
-  fn upgrade(take old: EntryV1) -> Entry {
-    Entry { specimen: old.specimen, revisions: [:earlier(old.measurement)] }
-  }
-}
-
-// What builds without histories stored.
-data EntryV1 { specimen: Text, measurement: Measurement }
-pub EntryV1 is Bytes
-
-pub fn Measurement.columns(self) -> Text {
-  "{@strength.text().without_trailing_zeros()}\t{@stretch.text().without_trailing_zeros()}"
-}
-
-pub fn Measurement.line(self, specimen: Str) -> Text { "{specimen}\t{@columns()}\n" }
