@@ -34,7 +34,10 @@ test "each kind of revision is written and read as the same bytes as before" {
     entry_of("A", 1),
     Entry { specimen: "A", revisions: [:corrected(measured(2), "bent")] },
     Entry { specimen: "A", revisions: [:withdrawn("renamed to B: mistyped")] },
-    Entry { specimen: "B", revisions: [:renamed(measured(2), "renamed from A: mistyped")] },
+    Entry {
+      specimen: "B",
+      revisions: [:recorded_by_rename(measured(2), "renamed from A: mistyped")],
+    },
   ]
   second: List<Entry> = [Entry { specimen: "B", revisions: [correction(3)] }]
 

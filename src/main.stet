@@ -159,7 +159,10 @@ fn get(folder: Path, specimen: Str) -> u8 {
     none => report_unknown(specimen)
     some(:withdrawn(reason)) => report(exit_refused, "{specimen} was withdrawn: {reason}")
     some(
-      :earlier(current) | :recorded(current) | :corrected(current, _) | :renamed(current, _)
+      :earlier(current)
+        | :recorded(current)
+        | :corrected(current, _)
+        | :recorded_by_rename(current, _)
     ) => {
       io.write_stdout(current.line(specimen))
       0

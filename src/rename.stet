@@ -31,11 +31,16 @@ pub fn Rename.departure(self) -> Revision { :withdrawn(@departure_reason) }
 pub fn Rename.arrival(self, values: Measurement, is_first: Bool) -> Revision {
   claim result.measurement() == values and result.is_first() == is_first and @is_arrival(result)
 
-  if is_first { :renamed(values, @arrival_reason) } else { :corrected(values, @arrival_reason) }
+  if is_first {
+    :recorded_by_rename(values, @arrival_reason)
+  } else {
+    :corrected(values, @arrival_reason)
+  }
 }
 
 pub fn Rename.is_arrival(self, revision: Revision) -> Bool {
-  revision is :renamed(_, reason) | :corrected(_, some(reason)) and reason == @arrival_reason
+  revision is :recorded_by_rename(_, reason) | :corrected(_, some(reason))
+    and reason == @arrival_reason
 }
 
 // These are its two halves, and nothing else.

@@ -4,7 +4,7 @@ const a_to_b = Rename("a", "b", "mistyped")
 const recorded = Revision.recorded(measured(1))
 const bent = Revision.withdrawn("bent")
 const departed = Revision.withdrawn("renamed to b: mistyped")
-const started = Revision.renamed(measured(1), "renamed from a: mistyped")
+const started = Revision.recorded_by_rename(measured(1), "renamed from a: mistyped")
 const brought_back = Revision.corrected(measured(1), "renamed from a: mistyped")
 
 test "each of a rename's revisions names the other specimen" {

@@ -1,5 +1,6 @@
 // A specimen's history is a list of revisions, oldest first. Each one's number is its place in that
 // list. The table and each run hold only the part of it that was added in their time.
+import bytes { Bytes }
 import ./measurement { Measurement }
 
 pub type Revision =
@@ -7,7 +8,11 @@ pub type Revision =
   | recorded(Measurement)
   | corrected(Measurement, reason: Text?)
   | withdrawn(reason: Text)
-  | renamed(Measurement, reason: Text)  // A first result that came from another name.
+  // What a rename gives a new name that had no history. One that had gets a `corrected`.
+  | recorded_by_rename(Measurement, reason: Text)
+
+// Stores already have this case under its first name.
+pub Revision is Bytes { recorded_by_rename as "renamed" }
 
 // Some consecutive revisions of one specimen.
 pub type Revisions = List<Revision> where it.size > 0
@@ -15,7 +20,7 @@ pub type Revisions = List<Revision> where it.size > 0
 pub fn Revision.kind(self) -> Str {
   match self {
     :earlier(_) => "earlier"
-    :recorded(_) | :renamed(_, _) => "recorded"
+    :recorded(_) | :recorded_by_rename(_, _) => "recorded"
     :corrected(_, _) => "corrected"
     :withdrawn(_) => "withdrawn"
   }
@@ -24,7 +29,7 @@ pub fn Revision.kind(self) -> Str {
 pub fn Revision.measurement(self) -> Measurement? {
   match self {
     :earlier(measurement) | :recorded(measurement) => measurement
-    :corrected(measurement, _) | :renamed(measurement, _) => measurement
+    :corrected(measurement, _) | :recorded_by_rename(measurement, _) => measurement
     :withdrawn(_) => none
   }
 }
@@ -33,7 +38,7 @@ fn Revision.reason(self) -> Text? {
   match self {
     :earlier(_) | :recorded(_) => none
     :corrected(_, reason) => reason
-    :withdrawn(reason) | :renamed(_, reason) => reason
+    :withdrawn(reason) | :recorded_by_rename(_, reason) => reason
   }
 }
 
@@ -42,7 +47,9 @@ pub fn Revision.line(self, number: Int) -> Text {
   "{number}\t{@kind()}\t{numbers}\t{@reason() else ""}\n"
 }
 
-pub fn Revision.is_first(self) -> Bool { self is :earlier(_) | :recorded(_) | :renamed(_, _) }
+pub fn Revision.is_first(self) -> Bool {
+  self is :earlier(_) | :recorded(_) | :recorded_by_rename(_, _)
+}
 
 // Two parts of a history as one. Nothing comes before a first revision, which is how an earlier
 // build's newest result hides its older ones.

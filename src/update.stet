@@ -6,7 +6,7 @@ import ./words { first_invisible, is_visible }
 
 // A write that adds a revision to just one specimen's history.
 pub data Update { specimen: Text, revision: Revision }
-  where revision is not :earlier(_) | :renamed(_, _)
+  where revision is not :earlier(_) | :recorded_by_rename(_, _)
 
 pub fn Update.entry(self) -> Entry { Entry { specimen: @specimen, revisions: [@revision] } }
 

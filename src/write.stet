@@ -12,7 +12,7 @@ part proofs/write
 pub type Write = update(Update) | rename(Rename)
 
 pub fn Write.new(specimen: Specimen, revision: Revision) -> Write {
-  require revision is not :earlier(_) | :renamed(_, _)
+  require revision is not :earlier(_) | :recorded_by_rename(_, _)
 
   :update(Update { specimen, revision })
 }
@@ -70,7 +70,7 @@ pub spec fn after_writes(
 
   // Only its first revision is a record, so a record never changes a result.
   claim every i in first.size..result.size {
-    (result[i] is :recorded(_) | :renamed(_, _)) == (i == 0)
+    (result[i] is :recorded(_) | :recorded_by_rename(_, _)) == (i == 0)
   }
 
   // No new specimen has an invisible character in its name.

@@ -63,7 +63,7 @@ fn rename_in_model(edit model: Model, label: Label, to: Label, why: Why) -> Refu
 
   model[label] = source + [departure]
   model[to] = if target.is_empty() {
-    [:renamed(values, reason)]
+    [:recorded_by_rename(values, reason)]
   } else {
     target + [:corrected(values, reason)]
   }
