@@ -1,16 +1,15 @@
 // Changing a store, and recovering it after a crash.
 import io
 import ./entry { Entry }
+import ./judge { Verdicts, all_of, are_additions, are_answers, judge, was_in_effect }
 import ./log_format { Base }
 import ./memtable { Memtable }
 import ./refusal { Refusal }
-import ./rename { Rename }
 import ./revision { Revision, joined }
 import ./run { Run, RunInfo }
 import ./sorted_entries
 import ./store { NoStore, Store }
 import ./stored { Stored, replayed }
-import ./update { Update }
 import ./words { is_visible }
 import ./write { Write, accepted_is_kept, after_writes }
 import ./write_log { WriteLog }
@@ -112,12 +111,6 @@ fn remove_leftovers(folder: io.Folder, needed: [RunInfo]) {
   for number in run.numbers_in(folder) {
     is_needed = needed.any(info => info.number == number)
     if not is_needed and number <= run.next_number(needed) { run.remove(folder, number) }
-  }
-}
-
-spec fn are_answers(refusals: [Refusal?], writes: [Write], start: Store, stored: Stored) -> Bool {
-  refusals.size == writes.size and every i, write in writes {
-    write.is_answered_by(refusals[i], writes[..i], start, stored)
   }
 }
 
@@ -225,13 +218,6 @@ pub fn Writer.apply(edit self, writes: [Write]) -> List<Refusal?> {
   refusals
 }
 
-spec fn is_stored_as(write: Write, entries: [Entry]) -> Bool {
-  match write {
-    :update(update) => entries == [update.entry()]
-    :rename(rename) => rename.is_stored_as(entries)
-  }
-}
-
 // All of the write's entries are in `group`.
 spec fn is_within(write: Write, group: [Entry]) -> Bool {
   match write {
@@ -239,20 +225,6 @@ spec fn is_within(write: Write, group: [Entry]) -> Bool {
     :rename(rename) => any departed in group {
       any arrived in group { rename.is_stored_as([departed, arrived]) }
     }
-  }
-}
-
-spec fn was_allowed(write: Write) -> Bool {
-  match write {
-    :update(update) => any Update.refusal(asked) returned none { asked == update }
-    :rename(rename) => any Rename.refusal(asked) returned none { asked == rename }
-  }
-}
-
-spec fn was_in_effect(write: Write) -> Bool {
-  match write {
-    :update(update) => any Update.is_in_effect(asked) returned true { asked == update }
-    :rename(rename) => any Rename.is_in_effect(asked) returned true { asked == rename }
   }
 }
 
@@ -265,112 +237,6 @@ pub spec fn are_logged(writes: [Write], refusals: [Refusal?]) -> Bool {
   }
 }
 
-// Why each of some writes is refused, if it is, and the entries of each that adds any.
-data Verdicts { refusals: List<Refusal?>, added: List<List<Entry>> }
-
-// `added` has the entries of the accepted writes that weren't in effect already, and no refused
-// one's.
-spec fn are_additions(added: [List<Entry>], writes: [Write], refusals: [Refusal?]) -> Bool {
-  refusals.size <= writes.size
-    and (every i, refusal in refusals {
-      if refusal is none {
-        was_in_effect(writes[i]) or any entries in added { is_stored_as(writes[i], entries) }
-      }
-    })
-    and every entries in added {
-      any i in 0..refusals.size {
-        refusals[i] is none and is_stored_as(writes[i], entries) and was_allowed(writes[i])
-      }
-    }
-}
-
-// The histories that have been read so far, with what the accepted writes add to them.
-type Histories = Map<Text, List<Revision>>
-
-spec fn history_in(
-  histories: Histories,
-  specimen: Str,
-  start: Store,
-  stored: Stored,
-) -> [Revision] {
-  if histories.get(specimen) is some(known) { known } else { start.history_of(stored, specimen) }
-}
-
-// Each history is read only once, however many of the writes are for its specimen.
-fn judge(writes: [Write], start: Store) -> Verdicts {
-  claim never uses files except [files.read]
-  claim if succeeds { result.refusals.size == writes.size }
-  claim if succeeds { are_additions(result.added, writes, result.refusals) }
-  claim every stored: Stored {
-    if succeeds and stored.is_source_of(start.runs) {
-      are_answers(result.refusals, writes, start, stored) and every specimen: Text {
-        first = start.history_of(stored, specimen)
-        replayed(all_of(result.added), specimen, first)
-          == after_writes(writes, specimen, start, stored)
-      }
-    }
-  }
-
-  var histories = Histories(), refusals = List<Refusal?>(), added = List<List<Entry>>()
-  for done, write in writes {
-    invariant refusals.size == done and are_additions(added, writes, refusals)
-    invariant every stored: Stored {
-      if stored.is_source_of(start.runs) {
-        are_answers(refusals, writes[..done], start, stored) and every specimen: Text {
-          now = after_writes(writes[..done], specimen, start, stored)
-          replayed(all_of(added), specimen, start.history_of(stored, specimen)) == now
-            and history_in(histories, specimen, start, stored) == now
-        }
-      }
-    }
-
-    Verdict { refusal, entries } = match write {
-      :update(update) => judge_update(update, edit histories, start)
-      :rename(rename) => judge_rename(rename, edit histories, start)
-    }
-
-    refusals.push(refusal)
-    if not entries.is_empty() { added.push(entries) }
-  }
-
-  Verdicts { refusals, added }
-}
-
-// A write that's in effect already has neither a refusal nor entries.
-data Verdict { refusal: Refusal? = none, entries: List<Entry> = [] }
-
-fn judge_update(update: Update, edit histories: Histories, start: Store) -> Verdict {
-  edit history = histories.get_or_insert_by(update.specimen, () => start.history(update.specimen))
-  refusal = update.refusal(history)
-  if refusal is not none or update.is_in_effect(history) { return Verdict { refusal } }
-
-  history.push(update.revision)
-  Verdict { entries: [update.entry()] }
-}
-
-fn judge_rename(rename: Rename, edit histories: Histories, start: Store) -> Verdict {
-  (old_name, new_name) = (rename.old_name, rename.new_name)
-  if not histories.has(old_name) { histories[old_name] = start.history(old_name) }
-  if not histories.has(new_name) { histories[new_name] = start.history(new_name) }
-
-  source = histories[old_name]
-  target = histories[new_name]
-  refusal = rename.refusal(source, target)
-  if refusal is not none or rename.is_in_effect(source, target) { return Verdict { refusal } }
-
-  values = source.last()?.measurement() else panic("a rename that's allowed has a result to move")
-  departure = rename.departure()
-  arrival = rename.arrival(values, is_first: target.is_empty())
-  histories[old_name].push(departure)
-  histories[new_name].push(arrival)
-  Verdict {
-    entries: [
-      Entry { specimen: old_name, revisions: [departure] },
-      Entry { specimen: new_name, revisions: [arrival] },
-    ],
-  }
-}
-
 // `now` is `start` with these entries, and no other change.
 spec fn has_added(now: Store, entries: [Entry], start: Store, stored: Stored) -> Bool {
   every specimen: Text {
@@ -378,8 +244,6 @@ spec fn has_added(now: Store, entries: [Entry], start: Store, stored: Stored) ->
       == replayed(entries, specimen, start.history_of(stored, specimen))
   }
 }
-
-spec fn all_of(additions: [List<Entry>]) -> [Entry] { additions.flat_map(entries => entries) }
 
 spec fn has_all(group: [Entry], entries: [Entry]) -> Bool {
   every entry in entries { group.has(entry) }

@@ -1,7 +1,9 @@
 import file_details
 import system { FakeDisk }
 import ./damage { Damage }
+import ./rename { Rename }
 import ./samples { Name, copy_with_links, correction, entry_of, measured, table_of, write_over }
+import ./update { Update }
 
 with Fs, Disk, FileInfo, FileControl = FakeDisk.new()
 
