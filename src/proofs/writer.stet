@@ -1,5 +1,66 @@
 part of writer
 
+// `now` is `start` with the writes that should be accepted, and no other change.
+spec fn is_outcome(now: Store, writes: [Write], start: Store, stored: Stored) -> Bool {
+  every specimen: Text {
+    now.history_of(stored, specimen) == after_writes(writes, specimen, start, stored)
+  }
+}
+
+// Each correction or withdrawal that wasn't refused is in its specimen's history, and each such
+// rename is in both of its names'.
+spec fn has_accepted(now: Store, writes: [Write], refusals: [Refusal?], stored: Stored) -> Bool {
+  every i, write in writes {
+    if refusals.get(i) is some(none) and not write.is_record() {
+      match write {
+        :update(update) => now.history_of(stored, update.specimen).has(update.revision)
+        :rename(rename) => rename.is_in(
+          now.history_of(stored, rename.old_name),
+          now.history_of(stored, rename.new_name),
+        )
+      }
+    }
+  }
+}
+
+// All of the write's entries are in `group`.
+spec fn is_within(write: Write, group: [Entry]) -> Bool {
+  match write {
+    :update(update) => group.has(update.entry())
+    :rename(rename) => any departed in group {
+      any arrived in group { rename.is_stored_as([departed, arrived]) }
+    }
+  }
+}
+
+// Each accepted write has been synced to the log in one append, unless it was already in effect.
+pub spec fn are_logged(writes: [Write], refusals: [Refusal?]) -> Bool {
+  every i, write in writes {
+    if refusals.get(i) is some(none) {
+      was_in_effect(write) or any WriteLog.append(_, group) returned _ { is_within(write, group) }
+    }
+  }
+}
+
+// `now` is `start` with these entries, and no other change.
+spec fn has_added(now: Store, entries: [Entry], start: Store, stored: Stored) -> Bool {
+  every specimen: Text {
+    now.history_of(stored, specimen)
+      == replayed(entries, specimen, start.history_of(stored, specimen))
+  }
+}
+
+spec fn has_all(group: [Entry], entries: [Entry]) -> Bool {
+  every entry in entries { group.has(entry) }
+}
+
+// `group` has some of the additions, each of them whole, and nothing else.
+spec fn is_made_of(group: [Entry], additions: [List<Entry>]) -> Bool {
+  every entry in group {
+    any entries in additions { entries.has(entry) and has_all(group, entries) }
+  }
+}
+
 // A run that lists the table and the first `merged` runs can take their place.
 proof fn flush_keeps_histories(start: Store, merged: Int, flushed: Run, base: Base) {
   require 0 <= merged <= start.runs.size, base.entries.is_empty()
