@@ -1,4 +1,6 @@
-// Changing a store, and recovering it after a crash.
+// Changing a store. This file follows a write to the disk: `apply` has it judged (judge.stet),
+// `commit_all` makes room for what it adds, and `commit` appends that to the log and puts it in the
+// table. The parts open the store and flush the table.
 import io
 import ./entry { Entry }
 import ./judge { Verdicts, all_of, are_additions, are_answers, judge, was_in_effect }
@@ -14,7 +16,7 @@ import ./words { is_visible }
 import ./write { Write, accepted_is_kept, after_writes }
 import ./write_log { WriteLog }
 
-part proofs/writer
+part writer/open, writer/flush, proofs/writer
 
 pub type TableSize = Int where it >= 1, "has to be at least 1"
 
@@ -27,91 +29,6 @@ pub type Writer {
   store: Store,
   logged: Size,  // This counts revisions, so that correcting one specimen can't bloat the log.
   pub readonly is_usable: Bool = true,  // After a failure, memory may no longer match the disk.
-}
-
-pub fn Writer.open(path: Path, table_size: TableSize, may_create: Bool) -> Writer {
-  claim if succeeds { result.is_usable }
-
-  // The log is read under the lock, and only that log is gone on with.
-  claim before store.load_log(loaded) {
-    any io.Folder.lock(locked, _, is_shared) returned _ {
-      identical(locked, loaded) and not is_shared
-    }
-  }
-
-  claim before WriteLog.resume(_, contents) {
-    last store.load_log returned found and found == contents
-  }
-
-  // The writer keeps that lock, and works in the folder that it locked.
-  claim if succeeds {
-    every io.Folder.lock(locked) returned lock {
-      identical(result.folder, locked) and identical(result.lock, lock)
-    }
-  }
-
-  // Recovery keeps the runs that the log names.
-  claim before WriteLog.start(_, base) {
-    any store.load_log returned found { base.runs == (found?.base.runs else []) }
-  }
-
-  // The writer starts with the histories that the log stands for, and a log that recovery saves
-  // stands for the same ones.
-  claim every stored: Stored {
-    if succeeds {
-      last store.load_log returned found and every specimen: Text {
-        result.store.history_of(stored, specimen) == stored.in_found_log(found, specimen)
-      }
-    }
-  }
-
-  claim before WriteLog.start(_, base) {
-    last store.load_log returned found and every stored: Stored {
-      every specimen: Text {
-        stored.in_log(base, [], specimen) == stored.in_found_log(found, specimen)
-      }
-    }
-  }
-
-  no_store = NoStore { folder: path.display() }
-  if may_create and not io.exists("{path}/{write_log.file_name}") { io.make_folders(path) }
-  folder = io.Folder.open_to_edit(path) catch io.Error { reason: :missing, .. } { fail no_store }
-  lock = folder.lock()
-
-  found = store.load_log(folder)
-  if found is none and not may_create { fail no_store }
-  current = if found is some(contents) { Store.from_log(folder, contents) } else { Store {} }
-
-  // Recovery is one atomic save, so a crash during it leaves the same work for the next writer.
-  log = if found is some(contents) and contents.is_clean {
-    WriteLog.resume(folder, contents)
-  } else {
-    WriteLog.start(folder, base_of(current))
-  }
-
-  // This has to wait for the log to be durable, since an earlier log may name other runs. A claim
-  // in main.stet holds every removal to that.
-  remove_leftovers(folder, current.runs.map(run => run.info))
-  logged = current.memtable.revision_count()
-  Writer { folder, table_size, lock, log, store: current, logged }
-}
-
-// The start of a log that stands for all of the store.
-fn base_of(current: Store) -> Base {
-  Base { runs: current.runs.map(run => run.info), entries: current.memtable.sorted_entries() }
-}
-
-// Removes the runs that were merged away, and the one that an interrupted flush may have left.
-fn remove_leftovers(folder: io.Folder, needed: [RunInfo]) {
-  claim before run.remove(_, number) {
-    base = Base { runs: needed }
-    not base.names(number) and base.accounts_for(number)
-  }
-
-  for number in run.numbers_in(folder) {
-    is_needed = needed.any(info => info.number == number)
-    if not is_needed and number <= run.next_number(needed) { run.remove(folder, number) }
-  }
 }
 
 // Makes the writes in order, and returns for each one why it was refused, or none if it's now
@@ -197,19 +114,6 @@ pub fn Writer.apply(edit self, writes: [Write]) -> List<Refusal?> {
   refusals
 }
 
-// Returns how many of the additions start while the table still has room.
-fn count_to_fill(additions: [List<Entry>], room: Int) -> Size {
-  claim result <= additions.size
-
-  var revisions = 0
-  for count, entries in additions {
-    if revisions >= room { return count }
-    revisions += entries.size
-  }
-
-  additions.size
-}
-
 // Stores each write's entries, of one revision each, and flushes the table whenever it's full. A
 // write's entries share an append, so that no crash or reader can come between a rename's two.
 fn Writer.commit_all(edit self, additions: [List<Entry>]) {
@@ -265,6 +169,19 @@ fn Writer.commit_all(edit self, additions: [List<Entry>]) {
   }
 }
 
+// Returns how many of the additions start while the table still has room.
+fn count_to_fill(additions: [List<Entry>], room: Int) -> Size {
+  claim result <= additions.size
+
+  var revisions = 0
+  for count, entries in additions {
+    if revisions >= room { return count }
+    revisions += entries.size
+  }
+
+  additions.size
+}
+
 // Gives the store a log of its own, if it shares one with a copy. Runs never change, so they can
 // stay shared.
 fn Writer.unshare_log(edit self) {
@@ -299,89 +216,4 @@ fn Writer.commit(edit self, entries: List<Entry>) {
   @log.append(entries)
   @store.memtable.put_all(entries)
   @logged += entries.size
-}
-
-// Returns how many of the newest runs to merge with a table that's being flushed. That leaves each
-// run at least twice the size of the next newer one, so n revisions take about log2(n) runs at
-// most.
-fn runs_to_merge(table_revisions: Size, run_revisions: [Size]) -> Size {
-  claim result <= run_revisions.size
-  claim result == run_revisions.size
-    or run_revisions[result] >= 2 * (table_revisions + run_revisions[..result].sum())
-
-  var merged_revisions: Int = table_revisions
-  for i, revisions in run_revisions {
-    if revisions >= 2 * merged_revisions { return i }
-    merged_revisions += revisions
-  }
-
-  run_revisions.size
-}
-
-// Writes the table and the newest runs out as one new run. Until the log is replaced, that's only a
-// leftover that nobody reads, and from then on the runs that it merged are. So no crash can lose an
-// entry or leave it in two places.
-fn Writer.flush(edit self) {
-  // No run of the store is written over.
-  claim before run.write(_, number) {
-    every existing in old @store.runs { existing.info.number != number }
-  }
-
-  // The log is only replaced once the new run is whole and on the disk, and then it names that run.
-  claim before WriteLog.start(_, base) {
-    any run.write returned written { base.runs.has(written.info) }
-  }
-
-  // A run is only removed once a log that doesn't name it is on the disk.
-  claim before remove_leftovers(_, needed) {
-    any WriteLog.start(_, base) returned _ {
-      every info in base.runs { needed.has(info) }
-    }
-  }
-
-  // Every specimen keeps its history, both in the new log and in memory.
-  spec start = old @store
-  claim before WriteLog.start(_, base) {
-    every stored: Stored {
-      if stored.is_behind(start.runs) {
-        every specimen: Text {
-          stored.in_log(base, [], specimen) == start.history_of(stored, specimen)
-        }
-      }
-    }
-  }
-
-  claim every stored: Stored {
-    if succeeds and stored.is_behind(start.runs) {
-      stored.has_runs(@store.runs) and every specimen: Text {
-        @store.history_of(stored, specimen) == start.history_of(stored, specimen)
-      }
-    }
-  }
-
-  // The writer goes on with the new log, and with just the runs that it names.
-  claim if succeeds {
-    any WriteLog.start(_, base) returned log {
-      identical(@log, log) and base.runs == @store.runs.map(run => run.info)
-    }
-  }
-
-  infos = @store.runs.map(run => run.info)
-  table_entries = @store.memtable.by_specimen.size
-  merged = runs_to_merge(@logged, infos.map(info => info.revision_count()))
-  number = run.next_number(infos)
-  most_entries = table_entries + infos[..merged].sum(info => info.entry_count)
-  written = run.write(@folder, number, most_entries, @store.memtable, @store.runs[..merged])
-  flushed = Run.open(@folder, written.info)
-
-  base = Base { runs: [written.info] + infos[merged..] }
-  spec runs = [flushed] + start.runs[merged..]
-  proof flush_keeps_histories(start, merged, flushed, base)
-  @log = WriteLog.start(@folder, base)
-  @store.runs.remove_range(0, merged)
-  @store.runs.insert(0, flushed)
-  @store.memtable = Memtable.new()
-  @logged = 0
-  prove identical(@store.runs, runs)  // This makes the proof quick.
-  remove_leftovers(@folder, base.runs)
 }
