@@ -3,15 +3,13 @@ import cli
 import io
 import system
 import ./batch
+import ./command_line { Request }
 import ./entry { Entry }
-import ./measurement { Measurement, Reading }
-import ./rename { Rename }
 import ./revision { Revision }
 import ./run as run_file
 import ./scan
 import ./store { Store }
 import ./stored { Stored }
-import ./words { Specimen, reason_of }
 import ./write { Write }
 import ./write_log { WriteLog }
 import ./writer { TableSize, Writer, are_logged }
@@ -54,65 +52,6 @@ claim before Write.acknowledgment(write) {
 
 const exit_refused: u8 = 1
 const exit_failed: u8 = 3
-
-// Keeps tensile test results in the folder STORE. Strength is in MPa, and stretch is in percent.
-data Options {
-  store: Text,
-  table_size: TableSize = 10_000,  // flush the memory table to a run after this many writes
-  command: Command,
-}
-
-Options is cli.Cli { store as "STORE", command as "COMMAND" }
-
-// The same command line, read only as far as STORE. A path has to come from the arguments just as
-// they were given, in which a reason's words may look like options.
-data Place { store: cli.File, table_size: Text?, rest: cli.Rest }
-Place is cli.Cli { store as "STORE", rest as "COMMAND" }
-
-type Command =
-  | record(specimen: Specimen, strength: Reading, stretch: Reading)  // store a new result
-  // replace a result, optionally ending with: because REASON
-  | correct(specimen: Specimen, strength: Reading, stretch: Reading, because: OptionalReason)
-  | withdraw(specimen: Specimen, because: Reason)  // take a result out, ending with: because REASON
-  // move a result to another name, ending with: because REASON
-  | rename(old: Specimen, new: Specimen, because: Reason)
-  | get(specimen: Specimen)  // print a specimen's newest result
-  | history(specimen: Specimen)  // print a specimen's revisions, oldest first
-  | list  // print every specimen's newest result, in order
-  | batch  // make the record, correct, withdraw or rename on each line of standard input
-
-type Reason = List<cli.AnyText>
-  where reason_in(it) is not none, "has to be the word because, and then printable words"
-
-type OptionalReason = List<cli.AnyText>
-  where it.is_empty() or reason_in(it) is not none,
-    "has to be the word because, and then printable words"
-
-// The reason that follows "because", whose words may be in one argument or several.
-fn reason_in(arguments: [cli.AnyText]) -> Text? {
-  if (try arguments.first()).text() != "because" { return none }
-  text = arguments[1..].map(argument => argument.text()).join(" ")
-  reason_of(text.words().list())
-}
-
-// Adds `--` after the `because` that begins a reason, so that none of its words is taken for an
-// option. A store or a specimen may be named because too, so that word is known by its position.
-fn with_reason_as_operands(arguments: [Str]) -> List<Str> {
-  var operands = List<Str>(), at = 0
-  while arguments.get(at) is some(argument) and argument != "--" {
-    at += if argument == "--table-size" { 2 } else { 1 }
-    if argument.cut('=').0 == "--table-size" { continue }
-
-    operands.push(argument)
-    if operands is [_, "correct", _, _, _, "because"]
-        | [_, "withdraw", _, "because"]
-        | [_, "rename", _, _, "because"] {
-      return arguments[..at] + ["--"] + arguments[at..]
-    }
-  }
-
-  copy arguments
-}
 
 fn report(code: u8, message: Str) -> u8 {
   io.report(code, "specimens: {system.unquoted_line(message)}")
@@ -244,35 +183,18 @@ fn list(folder: Path) -> u8 {
   0
 }
 
-fn run(folder: Path, options: Options) -> u8 {
-  table_size = options.table_size
-  match options.command {
-    :record(specimen, strength, stretch) =>
-      write_one(folder, table_size, Write(specimen, :recorded(Measurement { strength, stretch })))
-    :correct(specimen, strength, stretch, because) => write_one(
-      folder,
-      table_size,
-      Write(specimen, :corrected(Measurement { strength, stretch }, reason_in(because))),
-    )
-    :withdraw(specimen, because) => {
-      reason = reason_in(because) else panic("a Reason has one")
-      write_one(folder, table_size, Write(specimen, :withdrawn(reason)))
-    }
-    :rename(old_name, new_name, because) => {
-      reason = reason_in(because) else panic("a Reason has one")
-      write_one(folder, table_size, :rename(Rename(old_name, new_name, reason)))
-    }
-    :get(specimen) => get(folder, specimen)
-    :history(specimen) => print_history(folder, specimen)
-    :list => list(folder)
-    :batch => write_many(folder, table_size)
+fn run(request: Request) -> u8 {
+  table_size = request.options.table_size
+  match request.action {
+    :write(write) => write_one(request.folder, table_size, write)
+    :get(specimen) => get(request.folder, specimen)
+    :history(specimen) => print_history(request.folder, specimen)
+    :list => list(request.folder)
+    :batch => write_many(request.folder, table_size)
   }
 }
 
 fn main() -> u8 {
-  arguments = Env.args()
-  words = with_reason_as_operands(arguments.map(argument => argument[..]))
-  options = cli.parse<Options>("specimens", words) catch e { return cli.report(e) }
-  place = cli.read<Place>("specimens") catch e { return cli.report(e) }
-  run(place.store.path(), options) catch e { io.report(exit_failed, "specimens: {e}") }
+  request = command_line.read() catch e { return cli.report(e) }
+  run(request) catch e { io.report(exit_failed, "specimens: {e}") }
 }

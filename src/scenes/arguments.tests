@@ -82,6 +82,29 @@ test "options still work before a reason, and after a because that begins none" 
   })
 }
 
+// This fails if an option is added to command_line.stet's Options, and not to its Place.
+test "each option that the help lists can come before the store" with scenarios {
+  with_machine(() => {
+    succeed(["record A 1 1"])
+    help = run_command("--help").stdout
+    usages = help.lines().filter_map(line => (try line.strip_prefix("  --")).cut_text("  ").0)
+    expect usages.has("table-size N")
+    for usage in usages {
+      (name, placeholder) = usage.cut(' ')
+      value = if placeholder is none { "" } else { "1" }
+      expect run_command("--{name} {value} lab get A") == printed("A\t1\t1\n")
+    }
+  })
+}
+
+test "only an option's last value is judged, even if the store comes between" with scenarios {
+  with_machine(() => {
+    expect run_command("--table-size {each("0", "x")} lab --table-size 2 record A 1 1")
+      == printed("recorded A\n")
+    expect run_command("--table-size 2 lab --table-size 0 list").exit_code == 2
+  })
+}
+
 table ReasonWord | text: Str {
   plain          | "bent"
   number         | "3"
