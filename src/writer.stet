@@ -185,6 +185,8 @@ fn count_to_fill(additions: [List<Entry>], room: Int) -> Size {
 // Gives the store a log of its own, if it shares one with a copy. Runs never change, so they can
 // stay shared.
 fn Writer.unshare_log(edit self) {
+  claim if succeeds { WriteLog.start never failed }
+
   // The new log has the same runs, and stands for the same histories.
   spec start = old @store
   claim identical(@store, start)
@@ -202,7 +204,7 @@ fn Writer.unshare_log(edit self) {
 // Stores a group of entries with one sync.
 fn Writer.commit(edit self, entries: List<Entry>) {
   claim before WriteLog.append(_, appended) { appended == entries }
-  claim if succeeds { WriteLog.append returned _ }
+  claim if succeeds { WriteLog.append returned _ and WriteLog.append never failed }
 
   // The table changes by just what was logged, so replaying the log will give the same table.
   spec start = old @store

@@ -22,6 +22,8 @@ fn runs_to_merge(table_revisions: Size, run_revisions: [Size]) -> Size {
 // leftover that nobody reads, and from then on the runs that it merged are. So no crash can lose an
 // entry or leave it in two places.
 fn Writer.flush(edit self) {
+  claim if succeeds { WriteLog.start never failed }
+
   // No run of the store is written over.
   claim before run.write(_, number) {
     every existing in old @store.runs { existing.info.number != number }
