@@ -30,7 +30,6 @@ None.
 ## Other rules that a user would notice
 
 ### Writes
-- Numbers are exact to three decimal places and never negative. A finer one is refused, not rounded.
 - Names are listed in the order of their bytes, so `S10` comes before `S2`.
 - A `record` that repeats a specimen's current values succeeds. One with other values is refused, even
   if they were its first, and so is a `correct` of a specimen that was never recorded.
@@ -64,9 +63,8 @@ None.
 - A reader sees the store as it was when it started, which may include a write that's still waiting
   to be acknowledged.
 - A damaged or missing file fails each command that needs the damaged part. Nothing is skipped or
-  repaired, so restore a whole backup into an empty folder. The exception is a log that looks just
-  as a crash could have left it, which README.md describes under "Damage that can't be noticed".
-- A writer replaces an earlier build's log even if its write is then refused.
+  repaired, so restore a whole backup into an empty folder. README.md gives the exceptions, under
+  "Damage that can't be noticed".
 - Files in the store's folder with names like `00000007.run` belong to the engine. Others are left
   alone. One that's numbered above the log's next run is never removed, and each new command
   fails until the right log is put back or that file is moved away.

@@ -1,29 +1,55 @@
 # specimens
 
-A storage engine for tensile test results, and a command that drives it. Each write is synced to a
-log before it's acknowledged. A full memory table is flushed to a run, a sorted file that never
-changes. The newest correction always wins, every revision is kept, and the program can be killed at
-any moment.
+A materials lab pulls samples until they break, and records how strong each one was and how far it
+stretched. Each sample is called a specimen, and has a name such as `A1`. This program is a command
+that keeps those results in a folder, which is called a store.
+
+You can record a result, correct it, withdraw it, move it to another name and look it up. A lookup
+gives the newest correction, and the earlier values stay in the specimen's history. Once the program
+has answered that a write is stored, it's safe to kill the program or to lose power.
+["What's proved and what's tested"](#whats-proved-and-whats-tested) says how sure you can be of that.
 
 ## Using it
 
-    stet build -o tmp/specimens
-    tmp/specimens tmp/lab record B2 498.25 19     # recorded B2
-    tmp/specimens tmp/lab record A1 512.5 21.3    # recorded A1
-    tmp/specimens tmp/lab correct B2 489.25 19    # corrected B2
-    tmp/specimens tmp/lab get B2                  # B2  489.25  19
-    tmp/specimens tmp/lab list                    # A1, and then B2
-    tmp/specimens tmp/lab withdraw B2 because it slipped    # withdrawn B2
-    tmp/specimens tmp/lab history B2              # its three revisions
-    tmp/specimens tmp/lab rename A1 A7 because mistyped     # renamed A1 to A7
-    printf 'record C3 505 20\ncorrect C3 505 20.5\n' | tmp/specimens tmp/lab batch
+Run `stet build -o tmp/specimens` in this folder to build the program. In this example, tmp/lab is a
+store that doesn't exist yet. Each line that starts with `$` is a command, and its output follows.
 
-The first operand is the store's folder, which `record` and `batch` create. A result is a specimen's
-name (one word), its strength in MPa and its stretch in percent, printed with tabs between them.
-`batch` takes a write on each line and answers each line as it goes. Its input is UTF-8, with or
-without a byte-order mark. A line with a carriage return between its words is refused, and that comes
-before any other fault but a missing line ending or text that isn't UTF-8. `--table-size N` sets how
-many revisions fill the memory table (10,000 by default).
+```console
+$ tmp/specimens tmp/lab record B2 498.25 19
+recorded B2
+$ tmp/specimens tmp/lab record A1 512.5 21.3
+recorded A1
+$ tmp/specimens tmp/lab correct B2 489.25 19
+corrected B2
+$ tmp/specimens tmp/lab get B2
+B2	489.25	19
+$ tmp/specimens tmp/lab withdraw B2 because it slipped
+withdrawn B2
+$ tmp/specimens tmp/lab history B2
+1	recorded	498.25	19	
+2	corrected	489.25	19	
+3	withdrawn			it slipped
+$ tmp/specimens tmp/lab rename A1 A7 because mistyped
+renamed A1 to A7
+$ printf 'record C3 505 20\ncorrect C3 505 20.5\n' | tmp/specimens tmp/lab batch
+recorded C3
+corrected C3
+$ tmp/specimens tmp/lab list
+A7	512.5	21.3
+C3	505	20.5
+```
+
+The first argument is the store's folder, which `record` and `batch` create. A result is a specimen's
+name (one word), its strength in MPa and its stretch in percent, and is printed with tabs between
+them. A write is a `record`, a `correct`, a `withdraw` or a `rename`, and an answer such as
+`recorded B2` acknowledges it.
+
+`batch` takes a write on each line of its input, and answers each line as it goes. The input is UTF-8,
+with or without a byte-order mark. A line with a carriage return between its words is refused, and
+that comes before any other fault but a missing line ending or text that isn't UTF-8.
+
+The only option is `--table-size N`. It sets how many revisions are held in memory, as well as in the
+log, before they're moved to a sorted file (see "How it works"). The default is 10,000.
 
 | Exit code | Meaning |
 |-|-|
@@ -36,12 +62,7 @@ many revisions fill the memory table (10,000 by default).
 A write that wasn't acknowledged may or may not have been stored. It's safe to send it again as the
 next write for that specimen. The next writer recovers the store by itself.
 
-On the machine that it was built on, ten million specimens took 27 s and 60 MB of memory to record,
-280 MB of disk, 3 s to list and about 35 ms to look up. A write is compared with its specimen's whole
-history, so 10,000 corrections of one specimen took 0.4 s, and 100,000 took 10 s. Renaming each of
-two million specimens took 31 s.
-
-## The audit trail
+## Corrections, withdrawals and histories
 
     correct SPECIMEN STRENGTH STRETCH [because REASON]
     withdraw SPECIMEN because REASON
@@ -52,12 +73,8 @@ In a command, every argument after the `because` that begins a reason belongs to
 `-h`, `--table-size` or `--`. So options go before it.
 
 A specimen's first record is its revision 1, and each correction or withdrawal that isn't a repeat
-adds the next. `history SPECIMEN` prints them oldest first, with tabs between the number, kind,
-strength, stretch and reason:
-
-    1   recorded    498.25  19
-    2   corrected   489.25  19
-    3   withdrawn               it slipped
+adds the next. `history SPECIMEN` prints them oldest first, as in the example above, with tabs between
+the number, kind, strength, stretch and reason.
 
 `list` leaves a withdrawn specimen out, and `get` fails with the newest reason. Only a `correct` with
 a reason, or a rename to its name, brings it back.
@@ -65,13 +82,7 @@ a reason, or a rename to its name, brings it back.
 A correction or a withdrawal is a repeat if one of the specimen's revisions has the same kind, values
 and reason. A repeat of the newest is acknowledged and adds nothing. A repeat of an older one is
 refused, so give a new reason to make that change again. Sending an acknowledged write again
-therefore changes nothing. A line that was refused the first time is judged afresh, and may be made.
-
-An earlier build's store opens as it is. If that build had no histories, each specimen's newest result
-is its revision 1, of the kind `earlier`. **Such a build's corrections aren't recognized when they're
-sent again.** They're made as new revisions, so a batch file from that time can still undo a later
-correction, once. As soon as this build opens a store to write, every earlier one refuses it as
-damaged.
+therefore changes nothing.
 
 ## Moving a result to its right name
 
@@ -98,37 +109,58 @@ the first one, as in `the name has an invisible character, U+200B`. A specimen t
 stored under such a name can still be listed, looked up, corrected, withdrawn, renamed and recorded
 again with the same values.
 
-Names are compared byte by byte. Accents aren't normalized, and letters that look alike stay
-different. So `a1` isn't `A1`, and `ü` spelled in two ways, or a Latin and a Cyrillic `A`, makes two
-specimens that look the same in a listing.
+## Stores from earlier builds
+
+An earlier build's store opens as it is. If that build had no histories, each specimen's newest result
+is its revision 1, of the kind `earlier`. As soon as this build opens a store to write, even if the
+write is then refused, every earlier one refuses the store as damaged.
 
 ## Limits
 
-- **Each swap needs its own reason.** With one that was used before, a step can be refused as a
-  repeat, and the swap then stops halfway.
-- **Stop the writers before a backup.** A copy of a busy store can lack a run, even if `cp` succeeds.
+The log and the runs are the store's files, which "How it works" describes.
+
+### Numbers and names
+
+- **A number is from 0 to 9223372036854775.807,** with at most three decimal places. Any other is
+  refused, and never rounded.
+- **Names that look the same can be different.** They're compared byte by byte, and accents aren't
+  normalized. So `a1` isn't `A1`, and `ü` spelled in two ways, or a Latin and a Cyrillic `A`, makes
+  two specimens that look the same in a listing.
+- **A blank character such as U+2800 doesn't count as invisible.** So it can be part of a new name,
+  or all of a reason.
+
+### Batches and repeats
+
+- **A batch's answers mustn't be sent to its own input.** With `batch < file >> file`, it keeps
+  refusing its own answers, and the file grows until the batch is stopped.
 - **Batch files need a final line ending before they're joined.** Otherwise the next file's first
   write can become part of a reason.
+- **Sending a batch again can change results if a line of it was refused.** That line is judged
+  afresh, and may be made.
+- **Each swap needs its own reason.** With one that was used before, a step can be refused as a
+  repeat, and the swap then stops halfway.
+- **Corrections from a build without histories aren't recognized when they're sent again.** They're
+  made as new revisions, so a batch file from that time can still undo a later correction, once.
+
+### Looking after a store
+
+- **Stop the writers before a backup.** A copy of a busy store can lack a run, even if `cp` succeeds.
+- **A copy that's made with hard links is a store of its own only if nothing was being written** when
+  it was made. Through a power cut, that relies on the file system saving a rename along with its
+  change to the count of links, as one with a journal does.
 - **Protect a store by its folder.** New runs get the writer's default permissions, and not those of
   the runs that they replace.
+- **A damaged run stops new writes once a flush has to merge it,** even writes for other specimens.
+  A larger `--table-size` only puts that off.
 
-## How it works
+### Size and speed
 
-- `results.log` names the store's runs, and then has the revisions since the last flush
-  (src/log_format.stet). Opening the store replays those into the memory table.
-- A flush merges the table and the newest runs into a new run, such as `00000007.run`
-  (src/run.stet), and then atomically replaces the log. A run that the log doesn't name is never
-  read, and a later writer removes it (src/writer.stet).
-- The table and each run hold a part of a specimen's history, and a merge joins those parts
-  (src/revision.stet). `get` reads only the newest part.
-- A log that a crash has left unfinished is atomically replaced by a clean copy.
-- So is a log that has a second name, as after `cp -al`, before anything is appended to it. Such a
-  copy is a store of its own, if nothing was being written when it was made. Through a power cut,
-  that relies on the file system saving a rename along with its change to the count of links, as one
-  with a journal does.
-- Writers take turns under a lock. Readers take no lock and write nothing.
+On the machine that it was built on, ten million specimens took 27 s and 60 MB of memory to record,
+280 MB of disk, 3 s to list and about 35 ms to look up. A write is compared with its specimen's whole
+history, so 10,000 corrections of one specimen took 0.4 s, and 100,000 took 10 s. Renaming each of
+two million specimens took 31 s.
 
-## Damage that can't be noticed
+### Damage that can't be noticed
 
 Each append to the log is a 16-byte head and some entries. Once those are synced, a 16-byte marker is
 added. Each head is tied to the append before it, so appends that are repeated, missing from the
@@ -157,7 +189,48 @@ leaves a folder with no store, in which `record` and `batch` start a new one.
 A batch that's open when its log is moved, replaced or copied over does notice. It acknowledges
 nothing more, and exits with 3 at its next write. Earlier writes that an old log lacks are still lost.
 
-## What's proved
+## How it works
+
+Each write is synced to a log before it's acknowledged, and is also put in a table in memory. A full
+table is flushed to a run, which is a file that's sorted by specimen and never changes.
+
+- src/command_line.stet and src/batch.stet read the writes. src/judge.stet decides which are made, by
+  the rules in src/update.stet and src/rename.stet, and src/writer.stet stores them.
+- `results.log` names the store's runs, and then has the revisions since the last flush
+  (src/log_format.stet). Opening the store replays those into the memory table.
+- A flush merges the table and the newest runs into a new run, such as `00000007.run`
+  (src/run.stet), and then atomically replaces the log (src/writer/flush.stet). A run that the log
+  doesn't name is never read, and a later writer removes it.
+- The table and each run hold a part of a specimen's history, and a merge joins those parts
+  (src/revision.stet). `get` reads only the newest part.
+- A log that a crash has left unfinished is atomically replaced by a clean copy
+  (src/writer/open.stet).
+- So is a log that has a second name, as after `cp -al`, before anything is appended to it.
+- Writers take turns under a lock. Readers take no lock and write nothing.
+
+## What's proved and what's tested
+
+A rule that's proved has been checked by the compiler for every case that it covers. One that's only
+tested has held in the cases that were tried.
+
+Provided that the store's files read back as they were written, these are proved:
+- A `get` or a `list` that finishes gives each specimen's newest result, and never a withdrawn one.
+  A `history` gives all of its revisions, in order.
+- A `record` never changes a result, and a refused write changes no history.
+- A rename gives the new name exactly the values that the old one had, and changes no other specimen.
+- Sending a write again, once this build has accepted it, changes nothing.
+- A write is acknowledged only after it has been synced to the log, or was found to be in effect
+  already.
+
+These are only tested:
+- An acknowledged write survives a kill or a power cut. Only some steps of that are proved.
+- Damage to a file is noticed, apart from the cases under "Damage that can't be noticed".
+- Several commands can use a store at the same time.
+- What you type is read correctly, and each figure is printed in its right column.
+
+The rest of this page gives the exact terms, for someone who is checking or changing the program.
+
+### What's proved
 
 These gaps apply to all of the rules below. Each is only tested:
 - **Input and output.** Unless a rule is about a batch line, the proofs begin once a command or a line
@@ -230,7 +303,11 @@ These gaps apply to all of the rules below. Each is only tested:
   log.
 - Decoding a log never crashes the program, however damaged it is, and nor does parsing a batch line.
 
-## What's tested or checked
+### What's tested or checked
+
+The tests that run whole commands on a simulated machine are in src/main.tests and src/scenes/. The
+scripts in test/ run the built program. `stet prove --thorough` checks the proofs, and
+`stet test --thorough --scripts` runs all of the tests.
 
 That the log reads back as it was written, and that an unfinished append is told from damage, is
 tested with cut, changed and wiped bytes, both within and beyond "Damage that can't be noticed", and
